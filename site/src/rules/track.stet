@@ -1,0 +1,61 @@
+// The cooperative's stock of track. Each piece is either on the ground or in the shed.
+import ./calendar { Day }
+import ./hex { Hex }
+
+pub const pieces_owned = 30
+
+// The place for a piece, from one peg to the next. Its ends are in order, so that each place has
+// only one name.
+pub data Piece { west: Hex, east: Hex } where west.is_beside(east) and west.column < east.column
+
+pub fn Piece.new(one: Hex, other: Hex) -> Piece {
+  require one.is_beside(other)
+
+  if one.column < other.column {
+    Piece { west: one, east: other }
+  } else {
+    Piece { west: other, east: one }
+  }
+}
+
+pub fn Piece.touches(self, hex: Hex) -> Bool { @west == hex or @east == hex }
+
+// `laid` has the day on which each piece was put down.
+pub type Track { pub readonly laid: Map<Piece, Day>, pub readonly in_shed: Size }
+  claim @laid.size + @in_shed == 30
+
+pub fn Track.new() -> Track { Track { laid: Map(), in_shed: pieces_owned } }
+
+pub fn Track.has(self, piece: Piece) -> Bool { @laid.has(piece) }
+
+pub fn Track.joins(self, one: Hex, other: Hex) -> Bool {
+  one.is_beside(other) and @has(Piece(one, other))
+}
+
+// The pegs that are one piece of track away from this one.
+pub fn Track.exits(self, hex: Hex) -> List<Hex> {
+  claim every other: Hex { result.has(other) == @joins(hex, other) }
+
+  hex.neighbors().filter(other => @joins(hex, other))
+}
+
+pub fn Track.covers(self, hex: Hex) -> Bool { not @exits(hex).is_empty() }
+
+pub fn Track.lay(edit self, piece: Piece, day: Day) {
+  require @in_shed > 0 and not @has(piece)
+  claim @laid.get(piece) == day
+  claim every other: Piece { other == piece or @laid.get(other) == (old @laid).get(other) }
+
+  @laid[piece] = day
+  @in_shed -= 1
+}
+
+// Returns the day on which the piece had been laid.
+pub fn Track.lift(edit self, piece: Piece) -> Day {
+  require @has(piece)
+  claim not @has(piece) and (old @laid).get(piece) == result
+  claim every other: Piece { other == piece or @laid.get(other) == (old @laid).get(other) }
+
+  @in_shed += 1
+  @laid.swap_remove(piece) else panic("the piece was on the ground")
+}
