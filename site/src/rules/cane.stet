@@ -1,0 +1,79 @@
+// How cane grows, is cut, and loses its sweetness.
+import ./calendar { Day }
+import ./hex { Hex }
+import ./track { Track }
+import ./valley { Grower, Valley }
+
+pub const days_to_regrow = 15
+pub const fresh_sweetness = 10
+const plots_cut_each_day = 2
+
+pub table Stage | title: Str {
+  stubble       | "Stubble"
+  shoots        | "Young shoots"
+  tall          | "Standing cane"
+  ripe          | "Ripe cane"
+}
+
+pub fn Stage.is_standing(self) -> Bool { self is :tall | :ripe }
+
+pub type DaysToCut = Int where 1 <= it <= days_to_regrow + 1
+
+// One hexagon of a grower's field.
+pub data Plot { grower: Grower, days_to_cut: DaysToCut }
+
+pub fn Plot.stage(self) -> Stage {
+  match @days_to_cut {
+    1..=3 => :ripe
+    4..=9 => :tall
+    10..=13 => :shoots
+    else => :stubble
+  }
+}
+
+// A wagonful of cane, from the plot at `hex`.
+pub data Load { hex: Hex, grower: Grower, cut_on: Day }
+
+// The mill makes a sack of sugar for each point of sweetness.
+pub fn Load.sweetness(self, today: Day) -> Int {
+  (fresh_sweetness - (today - @cut_on)).clamp(0, fresh_sweetness)
+}
+
+// Each night costs a load one point, until it has none. So waiting never pays.
+pub proof fn waiting_costs_sweetness(load: Load, today: Day, later: Day) {
+  require load.cut_on <= today <= later
+  claim load.sweetness(load.cut_on) == 10
+  claim load.sweetness(later) == max(0, load.sweetness(today) - (later - today))
+  claim 0 <= load.sweetness(later) <= load.sweetness(today)
+}
+
+// The plots on the eve of the game. The fields ripen one after another, each from the side that's
+// nearest to the mill.
+pub fn plant(valley: Valley) -> Map<Hex, Plot> {
+  yard = valley.yard()
+  var plots = Map<Hex, Plot>()
+  for grower in Grower.all {
+    for hex in valley.field_of(grower).sorted_by(plot => plot.distance_to(yard)) {
+      days_to_cut = 1 + plots.size / plots_cut_each_day
+      plots[hex] = Plot { grower, days_to_cut }
+    }
+  }
+
+  plots
+}
+
+// Grows the cane overnight, and returns what's cut in the morning. Nothing grows under track.
+pub fn grow(edit plots: Map<Hex, Plot>, track: Track, morning: Day) -> List<Load> {
+  var cut = List<Load>()
+  for hex, edit plot in plots {
+    if track.covers(hex) { continue }
+    if plot.days_to_cut > 1 {
+      plot.days_to_cut -= 1
+    } else {
+      plot.days_to_cut = days_to_regrow
+      cut.push(Load { hex, grower: plot.grower, cut_on: morning })
+    }
+  }
+
+  cut
+}
