@@ -1,0 +1,86 @@
+// The track together with the train that stands on it, and the gang that moves it.
+import ./calendar { Day }
+import ./hex { Hex }
+import ./refusal { Refusal }
+import ./track { Piece, Track }
+import ./train { Train, is_move }
+
+// The gang can lay this many pieces in a day, and lift as many.
+pub const pieces_a_day = 5
+
+// `lifted_today` remembers when each piece had been laid, so that it can be put back as it was.
+pub type Railway {
+  pub readonly track: Track,
+  pub readonly train: Train,
+  laid_today: Set<Piece> = Set(),
+  lifted_today: Map<Piece, Day> = Map(),
+}
+  // The train is never left standing on bare ground.
+  claim @train.is_on(@track)
+
+// Three pieces run east from the mill's yard, with the train on the first two.
+pub fn Railway.new(yard: Hex) -> Railway {
+  second = Hex(yard.column + 2, yard.row)
+  third = Hex(yard.column + 4, yard.row)
+  fourth = Hex(yard.column + 6, yard.row)
+  var track = Track()
+  track.lay(Piece(yard, second), 1)
+  track.lay(Piece(second, third), 1)
+  track.lay(Piece(third, fourth), 1)
+  Railway { track, train: Train(yard, second, third) }
+}
+
+pub fn Railway.lays_left(self) -> Int { pieces_a_day - @laid_today.size }
+
+pub fn Railway.lifts_left(self) -> Int { pieces_a_day - @lifted_today.size }
+
+// Putting back a piece that was lifted today costs nothing, and it keeps its age.
+pub fn Railway.lay(edit self, piece: Piece, today: Day) {
+  claim if fails { identical(self, old self) } else { @track.has(piece) }
+  claim @train == old @train
+
+  if @track.has(piece) { fail Refusal.already_laid }
+  if @track.in_shed == 0 { fail Refusal.shed_empty }
+  if @lifted_today.get(piece) is some(laid_on) {
+    @track.lay(piece, laid_on)
+    _ = @lifted_today.swap_remove(piece)
+  } else {
+    if @lays_left() <= 0 { fail Refusal.no_lays_left }
+    @track.lay(piece, today)
+    @laid_today.add(piece)
+  }
+}
+
+// Taking up a piece that was laid today costs nothing either.
+pub fn Railway.lift(edit self, piece: Piece) {
+  claim if old @train.stands_on(piece) { fails }
+  claim if old (@track.has(piece) and not @train.stands_on(piece) and @lifts_left() > 0) {
+    succeeds
+  }
+
+  claim if fails { identical(self, old self) } else { not @track.has(piece) }
+  claim @train == old @train
+
+  if not @track.has(piece) { fail Refusal.nothing_there }
+  if @train.stands_on(piece) { fail Refusal.under_train }
+  if @laid_today.has(piece) {
+    _ = @track.lift(piece)
+    @laid_today.swap_remove(piece)
+  } else {
+    if @lifts_left() <= 0 { fail Refusal.no_lifts_left }
+    @lifted_today[piece] = @track.lift(piece)
+  }
+}
+
+// This is the only way in which the train ever moves.
+pub fn Railway.roll_to(edit self, next: Train) {
+  proved require is_move(@track, @train, next)
+  claim @train == next and identical(@track, old @track)
+
+  @train = next
+}
+
+pub fn Railway.rest_gang(edit self) {
+  @laid_today = Set()
+  @lifted_today = Map()
+}
