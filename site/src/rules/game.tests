@@ -1,0 +1,82 @@
+fn lay_through(edit game: Game, pegs: [Hex]) {
+  for i in 1..pegs.size { game.lay(Piece(pegs[i - 1], pegs[i])) }
+}
+
+fn run_days(edit game: Game, days: Int) {
+  for _ in 0..days { game.run_day() }
+}
+
+test "the engine goes out to a load, and brings it home fresh" {
+  var game = Game(:sweetwater)
+  lay_through(edit game, [Hex(8, 4), Hex(10, 4)])
+  load = Load { hex: Hex(10, 4), grower: :amara, cut_on: 1 }
+  jobs = game.run_day().map(step => step.job)
+  expect jobs
+    == [:fetching(load), :fetching(load), :loading(load), :going_home, :going_home, :unloading(10)]
+  expect game.sacks() == 10 and game.day == 2
+}
+
+test "cane that has waited three nights makes three sacks fewer" {
+  var game = Game(:sweetwater)
+  run_days(edit game, 3)
+  lay_through(edit game, [Hex(8, 4), Hex(10, 4)])
+  game.run_day()
+  expect game.sacks() == 7
+}
+
+test "cane that has waited ten nights is written off" {
+  var game = Game(:sweetwater)
+  run_days(edit game, 9)
+  expect game.receipts.is_empty()
+  game.run_day()
+  expect game.receipts.map(receipt => (receipt.load.cut_on, receipt.sacks)) == [(1, 0), (1, 0)]
+  expect game.waiting.all(load => load.cut_on > 1)
+}
+
+test "the engine loads older cane first, and carries three loads at a time" {
+  var game = Game(:sweetwater)
+  game.run_day()
+  lay_through(edit game, [Hex(8, 4), Hex(10, 4), Hex(12, 4)])
+  lay_through(edit game, [Hex(10, 4), Hex(11, 3), Hex(13, 3)])
+  var story = List<Text>()
+  for step in game.run_day() {
+    if step.job is :loading(load) { story.push("day {load.cut_on}") }
+    if step.job is :unloading(sacks) { story.push("{sacks} sacks") }
+  }
+
+  // The first trip takes twelve steps, which leaves just enough to go back for the fourth load.
+  expect story == ["day 1", "day 1", "day 2", "28 sacks", "day 2"]
+}
+
+test "a train that's cut off from the mill waits with its load, which goes on losing sweetness" {
+  var game = Game(:sweetwater)
+  lay_through(edit game, [Hex(8, 4), Hex(10, 4)])
+  for _ in 0..3 { _ = game.work() }
+  game.lift(Piece(Hex(2, 4), Hex(4, 4)))
+  run_days(edit game, 2)
+  expect game.aboard.size == 1 and game.sacks() == 0
+
+  lay_through(edit game, [Hex(2, 4), Hex(4, 4)])
+  game.run_day()
+  expect game.aboard.is_empty() and game.sacks() == 8
+}
+
+test "track crosses a ford, but not water, trees, the mill or standing cane" {
+  var game = Game(:sweetwater)
+  game.lay(Piece(Hex(14, 2), Hex(16, 2)))
+  expect game.lay(Piece(Hex(14, 4), Hex(16, 4))) fails Refusal.rough_ground
+  expect game.lay(Piece(Hex(1, 1), Hex(2, 2))) fails Refusal.rough_ground
+  expect game.lay(Piece(Hex(2, 4), Hex(3, 3))) fails Refusal.rough_ground
+  expect game.lay(Piece(Hex(7, 5), Hex(8, 6))) fails Refusal.standing_cane
+}
+
+test "nothing changes once the year is over" {
+  var game = Game(:sweetwater)
+  run_days(edit game, 31)
+  expect not game.is_over()
+  game.run_day()
+  closed = copy game
+  expect game.lay(Piece(Hex(8, 4), Hex(9, 5))) fails Refusal.year_over
+  expect game.lift(Piece(Hex(6, 4), Hex(8, 4))) fails Refusal.year_over
+  expect game.run_day().is_empty() and game == closed
+}
