@@ -9,6 +9,7 @@ import ./route { Route, can_follow, routes_from }
 import ./track { Piece }
 import ./train { is_move }
 import ./valley { Valley }
+import ./village { Service, Village, settle }
 
 pub const wagons = 3
 
@@ -29,6 +30,7 @@ pub type Game {
   pub readonly waiting: List<Load>,
   pub readonly aboard: List<Load> = [],
   pub readonly receipts: List<Receipt> = [],
+  pub readonly villages: List<Village> = [],
 }
   claim @aboard.size <= wagons
 
@@ -136,6 +138,25 @@ pub fn Game.route_to(self, hex: Hex) -> Route? {
   routes_from(@railway.track, @railway.train).first_where(route => route.leads_to(hex))
 }
 
+// The pieces that the train can get onto.
+pub fn Game.usable_track(self) -> Set<Piece> {
+  routes = routes_from(@railway.track, @railway.train)
+  Set.of(
+    @railway.track.laid.keys().filter(piece => routes.any(route => route.end().stands_on(piece)))
+  )
+}
+
+// A village is served if the train can get both to its platform and to the mill.
+pub fn Game.service_at(self, village: Village) -> Service {
+  if not @railway.track.has(village.platform) { return :lifted }
+  is_served = @usable_track().has(village.platform) and @route_to(@valley.yard()) is not none
+  if is_served { :served } else { :cut_off }
+}
+
+pub fn Game.families_served(self) -> Int {
+  @villages.filter(village => @service_at(village) == :served).sum(village => village.families)
+}
+
 // One step of the engine's day, with the game as it stood on either side of it.
 pub data Step { before: Game, job: Job, after: Game }
 
@@ -155,15 +176,23 @@ pub fn Game.run_day(edit self) -> ignorable List<Step> {
 }
 
 fn Game.pass_night(edit self) {
-  morning = @day + 1
-  @day = morning
+  @day += 1
   @railway.rest_gang()
-  for load in @waiting {
-    if load.sweetness(morning) == 0 { @receipts.push(Receipt { load, sacks: 0 }) }
+  @write_off_sour_cane()
+  if not @is_over() {
+    @waiting.append(cane.grow(edit @plots, @railway.track, @day))
   }
 
-  @waiting.retain(load => load.sweetness(morning) > 0)
-  if not @is_over() {
-    @waiting.append(cane.grow(edit @plots, @railway.track, morning))
+  services = @villages.map(village => @service_at(village))
+  for i, service in services { @villages[i].pass_night(service) }
+  settle(edit @villages, @railway.track, @day, @valley.yard())
+}
+
+fn Game.write_off_sour_cane(edit self) {
+  today = @day
+  for load in @waiting {
+    if load.sweetness(today) == 0 { @receipts.push(Receipt { load, sacks: 0 }) }
   }
+
+  @waiting.retain(load => load.sweetness(today) > 0)
 }

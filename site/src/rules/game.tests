@@ -80,3 +80,40 @@ test "nothing changes once the year is over" {
   expect game.lift(Piece(Hex(6, 4), Hex(8, 4))) fails Refusal.year_over
   expect game.run_day().is_empty() and game == closed
 }
+
+test "the first line has a village by the start of the second season" {
+  var game = Game(:sweetwater)
+  run_days(edit game, 7)
+  expect game.villages.is_empty()
+  game.run_day()
+  expect game.villages == [Village { platform: Piece(Hex(6, 4), Hex(8, 4)) }]
+  expect game.families_served() == 2
+
+  game.lift(Piece(Hex(6, 4), Hex(8, 4)))
+  expect game.families_served() == 0
+  game.run_day()
+  expect game.villages[0].families == 1
+}
+
+test "a stray piece attracts a village too, but one that isn't served and doesn't grow" {
+  var game = Game(:sweetwater)
+  game.lay(Piece(Hex(18, 2), Hex(20, 2)))
+  run_days(edit game, 11)
+  expect game.villages.map(village => (game.service_at(village), Int(village.families)))
+    == [(:cut_off, 2), (:served, 3)]
+  expect game.families_served() == 3
+}
+
+test "a piece that spends a night in the shed starts its season again" {
+  stray = Piece(Hex(18, 2), Hex(20, 2))
+  var game = Game(:sweetwater)
+  game.lay(stray)
+  run_days(edit game, 5)
+  game.lift(stray)
+  game.run_day()
+  game.lay(stray)
+  run_days(edit game, 7)
+  expect not game.villages.any(village => village.platform == stray)
+  game.run_day()
+  expect game.villages.any(village => village.platform == stray)
+}

@@ -20,6 +20,13 @@ pub fn Piece.new(one: Hex, other: Hex) -> Piece {
 
 pub fn Piece.touches(self, hex: Hex) -> Bool { @west == hex or @east == hex }
 
+// The number of steps between the two pieces' nearest ends.
+pub fn Piece.distance_to(self, other: Piece) -> Int {
+  from_west = min(@west.distance_to(other.west), @west.distance_to(other.east))
+  from_east = min(@east.distance_to(other.west), @east.distance_to(other.east))
+  min(from_west, from_east)
+}
+
 // `laid` has the day on which each piece was put down.
 pub type Track { pub readonly laid: Map<Piece, Day>, pub readonly in_shed: Size }
   claim @laid.size + @in_shed == 30

@@ -1,0 +1,82 @@
+// The villages that grow up beside track that has been left in place.
+import ./calendar { Day, days_in_season }
+import ./hex { Hex }
+import ./track { Piece, Track }
+
+pub const first_families = 2
+pub const most_families = 6
+pub const days_for_new_family = 3
+
+// Nobody builds a platform within this many pegs of another.
+pub const walking_distance = 2
+
+pub type Families = Int where 0 <= it <= most_families
+
+// `platform` is the piece that the platform stands beside. Cottages stay when their families leave.
+pub data Village {
+  platform: Piece,
+  families: Families = first_families,
+  cottages: Families = first_families,
+  days_served: Size = 0,
+}
+
+// Whether trains can call at a platform, and if not, why.
+pub type Service = served | cut_off | lifted
+
+pub fn Village.pass_night(edit self, service: Service) {
+  claim @platform == old @platform and @cottages >= old @cottages
+  claim (@families < old @families) == (service == :lifted and old @families > 0)
+
+  match service {
+    :served => {
+      @days_served += 1
+      if @days_served % days_for_new_family == 0 and @families < most_families { @families += 1 }
+      @cottages = max(@cottages, @families)
+    }
+    :cut_off => {}
+    :lifted => if @families > 0 { @families -= 1 }
+  }
+}
+
+pub fn has_platform_near(villages: [Village], piece: Piece) -> Bool {
+  villages.any(village => village.platform.distance_to(piece) <= walking_distance)
+}
+
+// Founds a village by each piece that has lain for a whole season, unless there's one nearby.
+// Settlers go as far from the mill as they can.
+pub fn settle(edit villages: List<Village>, track: Track, today: Day, yard: Hex) {
+  claim every piece, laid_on in track.laid {
+    if today - laid_on >= days_in_season { has_platform_near(villages, piece) }
+  }
+
+  claim villages.size >= old villages.size
+  claim every i in 0..old villages.size { villages[i] == (old villages)[i] }
+  claim every i in (old villages.size)..villages.size {
+    track.laid.get(villages[i].platform) is some(laid_on) and today - laid_on >= days_in_season
+  }
+
+  pieces = track.laid.keys().sorted_by(piece => -piece.east.distance_to(yard))
+  for at, piece in pieces {
+    invariant every i in 0..at {
+      if has_lain_a_season(track, pieces[i], today) { has_platform_near(villages, pieces[i]) }
+    }
+
+    if has_lain_a_season(track, piece, today) and not has_platform_near(villages, piece) {
+      villages.push(Village { platform: piece })
+      prove villages[villages.size - 1].platform.distance_to(piece) == 0
+    }
+  }
+}
+
+fn has_lain_a_season(track: Track, piece: Piece, today: Day) -> Bool {
+  track.laid.get(piece) is some(laid_on) and today - laid_on >= days_in_season
+}
+
+const names: List<Text> = [
+  "Patience", "Stay-a-While", "Good Intent", "Molasses Halt", "Mon Repos", "Whistle Stop",
+  "Perseverance", "Sleepers' Rest", "Now-or-Never", "Treacle Bend", "Better Hope", "Little Siding",
+  "Bel Air", "Last Straw", "Content", "Buffer's End",
+]
+
+// Villages are named in the order of their founding.
+pub fn name(index: Size) -> Str { names[index % names.size] }
