@@ -1,0 +1,30 @@
+// What the cooperative hopes for. Each goal that's met at the end of the year earns a star.
+import ./game { Game }
+import ./valley { Valley }
+
+pub table Goal | title: Str               | unit: Str {
+  quota        | "Fill the quota"         | "sacks"
+  bumper_crop  | "Bring in a bumper crop" | "sacks"
+  homes        | "Keep homes on the line" | "families"
+}
+
+pub table target(goal: Goal, valley: Valley) -> Int {
+  :quota       | :sweetwater   => 300
+  :quota       | _             => 240
+  :bumper_crop | :sweetwater   => 450
+  :bumper_crop | :heron_lake   => 360
+  :bumper_crop | :dragons_back => 310
+  :homes       | :sweetwater   => 14
+  :homes       | _             => 24
+}
+
+pub fn Goal.progress(self, game: Game) -> Int {
+  match self {
+    :quota | :bumper_crop => game.sacks()
+    :homes => game.families_served()
+  }
+}
+
+pub fn Goal.is_met(self, game: Game) -> Bool { @progress(game) >= target(self, game.valley) }
+
+pub fn stars(game: Game) -> Int { Goal.all.count(goal => goal.is_met(game)) }
