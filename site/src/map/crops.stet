@@ -1,0 +1,76 @@
+// The cane in the fields, and the loads that wait there.
+import ../rules/cane { Plot, Stage }
+import ../rules/hex { Hex }
+import ./geometry { Point, hex_radius, outline, peg_of }
+
+// Repeats a plant, which is a relative path, in rows that fill a hexagon.
+fn planted(plant: Str) -> Text {
+  var path = ""
+  for row, count in [3, 4, 5, 4, 3] {
+    for i in 0..count {
+      root =
+        Point(16.0 * F64(i) - 8.0 * F64(count - 1), 14.0 * F64(row) - 25.0 + F64((i * 2 + row) % 3))
+      path += "M{root.pair()}{plant}"
+    }
+  }
+
+  path
+}
+
+const stumps: Text = planted("m-2 0l-1-4m4 4l1-5")
+const sprouts: Text = planted("q0-6-5-8m5 8q0-7 5-9m-5 9v-7")
+const stalks: Text = planted("m-2 0l-1-15m4 15l1-17")
+const low_leaves: Text = planted("m0-8q-5-11-12-5m12 5q5-12 12-6")
+const high_leaves: Text = planted("m0-14q-2-11-9-10m9 10q2-13 9-11")
+const plumes: Text = planted("m1-22q0-6 3-9")
+
+pub view CanePlot(hex: Hex, plot: Plot) {
+  live stage = plot.stage()
+
+  <g class="plot {@stage.name}" transform={peg_of(hex).translation()}>
+    <polygon class="soil" points={outline(hex_radius - 5.0)}/>
+    <path class="furrows" d="M-26-23h52M-35-9h70M-35 5h70M-35 19h70M-17 33h34"/>
+    <Plants key={@stage} stage={@stage}/>
+  </g>
+}
+
+view Plants(stage: Stage) {
+  <g class="plants">
+    match stage {
+      :stubble => <path class="stumps" d={stumps}/>
+      :shoots => <path class="sprouts" d={sprouts}/>
+      :tall | :ripe => {
+        <path class="stalks" d={stalks}/>
+        <path class="low-leaves" d={low_leaves}/>
+        <path class="high-leaves" d={high_leaves}/>
+        if stage == :ripe { <path class="plumes" d={plumes}/> }
+      }
+    }
+  </g>
+}
+
+// Says how soon a ripe plot will be cut.
+pub view Countdown(hex: Hex, days: Int) {
+  <g class="countdown" transform={peg_of(hex).translation()}>
+    <rect x="-25" y="-10" width="50" height="20" rx="10"/>
+    <text y="4.5">{days.with_noun("day", "days")}</text>
+  </g>
+}
+
+pub view Stack(hex: Hex, sweetness: Int) {
+  <g
+    class="load"
+    class.stale={sweetness <= 7}
+    class.sour={sweetness <= 3}
+    transform={peg_of(hex).translation()}
+  >
+    <g class="bundle">
+      <ellipse cx="-6" cy="-15" rx="23" ry="5" fill="#0003"/>
+      <path class="canes-edge" d="M-27-18h38M-25-23h37M-24-28h33M-20-33h26"/>
+      <path class="canes" d="M-27-18h38M-25-23h37M-24-28h33M-20-33h26"/>
+      <path class="twine" d="M-15-35q-3 9-2 19M0-35q3 9 2 19"/>
+      <circle class="tag" cx="21" cy="-28" r="12.5"/>
+      <text x="21" y="-23">"{sweetness}"</text>
+    </g>
+  </g>
+}
