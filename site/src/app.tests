@@ -8,3 +8,10 @@ test "the first morning shows two fresh loads, and the plots that are cut next" 
   expect tab.texts(css(".countdown")) == ["1 day", "1 day", "2 days", "2 days", "3 days", "3 days"]
   expect tab.count(css(".plot")) == 32
 }
+
+test "the train waits at the mill, on a line of three pieces" {
+  tab = open_tab("/")
+  expect tab.count(css(".rails.straight")) == 2 and tab.count(css(".rails.dead_end")) == 2
+  expect tab.attribute(css(".engine"), "transform") == "translate(164.9,358.0)"
+  expect tab.count(css(".wagon")) == 3 and tab.count(css(".wagon.full")) == 0
+}

@@ -71,3 +71,19 @@ pub fn Curve.straight(from: Point, to: Point) -> Curve {
 }
 
 pub fn Curve.path(self) -> Text { "M{@from.pair()} Q{@control.pair()} {@to.pair()}" }
+
+pub fn Curve.point_at(self, fraction: F64) -> Point {
+  @from.toward(@control, fraction).toward(@control.toward(@to, fraction), fraction)
+}
+
+// The parallel curve, this far to one side.
+pub fn Curve.shifted(self, distance: F64) -> Curve {
+  at_start = (@control - @from).normal()
+  at_end = (@to - @control).normal()
+  miter = (at_start + at_end) / (1.0 + at_start.x * at_end.x + at_start.y * at_end.y)
+  Curve {
+    from: @from + at_start * distance,
+    control: @control + miter * distance,
+    to: @to + at_end * distance,
+  }
+}

@@ -1,0 +1,51 @@
+// The track on the ground, and the pegs that it runs between.
+import ../rules/game { Game }
+import ./geometry { Curve, peg_of }
+import ./joints { all_runs }
+
+const half_gauge = 5.0
+
+pub view Pegs(game: Game) {
+  for hex in game.valley.hexes_where(ground => ground.can_bear_track()) key hex {
+    if game.plots.get(hex)?.stage().is_standing() == true { continue }
+    <circle class="peg" cx={peg_of(hex).x} cy={peg_of(hex).y} r="3.2"/>
+  }
+}
+
+// All the beds are drawn, and then all the sleepers, so that a switch looks like one piece of work.
+pub view Rails(game: Game) {
+  live runs = all_runs(game.railway.track)
+  live usable = game.usable_track()
+
+  for i, run in @runs key i {
+    <path class="bed" class.cut-off={not @usable.has(run.piece)} d={run.curve.path()}/>
+  }
+  for i, run in @runs key i {
+    <path
+      class="sleepers"
+      class.cut-off={not @usable.has(run.piece)}
+      d={run.curve.path()}
+      pathLength={if run.shape is :straight | :curve { 80 } else { 40 }}
+    />
+  }
+  for i, run in @runs key i {
+    <path
+      class="rails {run.shape.name}"
+      class.cut-off={not @usable.has(run.piece)}
+      d="{run.curve.shifted(half_gauge).path()} {run.curve.shifted(-half_gauge).path()}"
+    />
+    if run.shape == :dead_end { <BufferStop curve={run.curve}/> }
+    if run.shape == :hairpin { <Warning curve={run.curve}/> }
+  }
+}
+
+view BufferStop(curve: Curve) {
+  <path class="buffer" d="M{curve.shifted(8.0).to.pair()} L{curve.shifted(-8.0).to.pair()}"/>
+}
+
+view Warning(curve: Curve) {
+  <g class="too-sharp" transform={curve.to.translation()}>
+    <circle r="10"/>
+    <path d="M-3.5-3.5l7 7m0-7l-7 7"/>
+  </g>
+}

@@ -1,0 +1,90 @@
+// The engine and its wagons. Each is a stack of flat slices that turn together, so that it looks
+// solid whichever way it's heading.
+import ./joints { Stretch }
+
+// How many pieces ahead of the train's middle each vehicle is.
+const engine_offset = 0.68
+const wagon_offsets: List<F64> = [0.16, -0.28, -0.72]
+
+pub view RollingStock(stretch: Stretch, loads: Int, is_working: Bool) {
+  <g class="train">
+    for i, offset in wagon_offsets key i {
+      <path
+        class="coupling"
+        d="M{stretch.point_at(offset).pair()} L{stretch.point_at(offset + 0.4).pair()}"
+      />
+    }
+    for i, offset in wagon_offsets key i {
+      <g class="wagon" class.full={i < loads} transform={stretch.point_at(offset).translation()}>
+        <Wagon heading={stretch.heading_at(offset)} is_full={i < loads}/>
+      </g>
+    }
+    <g class="engine" transform={stretch.point_at(engine_offset).translation()}>
+      <Engine heading={stretch.heading_at(engine_offset)} is_working={is_working}/>
+    </g>
+  </g>
+}
+
+// Draws a shape at each height from `bottom` to `top`.
+view Solid(heading: F64, bottom: Int, top: Int, children: view()) {
+  for height in bottom..=top {
+    <g transform="translate(0 {-height}) rotate({heading.to_fixed(1)})">children()</g>
+  }
+}
+
+view Wagon(heading: F64, is_full: Bool) {
+  <Solid heading={heading} bottom={-1} top={1}><path class="wheels" d="M-9-5v10M9-5v10"/></Solid>
+  <Solid heading={heading} bottom={3} top={4}><path fill="#5d3a22" d="M-15-9h30v18h-30z"/></Solid>
+  <Solid heading={heading} bottom={6} top={6}>
+    <path class="deck" d="M-15-9h30v18h-30zM-15-3h30M-15 3h30"/>
+  </Solid>
+  if is_full {
+    <g class="cargo">
+      <Solid heading={heading} bottom={9} top={13}>
+        <path fill="#a37f2a" d="M-15-8h30v16h-30z"/>
+      </Solid>
+      <Solid heading={heading} bottom={14} top={14}>
+        <path class="canes" d="M-14-6h29M-16-2h30M-14 2h30M-15 6h29"/>
+      </Solid>
+    </g>
+  }
+  <Solid heading={heading} bottom={8} top={13}>
+    <path class="stakes" d="M-10-9h0M10-9h0M-10 9h0M10 9h0"/>
+  </Solid>
+}
+
+view Engine(heading: F64, is_working: Bool) {
+  <Solid heading={heading} bottom={-1} top={1}>
+    <path class="wheels" d="M-13-6v12M0-6v12M13-6v12"/>
+  </Solid>
+  <Solid heading={heading} bottom={3} top={5}>
+    <path fill="#a5291b" d="M-22-10h41l5 10-5 10h-41z"/>
+  </Solid>
+  <Solid heading={heading} bottom={6} top={14}>
+    <path fill="#2a2726" d="M10-6h7q5 6 0 12h-7z"/>
+    <path fill="#14604f" d="M-21-9h15v3h19v12h-19v3h-15z"/>
+    <path class="brass" d="M0-6v12M9-6v12"/>
+  </Solid>
+  <Solid heading={heading} bottom={15} top={15}>
+    <path fill="#23917a" d="M-21-9h15v4h18v10h-18v4h-15z"/>
+    <path class="brass" d="M0-5v10M9-5v10"/>
+  </Solid>
+  <Solid heading={heading} bottom={16} top={21}>
+    <path class="cab" d="M-20-8h13v16h-13z"/>
+    <circle fill="#ecc04f" cx="3" r="3"/>
+    <circle fill="#2a2726" cx="14" r="3"/>
+  </Solid>
+  <Solid heading={heading} bottom={22} top={24}>
+    <path fill="#c9b78f" d="M-23-10h19v20h-19z"/>
+    <circle fill="#2a2726" cx="14" r="3.5"/>
+  </Solid>
+  <Solid heading={heading} bottom={25} top={25}>
+    <path fill="#fff6df" d="M-23-10h19v20h-19z"/>
+  </Solid>
+  <Solid heading={heading} bottom={27} top={28}><circle class="funnel" cx="14" r="4.2"/></Solid>
+  for puff in 0..3 {
+    <g class="steam" class.hard={is_working} style.animation-delay="{-800 * puff}ms">
+      <Solid heading={heading} bottom={33} top={33}><circle fill="#fff" cx="14" r="5"/></Solid>
+    </g>
+  }
+}
