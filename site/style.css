@@ -7,17 +7,42 @@
   --paper: #f6edd8;
   --ink: #3a2c1e;
   --faded-ink: #6f5c45;
+  --tint: #ece0c4;
+  --engine-green: #14604f;
+  --roof-red: #a63a25;
+  --gold: #c98a12;
 }
 
-body { background: var(--paper); color: var(--ink) }
+html, body, .page, dialog { background: var(--paper); color: var(--ink) }
+h1, h2, p, ol, ul { margin: 0 }
+h1, h2 { font-family: var(--font-heading) }
+
+/* The map is as wide as it can be while the controls below it stay in the window. */
+.page {
+  display: grid;
+  grid-template-columns: minmax(0, max(640px, (100dvh - 150px) * 1.5)) 290px;
+  gap: 10px 24px;
+  place-content: start center;
+  padding: 10px 20px;
+}
+
+.masthead { grid-column: 1 / -1; display: flex; flex-wrap: wrap; gap: 6px 24px; align-items: center; justify-content: space-between }
+.masthead h1 { font-size: 1.6rem; font-style: italic; color: var(--roof-red) }
+
+aside { display: grid; gap: 16px; align-content: start; font-size: 0.875rem }
+aside section { display: grid; gap: 7px; align-content: start }
+aside h2 { padding-bottom: 2px; border-bottom: 3px double #3a2c1e44; font-size: 1.1rem }
+
+@media (max-width: 1000px) {
+  .page { grid-template-columns: minmax(0, 1fr); padding-inline: 10px }
+  aside { grid-template-columns: repeat(auto-fit, minmax(260px, 1fr)) }
+}
 
 /* Each season gives the land its own colors. */
 .season-cool { --grass: #b2cb7c; --lush: #a9c573; --flowers: #fffbe8; --blossom: #68a050; --river-width: 60px }
 .season-dry { --grass: #cbcd85; --lush: #c2c77b; --flowers: #f3e07a; --blossom: #b0ab4a; --river-width: 55px }
 .season-hot { --grass: #dac888; --lush: #d2c27d; --flowers: #e2793f; --blossom: #e2532f; --river-width: 51px }
 .season-rainy { --grass: #92bf7e; --lush: #87b876; --flowers: #f4c4dc; --blossom: #57a565; --river-width: 69px }
-
-.valley { stroke-linecap: round; stroke-linejoin: round }
 
 @media (prefers-reduced-motion: reduce) {
   * { animation: none !important; transition: none !important }

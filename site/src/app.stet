@@ -1,14 +1,22 @@
-import ./map/geometry { map_height, map_width }
-import ./map/picture { Picture }
+import ./map/board { Board }
+import ./panels/shed { Shed }
 import ./rules/calendar { season_of }
-import ./rules/game { Game }
-
-var game = Game(:sweetwater)
+import ./session
 
 view Page() {
-  <main class="light season-{season_of(@game.day).name}">
-    <svg class="valley" viewBox="0 0 {map_width} {map_height}" role="img" aria-label="The valley">
-      <Picture game={@game}/>
-    </svg>
-  </main>
+  <div
+    class="page light season-{season_of(session.game.day).name}"
+    on.keydown.escape={board.call_off()}
+  >
+    <header class="masthead">
+      <h1>"The Portable Cane Railway"</h1>
+    </header>
+    <main>
+      <Board/>
+      <p role="status">{session.refusal?.message else ""}</p>
+    </main>
+    <aside>
+      <Shed railway={session.game.railway}/>
+    </aside>
+  </div>
 }

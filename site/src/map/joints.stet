@@ -9,7 +9,7 @@ import ./geometry { Curve, Point, middle_of, peg_of }
 pub type Shape = straight | curve | dead_end | hairpin
 
 // A pair of rails within one hexagon, which enter it along `piece`.
-pub data Run { piece: Piece, shape: Shape, curve: Curve }
+pub data Run { hex: Hex, piece: Piece, shape: Shape, curve: Curve }
 
 pub fn runs_at(track: Track, hex: Hex) -> List<Run> {
   exits = track.exits(hex)
@@ -18,13 +18,18 @@ pub fn runs_at(track: Track, hex: Hex) -> List<Run> {
     piece = Piece(from, hex)
     if not exits.any(to => is_gentle(from, hex, to)) {
       shape: Shape = if exits.size == 1 { :dead_end } else { :hairpin }
-      runs.push(Run { piece, shape, curve: Curve.straight(middle_of(piece), peg_of(hex)) })
+      runs.push(Run { hex, piece, shape, curve: Curve.straight(middle_of(piece), peg_of(hex)) })
     }
 
     for to in exits[i + 1..] {
       if not is_gentle(from, hex, to) { continue }
       shape: Shape = if is_in_line(from, hex, to) { :straight } else { :curve }
-      runs.push(Run { piece, shape, curve: Curve.across(peg_of(from), peg_of(hex), peg_of(to)) })
+      runs.push(Run {
+        hex,
+        piece,
+        shape,
+        curve: Curve.across(peg_of(from), peg_of(hex), peg_of(to)),
+      })
     }
   }
 

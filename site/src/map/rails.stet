@@ -1,6 +1,6 @@
 // The track on the ground, and the pegs that it runs between.
 import ../rules/game { Game }
-import ./geometry { Curve, peg_of }
+import ./geometry { Curve, Point, peg_of }
 import ./joints { all_runs }
 
 const half_gauge = 5.0
@@ -16,6 +16,7 @@ pub view Pegs(game: Game) {
 pub view Rails(game: Game) {
   live runs = all_runs(game.railway.track)
   live usable = game.usable_track()
+  live hairpins = Set.of(@runs.filter(run => run.shape == :hairpin).map(run => run.hex))
 
   for i, run in @runs key i {
     <path class="bed" class.cut-off={not @usable.has(run.piece)} d={run.curve.path()}/>
@@ -35,16 +36,16 @@ pub view Rails(game: Game) {
       d="{run.curve.shifted(half_gauge).path()} {run.curve.shifted(-half_gauge).path()}"
     />
     if run.shape == :dead_end { <BufferStop curve={run.curve}/> }
-    if run.shape == :hairpin { <Warning curve={run.curve}/> }
   }
+  for hex in @hairpins key hex { <Warning at={peg_of(hex)}/> }
 }
 
 view BufferStop(curve: Curve) {
   <path class="buffer" d="M{curve.shifted(8.0).to.pair()} L{curve.shifted(-8.0).to.pair()}"/>
 }
 
-view Warning(curve: Curve) {
-  <g class="too-sharp" transform={curve.to.translation()}>
+view Warning(at: Point) {
+  <g class="too-sharp" transform={at.translation()}>
     <circle r="10"/>
     <path d="M-3.5-3.5l7 7m0-7l-7 7"/>
   </g>

@@ -75,11 +75,11 @@ view Engine(heading: F64, is_working: Bool) {
     <circle fill="#2a2726" cx="14" r="3"/>
   </Solid>
   <Solid heading={heading} bottom={22} top={24}>
-    <path fill="#c9b78f" d="M-23-10h19v20h-19z"/>
+    <path fill="#b8791a" d="M-23-10h19v20h-19z"/>
     <circle fill="#2a2726" cx="14" r="3.5"/>
   </Solid>
   <Solid heading={heading} bottom={25} top={25}>
-    <path fill="#fff6df" d="M-23-10h19v20h-19z"/>
+    <path fill="#f4b93c" d="M-23-10h19v20h-19z"/>
   </Solid>
   <Solid heading={heading} bottom={27} top={28}><circle class="funnel" cx="14" r="4.2"/></Solid>
   for puff in 0..3 {

@@ -84,7 +84,7 @@ view Ford(at: Point) {
 pub view Landmarks(valley: Valley) {
   for hex in valley.hexes_where(ground => ground == :rocks) key hex { <Crag hex={hex}/> }
   for hex in valley.hexes_where(ground => ground == :trees) key hex { <Grove hex={hex}/> }
-  <Mill at={peg_of(valley.yard())}/>
+  <Mill at={peg_of(valley.yard()) - Point(0.0, 10.0)}/>
 }
 
 view Crag(hex: Hex) {
@@ -133,7 +133,7 @@ view Palm(at: Point) {
 
 view Mill(at: Point) {
   <g transform={at.translation()}>
-    <path class="shadow" d="M-70-30h140l10-14v-14h-150z"/>
+    <path class="shadow" d="M-72-26h146l-4-10h-140z"/>
     for puff in 0..3 {
       <circle class="smoke" style.animation-delay="{-2 * puff}s" cx="-58" cy="-130" r="8"/>
     }

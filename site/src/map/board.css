@@ -1,0 +1,23 @@
+.frame {
+  overflow-x: auto;
+  border-radius: 14px;
+  box-shadow: 0 0 0 1px #3a2c1e33, 0 6px 18px #3a2c1e26;
+}
+
+/* On a phone the map keeps a size that fingers can use, and scrolls sideways. */
+.valley {
+  display: block;
+  width: 100%;
+  min-width: 640px;
+  cursor: pointer;
+  user-select: none;
+  touch-action: manipulation;
+  stroke-linecap: round;
+  stroke-linejoin: round;
+}
+
+.ghost-piece path { fill: none; stroke: #fff; stroke-width: 2.2 }
+.to-lay rect { fill: #14604f99 }
+.to-lift rect { fill: #ffd75e55; stroke: #fff; stroke-width: 2 }
+.to-lift circle { fill: #ad650c }
+.refused rect { fill: #b3301f55; stroke: #fffa; stroke-width: 1.5; stroke-dasharray: 4 5 }

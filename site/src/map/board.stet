@@ -1,0 +1,89 @@
+// The map as something to click and drag on.
+import ../rules/orders { Outcome }
+import ../rules/track { Piece }
+import ../session
+import ./geometry { Point, map_height, map_width, middle_of, peg_of }
+import ./picture { Picture }
+import ./stroke { Stroke, place_near }
+
+var hover: Point? = none
+var stroke: Stroke? = none
+
+live marked: List<Piece> = marked_places()
+live outcomes = orders.preview(session.game, @marked)
+
+fn marked_places() -> List<Piece> {
+  (track, train) = (session.game.railway.track, session.game.railway.train)
+  if @stroke is some(stroke) { return stroke.places(track, train) }
+  if @hover is some(point) { [place_near(point, track, train)] } else { [] }
+}
+
+fn point_of(event: PointerEvent) -> Point { Point(event.x, event.y) * (map_width / event.width) }
+
+fn press(event: PointerEvent) {
+  if event.button == 0 and not event.ctrl { @stroke = Stroke(point_of(event)) }
+}
+
+fn follow(event: PointerEvent) {
+  if edit @stroke is some(stroke) {
+    stroke.move_to(point_of(event))
+  } else if not event.touch {
+    @hover = point_of(event)
+  }
+}
+
+// Nothing is laid or lifted until the pointer is let go, so a drag can be called off.
+fn release() {
+  if @stroke is not none { session.give_order(marked_places()) }
+  call_off()
+}
+
+pub fn call_off() {
+  @stroke = none
+  @hover = none
+}
+
+pub view Board() {
+  <div class="frame">
+    <svg
+      class="valley"
+      viewBox="0 0 {map_width} {map_height}"
+      role="application"
+      aria-label="The valley"
+      on.pointerdown={press(event)}
+      on.pointermove={follow(event)}
+      on.pointerup={release()}
+      on.pointercancel={call_off()}
+      on.pointerleave={@hover = none}
+    >
+      <g pointer-events="none">
+        <Picture game={session.game}/>
+        for outcome in @outcomes key outcome.piece { <Ghost outcome={outcome}/> }
+      </g>
+    </svg>
+  </div>
+}
+
+// Shows what will happen to a place when the pointer is let go.
+view Ghost(outcome: Outcome) {
+  piece = outcome.piece
+  heading = (peg_of(piece.east) - peg_of(piece.west)).degrees()
+
+  <g class="ghost-piece" transform="{middle_of(piece).translation()} rotate({heading})">
+    match outcome.effect {
+      :laid => <g class="to-lay">
+        <rect x="-46" y="-13" width="92" height="26" rx="13"/>
+        <path d="M-38-5h76M-38 5h76M-30-8v16M-15-8v16M0-8v16M15-8v16M30-8v16"/>
+      </g>
+      :lifted => <g class="to-lift">
+        <rect x="-46" y="-15" width="92" height="30" rx="15"/>
+        <circle r="12"/>
+        <path transform="rotate({-heading})" d="M0 6v-12m-5 5l5-5 5 5"/>
+      </g>
+      :refused(_) => <g class="refused">
+        <rect x="-46" y="-13" width="92" height="26" rx="13"/>
+        <path transform="rotate({-heading})" d="M-5-5l10 10m0-10l-10 10"/>
+      </g>
+    }
+  </g>
+}

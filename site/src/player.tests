@@ -1,0 +1,23 @@
+// Steps and questions that the page tests share.
+import test_tabs { BrowserTab, css }
+import ./map/geometry { Point, peg_of }
+import ./rules/hex { Hex }
+
+pub fn point_at(tab: BrowserTab, point: Point) { tab.point_at(css(".valley"), point.x, point.y) }
+
+pub fn click_between(tab: BrowserTab, one: Hex, other: Hex) {
+  point_at(tab, peg_of(one).toward(peg_of(other), 0.45))
+  tab.pointer_down()
+  tab.pointer_up()
+}
+
+// Presses on the first peg and moves through the rest, without letting go.
+pub fn drag_through(tab: BrowserTab, pegs: [Hex]) {
+  point_at(tab, peg_of(pegs[0]))
+  tab.pointer_down()
+  for peg in pegs[1..] { point_at(tab, peg_of(peg)) }
+}
+
+pub fn tally(tab: BrowserTab) -> Text { tab.texts(css(".tally > span")).join(", ") }
+
+pub fn allowances(tab: BrowserTab) -> Text { tab.texts(css(".allowance")).join(", ") }
