@@ -1,22 +1,25 @@
 import ./map/board { Board }
+import ./panels/controls { Controls }
 import ./panels/shed { Shed }
+import ./panels/year_strip { YearStrip }
 import ./rules/calendar { season_of }
 import ./session
 
 view Page() {
   <div
-    class="page light season-{season_of(session.game.day).name}"
+    class="page light season-{season_of(session.shown.day).name}"
     on.keydown.escape={board.call_off()}
   >
     <header class="masthead">
       <h1>"The Portable Cane Railway"</h1>
+      <YearStrip day={session.shown.day}/>
     </header>
     <main>
       <Board/>
-      <p role="status">{session.refusal?.message else ""}</p>
+      <Controls/>
     </main>
     <aside>
-      <Shed railway={session.game.railway}/>
+      <Shed railway={session.shown.railway}/>
     </aside>
   </div>
 }

@@ -21,3 +21,12 @@ pub fn drag_through(tab: BrowserTab, pegs: [Hex]) {
 pub fn tally(tab: BrowserTab) -> Text { tab.texts(css(".tally > span")).join(", ") }
 
 pub fn allowances(tab: BrowserTab) -> Text { tab.texts(css(".allowance")).join(", ") }
+
+pub fn status(tab: BrowserTab) -> Text { tab.texts(css(".advice")).join("") }
+
+pub fn run_days(tab: BrowserTab, days: Int) {
+  for _ in 0..days {
+    tab.click("Run the engine")
+    if tab.is_visible("Skip to morning") { tab.click("Skip to morning") }
+  }
+}

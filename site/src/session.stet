@@ -1,4 +1,5 @@
 // The game that's being played, and each thing that the player can do to it.
+import ./playback
 import ./rules/game { Game }
 import ./rules/orders
 import ./rules/refusal { Refusal }
@@ -9,6 +10,16 @@ pub var game = Game(:sweetwater)
 // Why the latest order wasn't carried out in full.
 pub var refusal: Refusal? = none
 
+// While a day is being shown, the page is a little behind the game.
+pub live shown: Game = playback.step?.before else @game
+
 pub fn give_order(places: [Piece]) {
+  if playback.is_playing { return }
   @refusal = orders.first_refusal(orders.carry_out(edit @game, places))
+}
+
+pub fn run_or_skip() {
+  if playback.is_playing { return playback.stop() }
+  @refusal = none
+  playback.play(@game.run_day())
 }

@@ -1,4 +1,5 @@
 // The map as something to click and drag on.
+import ../playback
 import ../rules/orders { Outcome }
 import ../rules/track { Piece }
 import ../session
@@ -13,6 +14,7 @@ live marked: List<Piece> = marked_places()
 live outcomes = orders.preview(session.game, @marked)
 
 fn marked_places() -> List<Piece> {
+  if playback.is_playing { return [] }
   (track, train) = (session.game.railway.track, session.game.railway.train)
   if @stroke is some(stroke) { return stroke.places(track, train) }
   if @hover is some(point) { [place_near(point, track, train)] } else { [] }
@@ -57,7 +59,7 @@ pub view Board() {
       on.pointerleave={@hover = none}
     >
       <g pointer-events="none">
-        <Picture game={session.game}/>
+        <Picture game={session.shown}/>
         for outcome in @outcomes key outcome.piece { <Ghost outcome={outcome}/> }
       </g>
     </svg>

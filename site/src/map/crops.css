@@ -19,6 +19,8 @@ text { font: 700 14px var(--font-sans); text-anchor: middle; fill: #fff }
 .countdown rect { fill: #33290fc4 }
 .countdown text { font-size: 12.5px; fill: #fdf0c4 }
 
+.beacon { fill: #fff3b055; stroke: #fff8d6; stroke-width: 2.5; animation: glow 0.9s ease-in-out infinite alternate }
+
 .load { --tag: #27753a; --cane: #ecd35f }
 .load.stale { --tag: #ad650c; --cane: #d6a955 }
 .load.sour { --tag: #b3301f; --cane: #a08463 }
@@ -30,3 +32,4 @@ text { font: 700 14px var(--font-sans); text-anchor: middle; fill: #fff }
 
 @keyframes sprout { from { opacity: 0.2; scale: 1 0.85 } }
 @keyframes drop { from { opacity: 0; translate: 0 -14px } }
+@keyframes glow { to { scale: 1.3; opacity: 0.6 } }

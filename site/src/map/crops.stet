@@ -57,6 +57,11 @@ pub view Countdown(hex: Hex, days: Int) {
   </g>
 }
 
+// Marks the peg that the track has to reach.
+pub view Beacon(hex: Hex) {
+  <g transform={peg_of(hex).translation()}><circle class="beacon" r="10"/></g>
+}
+
 pub view Stack(hex: Hex, sweetness: Int) {
   <g
     class="load"

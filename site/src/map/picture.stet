@@ -1,28 +1,42 @@
 // The whole valley, drawn from the back to the front.
+import ../playback
 import ../rules/game { Game }
-import ./crops { CanePlot, Countdown, Stack }
+import ./crops { Beacon, CanePlot, Countdown, Stack }
+import ./geometry { peg_of }
 import ./joints { Stretch }
 import ./rails { Pegs, Rails }
 import ./rolling_stock { RollingStock }
 import ./scenery { Landmarks, Lowland }
 
 pub view Picture(game: Game) {
-  <Lowland valley={game.valley}/>
-  for hex in game.valley.hexes_where(ground => ground is :field(_)) key hex {
+  live valley = game.valley
+
+  <Lowland valley={@valley}/>
+  for hex in @valley.hexes_where(ground => ground is :field(_)) key hex {
     <CanePlot hex={hex} plot={game.plots[hex]}/>
   }
   <Pegs game={game}/>
   <Rails game={game}/>
-  <Landmarks valley={game.valley}/>
-  <RollingStock
-    stretch={Stretch(game.railway.track, game.railway.train, game.railway.train, 0.0)}
-    loads={game.aboard.size}
-    is_working={false}
-  />
+  <Landmarks valley={@valley}/>
   for hex, plot in game.plots {
     if plot.stage() == :ripe { <Countdown hex={hex} days={plot.days_to_cut}/> }
   }
   for load in game.waiting key load {
+    if game.route_to(load.hex) is none { <Beacon hex={load.hex}/> }
     <Stack hex={load.hex} sweetness={load.sweetness(game.day)}/>
   }
+  <MovingTrain game={game}/>
+  if playback.step?.job is some(:unloading(sacks)) {
+    <g transform={peg_of(@valley.yard()).translation()}>
+      <text class="takings" y="-44">"+{sacks}"</text>
+    </g>
+  }
+}
+
+// This is a view of its own, so that nothing else is redrawn on each frame.
+view MovingTrain(game: Game) {
+  live next = playback.step?.after.railway.train else game.railway.train
+  live stretch = Stretch(game.railway.track, game.railway.train, @next, playback.progress)
+
+  <RollingStock stretch={@stretch} loads={game.aboard.size} is_working={playback.is_playing}/>
 }

@@ -1,0 +1,54 @@
+// What the page says under the map.
+import ../rules/game { Game, Job }
+
+pub fn commentary(job: Job) -> Text {
+  match job {
+    :fetching(load) => "Fetching {load.grower.title}'s cane from day {load.cut_on}."
+    :loading(load) => "Loading {load.grower.title}'s cane from day {load.cut_on}."
+    :going_home => "Steaming home to the mill."
+    :unloading(sacks) => "The mill makes {sacks.with_noun("sack", "sacks")} of sugar."
+    :resting => "The engine is resting."
+  }
+}
+
+pub fn advice(game: Game) -> Text {
+  if game.is_over() { return "The year is over, and the engine has earned a rest." }
+  if game.route_to(game.valley.yard()) is none {
+    return "The train is cut off from the mill. Close the gap so that it can get home."
+  }
+
+  stranded = game.waiting.count(load => game.route_to(load.hex) is none)
+  if game.day == 1 and stranded == game.waiting.size {
+    return "Cane has been cut! Click the glowing pegs to lay track to it, then run the engine."
+  }
+
+  var sentences: List<Text> = [forecast(game)]
+  if stranded > 0 {
+    sentences.push("{stranded.with_noun("load is", "loads are")} out of reach.")
+  }
+
+  if game.usable_track().size < game.railway.track.laid.size {
+    sentences.push("Gray track is beyond a gap or too sharp a turn.")
+  }
+
+  if game.railway.track.in_shed < 5 {
+    sentences.push("The shed is running low, so click old track to lift it.")
+  }
+
+  sentences.join(" ")
+}
+
+fn forecast(game: Game) -> Text {
+  var tomorrow = copy game
+  steps = tomorrow.run_day()
+  sacks = tomorrow.sacks() - game.sacks()
+  if sacks > 0 {
+    return "Today's run will make {sacks.with_noun("sack", "sacks")}."
+  }
+
+  if steps.is_empty() {
+    "The engine has nothing to fetch."
+  } else {
+    "Today's run won't make any sugar yet."
+  }
+}
