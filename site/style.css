@@ -32,6 +32,13 @@ h1, h2 { font-family: var(--font-heading) }
 aside { display: grid; gap: 16px; align-content: start; font-size: 0.875rem }
 aside section { display: grid; gap: 7px; align-content: start }
 aside h2 { padding-bottom: 2px; border-bottom: 3px double #3a2c1e44; font-size: 1.1rem }
+.aside-note { color: var(--faded-ink) }
+
+.ledger { display: grid; gap: 4px; padding: 0; list-style: none }
+.ledger:empty { display: none }
+.ledger li { display: flex; gap: 8px; align-items: center; margin: 0 }
+.ledger em { margin-left: auto; white-space: nowrap; color: var(--engine-green) }
+.ledger em.trouble { color: var(--roof-red) }
 
 @media (max-width: 1000px) {
   .page { grid-template-columns: minmax(0, 1fr); padding-inline: 10px }

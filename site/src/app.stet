@@ -1,6 +1,8 @@
+import widgets/toasts
 import ./map/board { Board }
 import ./panels/controls { Controls }
 import ./panels/shed { Shed }
+import ./panels/villages { Villages }
 import ./panels/year_strip { YearStrip }
 import ./rules/calendar { season_of }
 import ./session
@@ -20,6 +22,8 @@ view Page() {
     </main>
     <aside>
       <Shed railway={session.shown.railway}/>
+      <Villages game={session.shown}/>
     </aside>
+    <toasts.ToastList/>
   </div>
 }

@@ -1,9 +1,11 @@
 // The game that's being played, and each thing that the player can do to it.
+import widgets/toasts
 import ./playback
 import ./rules/game { Game }
 import ./rules/orders
 import ./rules/refusal { Refusal }
 import ./rules/track { Piece }
+import ./rules/village
 
 pub var game = Game(:sweetwater)
 
@@ -21,5 +23,12 @@ pub fn give_order(places: [Piece]) {
 pub fn run_or_skip() {
   if playback.is_playing { return playback.stop() }
   @refusal = none
+  villages_before = @game.villages.size
   playback.play(@game.run_day())
+  for i in villages_before..@game.villages.size {
+    toasts.show(
+      "Settlers are building {village.name(i)}. They'd like their track to stay forever.",
+      duration: 9s,
+    )
+  }
 }

@@ -1,12 +1,14 @@
 // The whole valley, drawn from the back to the front.
 import ../playback
 import ../rules/game { Game }
+import ../rules/village
 import ./crops { Beacon, CanePlot, Countdown, Stack }
 import ./geometry { peg_of }
 import ./joints { Stretch }
 import ./rails { Pegs, Rails }
 import ./rolling_stock { RollingStock }
 import ./scenery { Landmarks, Lowland }
+import ./settlements { Nameboard, Settlement, Tent }
 
 pub view Picture(game: Game) {
   live valley = game.valley
@@ -18,6 +20,11 @@ pub view Picture(game: Game) {
   <Pegs game={game}/>
   <Rails game={game}/>
   <Landmarks valley={@valley}/>
+  for piece in game.campsites() key piece { <Tent piece={piece}/> }
+  for place in game.villages key place.platform { <Settlement valley={@valley} village={place}/> }
+  for i, place in game.villages key i {
+    <Nameboard name={village.name(i)} village={place} service={game.service_at(place)}/>
+  }
   for hex, plot in game.plots {
     if plot.stage() == :ripe { <Countdown hex={hex} days={plot.days_to_cut}/> }
   }

@@ -157,6 +157,16 @@ pub fn Game.families_served(self) -> Int {
   @villages.filter(village => @service_at(village) == :served).sum(village => village.families)
 }
 
+// Where villages will be founded in the next two days, if the track stays as it is.
+pub fn Game.campsites(self) -> List<Piece> {
+  var foreseen = copy @villages
+  for days_ahead in 1..=2 {
+    settle(edit foreseen, @railway.track, Day.of(@day + days_ahead) else break, @valley.yard())
+  }
+
+  foreseen[@villages.size..].map(village => village.platform)
+}
+
 // One step of the engine's day, with the game as it stood on either side of it.
 pub data Step { before: Game, job: Job, after: Game }
 
