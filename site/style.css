@@ -51,6 +51,11 @@ aside h2 { padding-bottom: 2px; border-bottom: 3px double #3a2c1e44; font-size: 
 .season-hot { --grass: #dac888; --lush: #d2c27d; --flowers: #e2793f; --blossom: #e2532f; --river-width: 51px }
 .season-rainy { --grass: #92bf7e; --lush: #87b876; --flowers: #f4c4dc; --blossom: #57a565; --river-width: 69px }
 
+/* Cut cane has the same colors on the map and in the queue. */
+.fresh { --tag: #27753a; --cane: #ecd35f }
+.stale { --tag: #ad650c; --cane: #d6a955 }
+.sour { --tag: #b3301f; --cane: #a08463 }
+
 @media (prefers-reduced-motion: reduce) {
   * { animation: none !important; transition: none !important }
 }

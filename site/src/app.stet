@@ -1,6 +1,8 @@
 import widgets/toasts
 import ./map/board { Board }
 import ./panels/controls { Controls }
+import ./panels/progress { Progress }
+import ./panels/queue { Queue }
 import ./panels/shed { Shed }
 import ./panels/villages { Villages }
 import ./panels/year_strip { YearStrip }
@@ -22,6 +24,8 @@ view Page() {
     </main>
     <aside>
       <Shed railway={session.shown.railway}/>
+      <section><h2>"By the year's end"</h2><Progress game={session.shown}/></section>
+      <Queue game={session.shown}/>
       <Villages game={session.shown}/>
     </aside>
     <toasts.ToastList/>

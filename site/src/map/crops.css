@@ -16,14 +16,12 @@ path { fill: none }
 .plants { animation: sprout 0.8s ease-out }
 
 text { font: 700 14px var(--font-sans); text-anchor: middle; fill: #fff }
+.signpost { font: 700 13px var(--font-heading); fill: #fff6df; stroke: #5d3f22; stroke-width: 4; paint-order: stroke }
 .countdown rect { fill: #33290fc4 }
 .countdown text { font-size: 12.5px; fill: #fdf0c4 }
 
 .beacon { fill: #fff3b055; stroke: #fff8d6; stroke-width: 2.5; animation: glow 0.9s ease-in-out infinite alternate }
 
-.load { --tag: #27753a; --cane: #ecd35f }
-.load.stale { --tag: #ad650c; --cane: #d6a955 }
-.load.sour { --tag: #b3301f; --cane: #a08463 }
 .bundle { animation: drop 0.5s ease-out }
 .canes-edge { stroke: #5c3b1c; stroke-width: 7 }
 .canes { stroke: var(--cane); stroke-width: 3.8 }

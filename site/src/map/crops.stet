@@ -1,5 +1,5 @@
 // The cane in the fields, and the loads that wait there.
-import ../rules/cane { Plot, Stage }
+import ../rules/cane { Plot, Stage, freshness }
 import ../rules/hex { Hex }
 import ./geometry { Point, hex_radius, outline, peg_of }
 
@@ -49,6 +49,11 @@ view Plants(stage: Stage) {
   </g>
 }
 
+// A grower's name, at the foot of one of their plots.
+pub view Signpost(hex: Hex, name: Str) {
+  <text class="signpost" transform={peg_of(hex).translation()} y="51">{name}</text>
+}
+
 // Says how soon a ripe plot will be cut.
 pub view Countdown(hex: Hex, days: Int) {
   <g class="countdown" transform={peg_of(hex).translation()}>
@@ -63,12 +68,7 @@ pub view Beacon(hex: Hex) {
 }
 
 pub view Stack(hex: Hex, sweetness: Int) {
-  <g
-    class="load"
-    class.stale={sweetness <= 7}
-    class.sour={sweetness <= 3}
-    transform={peg_of(hex).translation()}
-  >
+  <g class="load {freshness(sweetness).name}" transform={peg_of(hex).translation()}>
     <g class="bundle">
       <ellipse cx="-6" cy="-15" rx="23" ry="5" fill="#0003"/>
       <path class="canes-edge" d="M-27-18h38M-25-23h37M-24-28h33M-20-33h26"/>

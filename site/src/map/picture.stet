@@ -1,8 +1,9 @@
 // The whole valley, drawn from the back to the front.
 import ../playback
 import ../rules/game { Game }
+import ../rules/valley { Grower }
 import ../rules/village
-import ./crops { Beacon, CanePlot, Countdown, Stack }
+import ./crops { Beacon, CanePlot, Countdown, Signpost, Stack }
 import ./geometry { peg_of }
 import ./joints { Stretch }
 import ./rails { Pegs, Rails }
@@ -16,6 +17,9 @@ pub view Picture(game: Game) {
   <Lowland valley={@valley}/>
   for hex in @valley.hexes_where(ground => ground is :field(_)) key hex {
     <CanePlot hex={hex} plot={game.plots[hex]}/>
+  }
+  for grower in Grower.all {
+    if @valley.field_of(grower).last() is some(hex) { <Signpost hex={hex} name={grower.title}/> }
   }
   <Pegs game={game}/>
   <Rails game={game}/>

@@ -39,6 +39,12 @@ pub fn Load.sweetness(self, today: Day) -> Int {
   (fresh_sweetness - (today - @cut_on)).clamp(0, fresh_sweetness)
 }
 
+pub type Freshness = fresh | stale | sour
+
+pub fn freshness(sweetness: Int) -> Freshness {
+  if sweetness > 7 { :fresh } else if sweetness > 3 { :stale } else { :sour }
+}
+
 // Each night costs a load one point, until it has none. So waiting never pays.
 pub proof fn waiting_costs_sweetness(load: Load, today: Day, later: Day) {
   require load.cut_on <= today <= later

@@ -2,10 +2,10 @@
 import ./game { Game }
 import ./valley { Valley }
 
-pub table Goal | title: Str               | unit: Str {
-  quota        | "Fill the quota"         | "sacks"
-  bumper_crop  | "Bring in a bumper crop" | "sacks"
-  homes        | "Keep homes on the line" | "families"
+pub table Goal | title: Str          | unit: Str {
+  quota        | "The mill's quota"  | "sacks"
+  bumper_crop  | "A bumper crop"     | "sacks"
+  homes        | "Homes on the line" | "families"
 }
 
 pub table target(goal: Goal, valley: Valley) -> Int {

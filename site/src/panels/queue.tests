@@ -1,0 +1,28 @@
+import test_tabs { css, open_tab }
+import ../player { click_between, run_days }
+import ../rules/hex { Hex }
+
+with test_tabs
+
+test "the queue says what each load is worth and whether the engine can reach it" {
+  tab = open_tab("/")
+  run_days(tab, 1)
+  click_between(tab, Hex(8, 4), Hex(10, 4))
+  click_between(tab, Hex(10, 4), Hex(11, 3))
+  click_between(tab, Hex(10, 4), Hex(12, 4))
+  expect tab.texts(css(".queue li"))
+    == ["9 Amara, 2 loads in reach", "10 Amara, 2 loads 1 out of reach"]
+
+  run_days(tab, 1)
+  expect tab.texts(css(".queue li"))
+    == ["9 Amara, 1 load 1 out of reach", "10 Baptiste, 2 loads 2 out of reach"]
+  expect tab.texts(css(".figure")) == ["28 / 300 sacks", "28 / 450 sacks", "0 / 14 families"]
+}
+
+test "a long queue shows the oldest, and counts the rest" {
+  tab = open_tab("/")
+  run_days(tab, 8)
+  expect tab.texts(css(".sweetness")) == ["2", "3", "4", "5", "6"]
+  expect tab.is_visible("and 8 more loads")
+  expect tab.texts(css(".figure")).last() == "2 / 14 families"
+}
