@@ -1,7 +1,16 @@
 // Steps and questions that the page tests share.
-import test_tabs { BrowserTab, css }
+import json
+import test_tabs { BrowserTab, css, open_blank_tab }
+import ./rules/game { Game }
 import ./map/geometry { Point, peg_of }
 import ./rules/hex { Hex }
+
+pub fn open_game(game: Game) -> BrowserTab {
+  tab = open_blank_tab()
+  tab.store(:local, "game", json.encode(game))
+  tab.visit("/")
+  tab
+}
 
 pub fn point_at(tab: BrowserTab, point: Point) { tab.point_at(css(".valley"), point.x, point.y) }
 

@@ -1,4 +1,6 @@
 // The game that's being played, and each thing that the player can do to it.
+import storage
+import extra/undo
 import widgets/toasts
 import ./playback
 import ./rules/game { Game }
@@ -7,28 +9,58 @@ import ./rules/refusal { Refusal }
 import ./rules/track { Piece }
 import ./rules/village
 
-pub var game = Game(:sweetwater)
+live saved = storage.slot("game", Game(:sweetwater), on.outside_change: forget_the_past())
+var history = undo.History<Game>.new()
 
 // Why the latest order wasn't carried out in full.
 pub var refusal: Refusal? = none
+
+pub live game: Game = @saved.value
+pub live can_undo = @history.can_undo()
 
 // While a day is being shown, the page is a little behind the game.
 pub live shown: Game = playback.step?.before else @game
 
 pub fn give_order(places: [Piece]) {
   if playback.is_playing { return }
-  @refusal = orders.first_refusal(orders.carry_out(edit @game, places))
+  var next = copy @game
+  @refusal = orders.first_refusal(orders.carry_out(edit next, places))
+  advance_to(next)
 }
 
 pub fn run_or_skip() {
   if playback.is_playing { return playback.stop() }
+  var next = copy @game
+  playback.play(next.run_day())
+  for i in @game.villages.size..next.villages.size { announce_village(village.name(i)) }
   @refusal = none
-  villages_before = @game.villages.size
-  playback.play(@game.run_day())
-  for i in villages_before..@game.villages.size {
-    toasts.show(
-      "Settlers are building {village.name(i)}. They'd like their track to stay forever.",
-      duration: 9s,
-    )
-  }
+  advance_to(next)
+}
+
+pub fn take_back() {
+  var earlier = copy @game
+  if not @history.undo(edit earlier) { return }
+  playback.stop()
+  @refusal = none
+  @saved.set(earlier)
+}
+
+fn advance_to(next: Game) {
+  if next == @game { return }
+  @history.record(@game)
+  @saved.set(next)
+}
+
+fn announce_village(name: Str) {
+  toasts.show(
+    "Settlers are building {name}. They'd like their track to stay forever.",
+    duration: 9s,
+  )
+}
+
+// Another game has taken this one's place, and Undo mustn't write over it.
+fn forget_the_past() {
+  playback.stop()
+  @refusal = none
+  @history.clear()
 }

@@ -15,6 +15,9 @@ pub view Controls() {
         {advice(session.game)}
       }
     </p>
+    <button disabled={not session.can_undo} on.click={session.take_back()}>
+      <Icon name={icons.undo_2}/>"Undo"
+    </button>
     <button
       class="primary run"
       disabled={session.game.is_over() and not playback.is_playing}

@@ -1,4 +1,5 @@
 // A year in one valley: what the player may do in a turn, and what happens afterward.
+import json { Json }
 import ./calendar { Day, days_in_year }
 import ./cane { Load, Plot }
 import ./dispatch { Errand, choose_errand, is_out_of_reach }
@@ -33,6 +34,8 @@ pub type Game {
   pub readonly villages: List<Village> = [],
 }
   claim @aboard.size <= wagons
+
+pub Game is Json
 
 pub fn Game.new(valley: Valley) -> Game {
   railway = Railway(valley.yard())

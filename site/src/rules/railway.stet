@@ -1,4 +1,5 @@
 // The track together with the train that stands on it, and the gang that moves it.
+import json { Json }
 import ./calendar { Day }
 import ./hex { Hex }
 import ./refusal { Refusal }
@@ -17,6 +18,8 @@ pub type Railway {
 }
   // The train is never left standing on bare ground.
   claim @train.is_on(@track)
+
+pub Railway is Json
 
 // Three pieces run east from the mill's yard, with the train on the first two.
 pub fn Railway.new(yard: Hex) -> Railway {

@@ -1,4 +1,5 @@
 // The cooperative's stock of track. Each piece is either on the ground or in the shed.
+import json { Json }
 import ./calendar { Day }
 import ./hex { Hex }
 
@@ -30,6 +31,8 @@ pub fn Piece.distance_to(self, other: Piece) -> Int {
 // `laid` has the day on which each piece was put down.
 pub type Track { pub readonly laid: Map<Piece, Day>, pub readonly in_shed: Size }
   claim @laid.size + @in_shed == 30
+
+pub Track is Json
 
 pub fn Track.new() -> Track { Track { laid: Map(), in_shed: pieces_owned } }
 

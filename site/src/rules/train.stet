@@ -1,4 +1,5 @@
 // Where the train stands, and the moves that it can make.
+import json { Json }
 import ./hex { Hex, is_gentle }
 import ./track { Piece, Track }
 
@@ -6,6 +7,8 @@ import ./track { Piece, Track }
 // wagons trail back to the tail. It can never be bent through an impossible angle.
 pub type Train { pub readonly head: Hex, pub readonly middle: Hex, pub readonly tail: Hex }
   claim is_gentle(@head, @middle, @tail)
+
+pub Train is Json
 
 pub fn Train.new(head: Hex, middle: Hex, tail: Hex) -> Train {
   proved require is_gentle(head, middle, tail)

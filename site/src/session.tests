@@ -1,0 +1,70 @@
+import json
+import test_tabs { css, open_blank_tab, open_tab, wait }
+import ./player { allowances, click_between, drag_through, open_game, run_days, tally }
+import ./rules/foreman
+import ./rules/hex { Hex }
+
+with test_tabs
+
+test "Undo takes back a whole drag, and doesn't count an order that was refused" {
+  tab = open_tab("/")
+  drag_through(tab, [Hex(8, 4), Hex(10, 4), Hex(11, 3)])
+  tab.pointer_up()
+  click_between(tab, Hex(2, 4), Hex(4, 4))
+  tab.click("Undo")
+  expect tally(tab) == "27 in the shed, 3 on the ground" and tab.is_disabled("Undo")
+}
+
+test "Undo takes back a day, even while it's being shown" {
+  tab = open_tab("/")
+  click_between(tab, Hex(8, 4), Hex(10, 4))
+  tab.click("Run the engine")
+  wait(600ms)
+  tab.click("Undo")
+  wait(5s)
+  expect tab.texts(css(".date b")) == ["Day 1"] and tab.texts(css(".figure b"))[0] == "0"
+  expect allowances(tab) == "4 to lay today, 5 to lift today"
+}
+
+test "a reload keeps the game, and what the gang has done today" {
+  tab = open_tab("/")
+  run_days(tab, 2)
+  click_between(tab, Hex(8, 4), Hex(10, 4))
+  click_between(tab, Hex(6, 4), Hex(8, 4))
+  tab.reload()
+  expect tab.texts(css(".date b")) == ["Day 3"]
+  expect allowances(tab) == "4 to lay today, 4 to lift today"
+}
+
+test "two tabs share one game, and neither can undo the other's turn" {
+  (first, second) = (open_tab("/"), open_tab("/"))
+  run_days(first, 1)
+  run_days(second, 1)
+  expect first.texts(css(".date b")) == ["Day 3"] and first.is_disabled("Undo")
+  expect not second.is_disabled("Undo")
+}
+
+test "a game from the middle of the year reads back as it was saved" {
+  var played = Game(:heron_lake)
+  foreman.play_days(edit played, 20)
+  foreman.move_track(edit played)
+  expect json.decode<Game>(json.encode(played)) == played
+  expect open_game(played).texts(css(".date b")) == ["Day 21"]
+}
+
+test "a saved game with an extra piece in the shed isn't accepted" {
+  honest = json.encode(Game(:sweetwater))
+  forged = honest.replace(`"in_shed":27`, `"in_shed":28`)
+  expect forged != honest
+  tab = open_blank_tab()
+  tab.store(:local, "game", forged)
+  tab.visit("/")
+  expect tally(tab) == "27 in the shed, 3 on the ground"
+}
+
+test "the game goes on when it can't be saved" {
+  tab = open_tab("/")
+  tab.set_storage_full(true)
+  run_days(tab, 2)
+  expect tab.texts(css(".date b")) == ["Day 3"]
+}
