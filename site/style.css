@@ -14,6 +14,8 @@
 }
 
 html, body, .page, dialog { background: var(--paper); color: var(--ink) }
+button:not(.primary, .ghost, .plain) { background: var(--tint); color: var(--ink) }
+button:not(.primary, .plain):enabled:hover { background: #e2d2ac }
 h1, h2, p, ol, ul { margin: 0 }
 h1, h2 { font-family: var(--font-heading) }
 

@@ -18,16 +18,16 @@ pub view Picture(game: Game) {
   for hex in @valley.hexes_where(ground => ground is :field(_)) key hex {
     <CanePlot hex={hex} plot={game.plots[hex]}/>
   }
-  for grower in Grower.all {
-    if @valley.field_of(grower).last() is some(hex) { <Signpost hex={hex} name={grower.title}/> }
-  }
   <Pegs game={game}/>
   <Rails game={game}/>
   <Landmarks valley={@valley}/>
   for piece in game.campsites() key piece { <Tent piece={piece}/> }
   for place in game.villages key place.platform { <Settlement valley={@valley} village={place}/> }
+  for grower in Grower.all {
+    if @valley.field_of(grower).last() is some(hex) { <Signpost hex={hex} name={grower.title}/> }
+  }
   for i, place in game.villages key i {
-    <Nameboard name={village.name(i)} village={place} service={game.service_at(place)}/>
+    <Nameboard game={game} name={village.name(i)} village={place}/>
   }
   for hex, plot in game.plots {
     if plot.stage() == :ripe { <Countdown hex={hex} days={plot.days_to_cut}/> }

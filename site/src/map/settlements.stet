@@ -1,8 +1,15 @@
 // Platforms, cottages, and the tents of people who are waiting to build them.
+import ../rules/game { Game }
 import ../rules/track { Piece }
 import ../rules/valley { Valley }
 import ../rules/village { Service, Village }
-import ./geometry { Point, corners, hex_radius, map_width, middle_of, peg_of }
+import ./geometry { Point, corners, hex_radius, map_height, map_width, middle_of, peg_of }
+
+// Where a village's name may go, measured from its platform, with the best places first.
+const name_offsets: List<Point> = [
+  Point(0.0, -56.0), Point(0.0, 50.0), Point(0.0, -78.0), Point(0.0, 76.0), Point(-95.0, -26.0),
+  Point(95.0, -26.0), Point(-95.0, 28.0), Point(95.0, 28.0), Point(-125.0, 0.0), Point(125.0, 0.0),
+]
 
 // The direction from a piece to its platform, which is on the far side so that it hides no train.
 fn platform_side(piece: Piece) -> Point { (peg_of(piece.west) - peg_of(piece.east)).normal() }
@@ -69,17 +76,35 @@ view Cottage(at: Point, number: Int, is_lived_in: Bool) {
   </g>
 }
 
-pub view Nameboard(name: Str, village: Village, service: Service) {
-  middle = middle_of(village.platform)
+// The spot near a platform where its name hides the least.
+fn clear_spot(game: Game, platform: Piece) -> Point {
+  var clutter = game.valley.hexes_where(ground => ground is :mill | :field(_)).map(peg_of)
+  for village in game.villages {
+    clutter.extend(building_sites(game.valley, village.platform)[..village.cottages])
+  }
 
-  <g
-    class="nameboard"
-    transform={Point(middle.x.clamp(90.0, map_width - 90.0), middle.y).translation()}
-  >
-    <text class="village-name" y="-54">{name}</text>
-    if service != :served and village.families > 0 {
-      <text class="plea" y="58">
-        if service == :lifted { "Put our track back!" } else { "Where's our train?" }
+  for piece, _ in game.railway.track.laid {
+    clutter.extend([peg_of(piece.west), middle_of(piece), peg_of(piece.east)])
+  }
+
+  spots = name_offsets.map(offset => {
+    spot = middle_of(platform) + offset
+    Point(spot.x.clamp(80.0, map_width - 80.0), spot.y.clamp(16.0, map_height - 30.0))
+  })
+
+  spots.sorted_by(spot => clutter.count(thing => is_behind_name(thing - spot)))[0]
+}
+
+fn is_behind_name(offset: Point) -> Bool { offset.x.abs() < 68.0 and offset.y.abs() < 24.0 }
+
+pub view Nameboard(game: Game, name: Str, village: Village) {
+  live service = game.service_at(village)
+
+  <g transform={clear_spot(game, village.platform).translation()}>
+    <text class="village-name" y="3">{name}</text>
+    if @service != :served and village.families > 0 {
+      <text class="plea" y="20">
+        if @service == :lifted { "Put our track back!" } else { "Where's our train?" }
       </text>
     }
   </g>
