@@ -1,4 +1,8 @@
+// The page: the map in the middle, the cooperative's books beside it, and its dialogs.
+import icons { Icon }
 import widgets/toasts
+import ./dialogs/report { Report }
+import ./dialogs/valleys { Valleys }
 import ./map/board { Board }
 import ./panels/controls { Controls }
 import ./panels/progress { Progress }
@@ -9,6 +13,16 @@ import ./panels/year_strip { YearStrip }
 import ./rules/calendar { season_of }
 import ./session
 
+type Dialog = report | valleys
+
+var dialog: Dialog? = none
+
+task present_report {
+  run while session.shown.is_over()
+
+  @dialog = :report
+}
+
 view Page() {
   <div
     class="page light season-{season_of(session.shown.day).name}"
@@ -17,10 +31,15 @@ view Page() {
     <header class="masthead">
       <h1>"The Portable Cane Railway"</h1>
       <YearStrip day={session.shown.day}/>
+      <div class="row">
+        <button class="ghost" on.click={@dialog = :valleys}>
+          <Icon name={icons.map}/>"New game"
+        </button>
+      </div>
     </header>
     <main>
       <Board/>
-      <Controls/>
+      <Controls on.read_report={@dialog = :report}/>
     </main>
     <aside>
       <Shed railway={session.shown.railway}/>
@@ -28,6 +47,23 @@ view Page() {
       <Queue game={session.shown}/>
       <Villages game={session.shown}/>
     </aside>
+    if @dialog is some(dialog) { <OpenDialog which={dialog}/> }
     <toasts.ToastList/>
   </div>
+}
+
+view OpenDialog(which: Dialog) {
+  match which {
+    // Another tab may have started a new year since the report was opened.
+    :report => if session.game.is_over() {
+      <Report game={session.game} on.close={@dialog = none} on.play_again={@dialog = :valleys}/>
+    }
+    :valleys => <Valleys
+      on.close={@dialog = none}
+      on.choose={
+        session.start_year(value)
+        @dialog = none
+      }
+    />
+  }
 }

@@ -7,6 +7,7 @@ import ./rules/game { Game }
 import ./rules/orders
 import ./rules/refusal { Refusal }
 import ./rules/track { Piece }
+import ./rules/valley { Valley }
 import ./rules/village
 
 live saved = storage.slot("game", Game(:sweetwater), on.outside_change: forget_the_past())
@@ -40,9 +41,19 @@ pub fn run_or_skip() {
 pub fn take_back() {
   var earlier = copy @game
   if not @history.undo(edit earlier) { return }
+  clear_display()
+  @saved.set(earlier)
+}
+
+pub fn start_year(valley: Valley) {
+  clear_display()
+  advance_to(Game(valley))
+}
+
+// Clears what was being shown about a game that has just been replaced.
+fn clear_display() {
   playback.stop()
   @refusal = none
-  @saved.set(earlier)
 }
 
 fn advance_to(next: Game) {
@@ -60,7 +71,6 @@ fn announce_village(name: Str) {
 
 // Another game has taken this one's place, and Undo mustn't write over it.
 fn forget_the_past() {
-  playback.stop()
-  @refusal = none
+  clear_display()
   @history.clear()
 }

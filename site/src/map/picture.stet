@@ -14,10 +14,7 @@ import ./settlements { Nameboard, Settlement, Tent }
 pub view Picture(game: Game) {
   live valley = game.valley
 
-  <Lowland valley={@valley}/>
-  for hex in @valley.hexes_where(ground => ground is :field(_)) key hex {
-    <CanePlot hex={hex} plot={game.plots[hex]}/>
-  }
+  <Farmland game={game}/>
   <Pegs game={game}/>
   <Rails game={game}/>
   <Landmarks valley={@valley}/>
@@ -41,6 +38,15 @@ pub view Picture(game: Game) {
     <g transform={peg_of(@valley.yard()).translation()}>
       <text class="takings" y="-44">"+{sacks}"</text>
     </g>
+  }
+}
+
+pub view Farmland(game: Game) {
+  live valley = game.valley
+
+  <Lowland valley={@valley}/>
+  for hex in @valley.hexes_where(ground => ground is :field(_)) key hex {
+    <CanePlot hex={hex} plot={game.plots[hex]}/>
   }
 }
 

@@ -4,7 +4,7 @@ import ../playback
 import ../session
 import ./advice { advice, commentary }
 
-pub view Controls() {
+pub view Controls(on.read_report) {
   <div class="controls">
     <p class="advice" role="status" class.problem={session.refusal is not none}>
       if playback.step is some(step) {
@@ -18,16 +18,16 @@ pub view Controls() {
     <button disabled={not session.can_undo} on.click={session.take_back()}>
       <Icon name={icons.undo_2}/>"Undo"
     </button>
-    <button
-      class="primary run"
-      disabled={session.game.is_over() and not playback.is_playing}
-      on.click={session.run_or_skip()}
-    >
-      if playback.is_playing {
-        <Icon name={icons.fast_forward}/>"Skip to morning"
-      } else {
-        <Icon name={icons.play}/>"Run the engine"
-      }
-    </button>
+    if session.shown.is_over() {
+      <button class="primary run" on.click={on.read_report()}>"Read the report"</button>
+    } else {
+      <button class="primary run" on.click={session.run_or_skip()}>
+        if playback.is_playing {
+          <Icon name={icons.fast_forward}/>"Skip to morning"
+        } else {
+          <Icon name={icons.play}/>"Run the engine"
+        }
+      </button>
+    }
   </div>
 }

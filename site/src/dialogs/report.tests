@@ -1,0 +1,51 @@
+import test_tabs { css, open_tab, wait }
+import ../player { open_game, run_days }
+import ../rules/foreman
+import ../rules/hex { Hex }
+import ../rules/track { Piece }
+
+with test_tabs
+
+test "the report accounts for every load" {
+  var game = Game(:sweetwater)
+  game.lay(Piece(Hex(8, 4), Hex(10, 4)))
+  for _ in 0..31 { game.run_day() }
+  tab = open_game(game)
+  run_days(tab, 1)
+  expect tab.is_visible("A bitter year") and tab.texts(css(".stars")) == ["☆☆☆"]
+
+  // One of Amara's plots is cut once and then lies under track. The other three are cut three
+  // times, and the last of those is too recent to have soured. Hana's are cut twice.
+  cells = tab.texts(css("tbody td, tbody th"))
+  expect cells[..5] == ["Amara", "1", "6", "3", "10"]
+  expect cells[35..] == ["Hana", "0", "4", "4", "0"]
+}
+
+test "the report waits for the last run, can be opened again, and leads to a new game" {
+  var game = Game(:sweetwater)
+  foreman.play_days(edit game, 31)
+  foreman.move_track(edit game)
+  tab = open_game(game)
+  tab.click("Run the engine")
+  expect tab.count(css(".stars")) == 0
+  wait(8s)
+  expect tab.texts(css(".stars")) == ["★★★"] and tab.count(css("dialog .goal.met")) == 3
+
+  tab.click("Look at the valley")
+  expect tab.count(css(".stars")) == 0 and not tab.is_visible("Run the engine")
+  tab.click("Read the report")
+  tab.click("Play again")
+  tab.click("Heron Lake")
+  expect tab.texts(css(".figure")) == ["0 / 240 sacks", "0 / 360 sacks", "0 / 24 families"]
+  expect tab.texts(css(".date b")) == ["Day 1"]
+}
+
+test "a new game that was begun by mistake can be undone" {
+  tab = open_tab("/")
+  run_days(tab, 9)
+  tab.click("New game")
+  tab.click("Dragon's Back")
+  expect tab.texts(css(".date b")) == ["Day 1"] and tab.count(css(".cottage")) == 0
+  tab.click("Undo")
+  expect tab.texts(css(".date b")) == ["Day 10"] and tab.count(css(".cottage")) == 2
+}
