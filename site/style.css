@@ -43,7 +43,7 @@ aside h2 { padding-bottom: 2px; border-bottom: 3px double #3a2c1e44; font-size: 
 .ledger em.trouble { color: var(--roof-red) }
 
 dialog { width: min(680px, 100vw - 20px); max-width: none }
-dialog h2 { font-size: 1.6rem; font-style: italic; color: var(--roof-red) }
+dialog h2 { outline: none; font-size: 1.6rem; font-style: italic; color: var(--roof-red) }
 
 @media (max-width: 1000px) {
   .page { grid-template-columns: minmax(0, 1fr); padding-inline: 10px }

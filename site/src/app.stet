@@ -1,6 +1,9 @@
 // The page: the map in the middle, the cooperative's books beside it, and its dialogs.
 import icons { Icon }
+import widgets/shortcuts
 import widgets/toasts
+import ./dialogs/help { Help }
+import ./keys
 import ./dialogs/report { Report }
 import ./dialogs/valleys { Valleys }
 import ./map/board { Board }
@@ -13,9 +16,10 @@ import ./panels/year_strip { YearStrip }
 import ./rules/calendar { season_of }
 import ./session
 
-type Dialog = report | valleys
+type Dialog = help | report | valleys
 
 var dialog: Dialog? = none
+var listener = shortcuts.Listener()
 
 task present_report {
   run while session.shown.is_over()
@@ -23,15 +27,27 @@ task present_report {
   @dialog = :report
 }
 
+fn press(event: KeyEvent) {
+  // A key that's held down mustn't run through the whole year.
+  if event.repeat { return }
+  action = @listener.press(event, keys.commands) else return
+  match action {
+    :run => session.run_or_skip()
+    :undo => session.take_back()
+    :help => @dialog = :help
+    :call_off => board.call_off()
+  }
+}
+
 view Page() {
-  <div
-    class="page light season-{season_of(session.shown.day).name}"
-    on.keydown.escape={board.call_off()}
-  >
+  <div class="page light season-{season_of(session.shown.day).name}" on.keydown={press(event)}>
     <header class="masthead">
       <h1>"The Portable Cane Railway"</h1>
       <YearStrip day={session.shown.day}/>
       <div class="row">
+        <button class="ghost" on.click={@dialog = :help}>
+          <Icon name={icons.book_open}/>"How to play"
+        </button>
         <button class="ghost" on.click={@dialog = :valleys}>
           <Icon name={icons.map}/>"New game"
         </button>
@@ -54,6 +70,7 @@ view Page() {
 
 view OpenDialog(which: Dialog) {
   match which {
+    :help => <Help on.close={@dialog = none}/>
     // Another tab may have started a new year since the report was opened.
     :report => if session.game.is_over() {
       <Report game={session.game} on.close={@dialog = none} on.play_again={@dialog = :valleys}/>

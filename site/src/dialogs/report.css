@@ -1,2 +1,2 @@
 .stars { font-size: 2.6rem; line-height: 1; letter-spacing: 0.1em; text-align: center; color: var(--gold) }
-h2 { text-align: center; outline: none }
+h2 { text-align: center }

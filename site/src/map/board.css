@@ -21,3 +21,8 @@
 .to-lift rect { fill: #ffd75e55; stroke: #fff; stroke-width: 2 }
 .to-lift circle { fill: #ad650c }
 .refused rect { fill: #b3301f55; stroke: #fffa; stroke-width: 1.5; stroke-dasharray: 4 5 }
+
+/* The cursor shows the keyboard's focus, in place of an outline round the whole map. */
+.valley { outline: none }
+.valley :global(.cursor) { fill: none; stroke: none; stroke-width: 4; stroke-dasharray: 7 7.1 }
+.valley:focus-visible :global(.cursor), .valley:focus :global(.cursor.in-use) { stroke: #1c2f7a }

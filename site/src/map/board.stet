@@ -3,6 +3,7 @@ import ../playback
 import ../rules/orders { Outcome }
 import ../rules/track { Piece }
 import ../session
+import ./cursor { Cursor, CursorReadout }
 import ./geometry { Point, map_height, map_width, middle_of, peg_of }
 import ./picture { Picture }
 import ./stroke { Stroke, place_near }
@@ -23,6 +24,7 @@ fn marked_places() -> List<Piece> {
 fn point_of(event: PointerEvent) -> Point { Point(event.x, event.y) * (map_width / event.width) }
 
 fn press(event: PointerEvent) {
+  cursor.put_away()
   if event.button == 0 and not event.ctrl { @stroke = Stroke(point_of(event)) }
 }
 
@@ -52,6 +54,8 @@ pub view Board() {
       viewBox="0 0 {map_width} {map_height}"
       role="application"
       aria-label="The valley"
+      tabindex="0"
+      on.keydown={cursor.press(event)}
       on.pointerdown={press(event)}
       on.pointermove={follow(event)}
       on.pointerup={release()}
@@ -61,9 +65,11 @@ pub view Board() {
       <g pointer-events="none">
         <Picture game={session.shown}/>
         for outcome in @outcomes key outcome.piece { <Ghost outcome={outcome}/> }
+        <Cursor/>
       </g>
     </svg>
   </div>
+  <CursorReadout/>
 }
 
 // Shows what will happen to a place when the pointer is let go.

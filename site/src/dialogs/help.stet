@@ -1,0 +1,50 @@
+// The rules, for the player.
+import widgets/dialog
+import widgets/shortcuts
+import ../keys
+import ../map/cursor
+import ../rules/calendar { days_in_season }
+import ../rules/cane { fresh_sweetness }
+import ../rules/game { steps_a_day, wagons }
+import ../rules/railway { pieces_a_day }
+import ../rules/village { days_for_new_family, most_families }
+
+pub view Help(on.close) {
+  <dialog.Dialog aria-label="The rules" on.close={on.close()}>
+    <h2 tabindex="-1" autofocus>"Eight fields, and only thirty pieces of track"</h2>
+    <p>
+      <b>"Lay and lift. "</b>
+      "Click between two pegs to lay a piece, or on a piece to lift it. With a mouse, drag to do several. "
+      "Each day the gang can lay {pieces_a_day} and lift {pieces_a_day}, but none from under the train. "
+      "Changing your mind on the same day is free."
+    </p>
+    <p>
+      <b>"Mind the angles. "</b>
+      "Pieces join into curves and switches by themselves, but no train can take a hairpin. "
+      "It can back into a switch that faces away, if it has two pieces beyond to pull onto."
+    </p>
+    <p>
+      <b>"The engine drives itself. "</b>
+      "It goes for the oldest load that it can reach, and heads for the mill when its {wagons} wagons are full or there's no more. "
+      "It has {steps_a_day} steps a day, and takes one to roll a piece, load a wagon or unload."
+    </p>
+    <p>
+      <b>"Cane won't wait. "</b>
+      "A load makes {fresh_sweetness} sacks on the day it's cut, and one fewer after each night. "
+      "Track can't go through standing cane, and nothing grows back under track."
+    </p>
+    <p>
+      <b>"People settle. "</b>
+      "A piece that lies for a season of {days_in_season} days gets a platform and cottages, unless there are some nearby. "
+      "While trains can run from there to the mill, a family arrives every {days_for_new_family} days, up to {most_families}, and they count as homes on the line. "
+      "Lift their piece, and one leaves each night."
+    </p>
+    <details>
+      <summary>"Keys"</summary>
+      <shortcuts.Sheet commands={keys.commands}/>
+      <p class="aside-note">"These work while the map has the focus."</p>
+      <shortcuts.Sheet commands={cursor.commands}/>
+    </details>
+    <footer><button class="primary" on.click={on.close()}>"Back to the valley"</button></footer>
+  </dialog.Dialog>
+}

@@ -1,0 +1,37 @@
+import test_tabs { css, open_tab, wait }
+import ../player { status, tally }
+
+with test_tabs
+
+test "a turn can be played and undone with the keyboard alone" {
+  tab = open_tab("/")
+  tab.focus(css(".valley"))
+  for key in ["right", "d", "e"] { tab.press(key) }
+  expect tab.texts(css(".readout"))
+    == ["Row 4, peg 6. Stubble in Amara's field. A load is waiting. Track"]
+  expect status(tab) == "Today's run will make 20 sacks."
+  tab.press("r")
+  wait(5s)
+  expect tab.texts(css(".figure b"))[0] == "20"
+  tab.press("u")
+  expect tab.texts(css(".figure b"))[0] == "0"
+}
+
+test "the cursor stops at the edge of the map, and where a piece is refused" {
+  tab = open_tab("/")
+  tab.focus(css(".valley"))
+  for _ in 0..6 { tab.press("left") }
+  tab.press("e")
+  expect tab.texts(css(".readout")) == ["Row 5, peg 1"]
+  expect tally(tab) == "27 in the shed, 3 on the ground"
+  for _ in 0..6 { tab.press("up") }
+  expect tab.texts(css(".readout")) == ["Row 1, peg 1. Impassable"]
+}
+
+test "keys do nothing to the game while the help is open" {
+  tab = open_tab("/")
+  tab.click("How to play")
+  tab.press("r")
+  tab.click("Back to the valley")
+  expect tab.texts(css(".date b")) == ["Day 1"]
+}
