@@ -14,7 +14,7 @@
 }
 
 html, body, .page, dialog { background: var(--paper); color: var(--ink) }
-button:not(.primary, .ghost, .plain) { background: var(--tint); color: var(--ink) }
+button:not(.primary, .ghost, .plain, th *) { background: var(--tint); color: var(--ink) }
 button:not(.primary, .plain):enabled:hover { background: #e2d2ac }
 h1, h2, p, ol, ul { margin: 0 }
 h1, h2 { font-family: var(--font-heading) }
@@ -26,6 +26,10 @@ h1, h2 { font-family: var(--font-heading) }
   gap: 10px 24px;
   place-content: start center;
   padding: 10px 20px;
+  --background: var(--paper);
+  --card: var(--paper);
+  --popover: var(--paper);
+  --border: #3a2c1e26;
 }
 
 .masthead { grid-column: 1 / -1; display: flex; flex-wrap: wrap; gap: 6px 24px; align-items: center; justify-content: space-between }
@@ -43,9 +47,15 @@ aside h2 { padding-bottom: 2px; border-bottom: 3px double #3a2c1e44; font-size: 
 .ledger em.trouble { color: var(--roof-red) }
 
 dialog { width: min(680px, 100vw - 20px); max-width: none }
+dialog > * + * { margin-top: 12px }
+dialog .accounts :is(th, td) { height: auto; padding: 4px 2px }
 dialog h2 { outline: none; font-size: 1.6rem; font-style: italic; color: var(--roof-red) }
 
+/* Toasts keep clear of the button that runs the engine. */
+.toasts { max-width: 300px }
+
 @media (max-width: 1000px) {
+  .toasts { --toasts-inset: 10px 10px auto auto }
   .page { grid-template-columns: minmax(0, 1fr); padding-inline: 10px }
   aside { grid-template-columns: repeat(auto-fit, minmax(260px, 1fr)) }
 }

@@ -3,6 +3,9 @@ import widgets/dialog
 import widgets/shortcuts
 import ../keys
 import ../map/cursor
+import ../map/rails { Rails }
+import ../rules/hex { Hex }
+import ../rules/track { Piece, Track }
 import ../rules/calendar { days_in_season }
 import ../rules/cane { fresh_sweetness }
 import ../rules/game { steps_a_day, wagons }
@@ -23,6 +26,11 @@ pub view Help(on.close) {
       "Pieces join into curves and switches by themselves, but no train can take a hairpin. "
       "It can back into a switch that faces away, if it has two pieces beyond to pull onto."
     </p>
+    <div class="examples">
+      <Joint caption="A curve" branches={[Hex(3, 1)]}/>
+      <Joint caption="A switch" branches={[Hex(3, 1), Hex(4, 2)]}/>
+      <Joint caption="Too sharp" branches={[Hex(1, 1)]}/>
+    </div>
     <p>
       <b>"The engine drives itself. "</b>
       "It goes for the oldest load that it can reach, and heads for the mill when its {wagons} wagons are full or there's no more. "
@@ -47,4 +55,24 @@ pub view Help(on.close) {
     </details>
     <footer><button class="primary" on.click={on.close()}>"Back to the valley"</button></footer>
   </dialog.Dialog>
+}
+
+// One piece that comes from the west, and those that meet it.
+fn sample_track(branches: [Hex]) -> Track {
+  joint = Hex(2, 2)
+  var track = Track()
+  track.lay(Piece(Hex(0, 2), joint), 0)
+  for end in branches { track.lay(Piece(joint, end), 0) }
+  track
+}
+
+view Joint(caption: Str, branches: List<Hex>) {
+  live track = sample_track(branches)
+
+  <figure>
+    <svg viewBox="34 120 208 110" aria-hidden="true">
+      <Rails track={@track} usable={Set.of(@track.laid.keys())}/>
+    </svg>
+    <figcaption>{caption}</figcaption>
+  </figure>
 }

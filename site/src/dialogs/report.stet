@@ -48,13 +48,13 @@ pub view Report(game: Game, on.close, on.play_again) {
 
 view Accounts(accounts: List<Account>) {
   live columns = [
-    data_table.column("grower", "Grower"),
-    data_table.column("milled", "Loads milled", numeric: true),
-    data_table.column("soured", "Soured", numeric: true),
-    data_table.column("left_over", "Left over", numeric: true),
-    data_table.column("sacks", "Sacks", numeric: true),
+    data_table.column("grower", "Grower", sortable: false),
+    data_table.column("milled", "Loads milled", sortable: false, numeric: true),
+    data_table.column("soured", "Soured", sortable: false, numeric: true),
+    data_table.column("left_over", "Left over", sortable: false, numeric: true),
+    data_table.column("sacks", "Sacks", sortable: false, numeric: true),
   ]
   live table = data_table.table(accounts, account => account.grower, @columns)
 
-  <data_table.Table table={@table} label="Each grower's harvest" cards={false}/>
+  <data_table.Table table={@table} label="Each grower's harvest" cards={false} class="accounts"/>
 }

@@ -16,6 +16,9 @@
   stroke-linejoin: round;
 }
 
+.swipe-hint { display: none; padding-top: 4px; font-size: 0.75rem; text-align: right }
+@media (max-width: 640px) { .swipe-hint { display: block } }
+
 .ghost-piece path { fill: none; stroke: #fff; stroke-width: 2.2 }
 .to-lay rect { fill: #14604f99 }
 .to-lift rect { fill: #ffd75e55; stroke: #fff; stroke-width: 2 }

@@ -69,6 +69,7 @@ pub view Board() {
       </g>
     </svg>
   </div>
+  <p class="swipe-hint aside-note">"Swipe the map to see the rest of the valley."</p>
   <CursorReadout/>
 }
 

@@ -16,12 +16,13 @@ pub view Picture(game: Game) {
 
   <Farmland game={game}/>
   <Pegs game={game}/>
-  <Rails game={game}/>
+  <Rails track={game.railway.track} usable={game.usable_track()}/>
   <Landmarks valley={@valley}/>
   for piece in game.campsites() key piece { <Tent piece={piece}/> }
   for place in game.villages key place.platform { <Settlement valley={@valley} village={place}/> }
   for grower in Grower.all {
-    if @valley.field_of(grower).last() is some(hex) { <Signpost hex={hex} name={grower.title}/> }
+    southwest = @valley.field_of(grower).sorted_by(hex => -hex.row)[0]
+    <Signpost hex={southwest} name={grower.title}/>
   }
   for i, place in game.villages key i {
     <Nameboard game={game} name={village.name(i)} village={place}/>

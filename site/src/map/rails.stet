@@ -1,5 +1,6 @@
 // The track on the ground, and the pegs that it runs between.
 import ../rules/game { Game }
+import ../rules/track { Piece, Track }
 import ./geometry { Curve, Point, peg_of }
 import ./joints { all_runs }
 
@@ -13,18 +14,17 @@ pub view Pegs(game: Game) {
 }
 
 // All the beds are drawn, and then all the sleepers, so that a switch looks like one piece of work.
-pub view Rails(game: Game) {
-  live runs = all_runs(game.railway.track)
-  live usable = game.usable_track()
+pub view Rails(track: Track, usable: Set<Piece>) {
+  live runs = all_runs(track)
   live hairpins = Set.of(@runs.filter(run => run.shape == :hairpin).map(run => run.hex))
 
   for i, run in @runs key i {
-    <path class="bed" class.cut-off={not @usable.has(run.piece)} d={run.curve.path()}/>
+    <path class="bed" class.cut-off={not usable.has(run.piece)} d={run.curve.path()}/>
   }
   for i, run in @runs key i {
     <path
       class="sleepers"
-      class.cut-off={not @usable.has(run.piece)}
+      class.cut-off={not usable.has(run.piece)}
       d={run.curve.path()}
       pathLength={if run.shape is :straight | :curve { 80 } else { 40 }}
     />
@@ -32,7 +32,7 @@ pub view Rails(game: Game) {
   for i, run in @runs key i {
     <path
       class="rails {run.shape.name}"
-      class.cut-off={not @usable.has(run.piece)}
+      class.cut-off={not usable.has(run.piece)}
       d="{run.curve.shifted(half_gauge).path()} {run.curve.shifted(-half_gauge).path()}"
     />
     if run.shape == :dead_end { <BufferStop curve={run.curve}/> }

@@ -19,7 +19,7 @@ pub fn advice(game: Game) -> Text {
 
   stranded = game.waiting.count(load => game.route_to(load.hex) is none)
   if game.day == 1 and stranded == game.waiting.size {
-    return "Cane has been cut! Click the glowing pegs to lay track to it, then run the engine."
+    return "Cane has been cut! Click the nearer glowing peg to extend the line, then run the engine."
   }
 
   var sentences: List<Text> = [forecast(game)]

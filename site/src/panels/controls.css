@@ -6,6 +6,7 @@ button { height: 46px }
 
 /* The advice has room for four lines, so that the buttons stay still as it changes. */
 @media (max-width: 600px) {
+  .controls { margin-top: 0 }
   .advice { min-height: 5.2em }
   .run { flex: 1 }
 }
