@@ -1,5 +1,6 @@
 // What the page says under the map.
 import ../rules/game { Game, Job }
+import ../rules/railway { pieces_a_day }
 
 pub fn commentary(job: Job) -> Text {
   match job {
@@ -27,15 +28,23 @@ pub fn advice(game: Game) -> Text {
     sentences.push("{stranded.with_noun("load is", "loads are")} out of reach.")
   }
 
-  if game.usable_track().size < game.railway.track.laid.size {
-    sentences.push("Gray track is beyond a gap or too sharp a turn.")
-  }
-
-  if game.railway.track.in_shed < 5 {
-    sentences.push("The shed is running low, so click old track to lift it.")
-  }
-
+  if tip(game) is some(sentence) { sentences.push(sentence) }
   sentences.join(" ")
+}
+
+fn tip(game: Game) -> Text? {
+  track = game.railway.track
+  if game.usable_track().size < track.laid.size {
+    return "Gray track is beyond a gap or too sharp a turn."
+  }
+
+  if track.in_shed < pieces_a_day {
+    return "The shed is running low, so click old track to lift it."
+  }
+
+  has_idle_plot =
+    game.plots.any((hex, _) => track.covers(hex) and game.waiting.all(load => load.hex != hex))
+  if has_idle_plot { "Cleared plots won't regrow until their track is lifted." } else { none }
 }
 
 fn forecast(game: Game) -> Text {
