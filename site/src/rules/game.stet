@@ -1,6 +1,6 @@
 // A year in one valley: what the player may do in a turn, and what happens afterward.
 import json { Json }
-import ./calendar { Day, days_in_year }
+import ./calendar { Day, days_in_season, days_in_year }
 import ./cane { Load, Plot }
 import ./dispatch { Errand, choose_errand, is_out_of_reach }
 import ./hex { Hex }
@@ -10,7 +10,7 @@ import ./route { Route, can_follow, routes_from }
 import ./track { Piece }
 import ./train { is_move }
 import ./valley { Valley }
-import ./village { Service, Village, settle }
+import ./village { Service, Village, has_platform_near, settle }
 
 pub const wagons = 3
 
@@ -84,6 +84,12 @@ pub fn Game.work(edit self) -> Job {
   }
 
   claim @aboard.size <= old @aboard.size or result is :loading(_)
+
+  claim if result is :unloading(_) { old @aboard.size > 0 and @aboard.is_empty() }
+
+  // No load is ever lost, or made from nothing.
+  claim @waiting.size + @aboard.size + @receipts.size
+    == old (@waiting.size + @aboard.size + @receipts.size)
 
   // It never turns its back on cane that it could have carried.
   claim if result is :going_home | :resting and @aboard.size < wagons {
@@ -189,6 +195,11 @@ pub fn Game.run_day(edit self) -> ignorable List<Step> {
 }
 
 fn Game.pass_night(edit self) {
+  claim identical(@railway.track, old @railway.track) and @railway.train == old @railway.train
+  claim every piece, laid_on in @railway.track.laid {
+    if @day - laid_on >= days_in_season { has_platform_near(@villages, piece) }
+  }
+
   @day += 1
   @railway.rest_gang()
   @write_off_sour_cane()

@@ -40,6 +40,7 @@ pub fn Railway.lifts_left(self) -> Int { pieces_a_day - @lifted_today.size }
 // Putting back a piece that was lifted today costs nothing, and it keeps its age.
 pub fn Railway.lay(edit self, piece: Piece, today: Day) {
   claim if fails { identical(self, old self) } else { @track.has(piece) }
+  claim if old (not @track.has(piece) and @track.in_shed > 0 and @lays_left() > 0) { succeeds }
   claim @train == old @train
 
   if @track.has(piece) { fail Refusal.already_laid }
