@@ -72,7 +72,7 @@ view OpenDialog(which: Dialog) {
   match which {
     :help => <Help on.close={@dialog = none}/>
     // Another tab may have started a new year since the report was opened.
-    :report => if session.game.is_over() {
+    :report => if session.shown.is_over() {
       <Report game={session.game} on.close={@dialog = none} on.play_again={@dialog = :valleys}/>
     }
     :valleys => <Valleys
