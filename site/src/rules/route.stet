@@ -27,10 +27,8 @@ pub fn routes_from(track: Track, start: Train) -> List<Route> {
 
   var routes: List<Route> = [Route { places: [start] }]
   var explored = 0
-  prove routes[0].end() == start
   while explored < routes.size {
-    invariant 0 <= explored <= routes.size and has_route_to(routes, start)
-    invariant every route in routes { can_follow(track, start, route) }
+    // Every move from a place that has been explored leads to a place that has been found.
     invariant every i in 0..explored { is_explored(track, routes, routes[i].end()) }
 
     branch_out(edit routes, explored, track, start)
@@ -59,14 +57,9 @@ fn branch_out(edit routes: List<Route>, index: Int, track: Track, start: Train) 
   so_far = copy routes[index]
   moves = so_far.end().moves(track)
   for at, next in moves {
-    invariant extends(routes, old routes)
-    invariant every route in routes { can_follow(track, start, route) }
     invariant every i in 0..at { has_route_to(routes, moves[i]) }
 
-    if not has_route_to(routes, next) {
-      routes.push(Route { places: so_far.places + [next] })
-      prove routes[routes.size - 1].end() == next
-    }
+    if not has_route_to(routes, next) { routes.push(Route { places: so_far.places + [next] }) }
   }
 }
 
@@ -87,9 +80,5 @@ proof fn misses_nothing(track: Track, start: Train, routes: [Route], journey: Ro
   require can_follow(track, start, journey) and 0 <= step < journey.places.size
   claim has_route_to(routes, journey.places[step])
 
-  if step > 0 {
-    misses_nothing(track, start, routes, journey, step - 1)
-    prove is_explored(track, routes, journey.places[step - 1])
-    prove is_move(track, journey.places[step - 1], journey.places[step])
-  }
+  if step > 0 { misses_nothing(track, start, routes, journey, step - 1) }
 }

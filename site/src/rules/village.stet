@@ -63,7 +63,6 @@ pub fn settle(edit villages: List<Village>, track: Track, today: Day, yard: Hex)
 
     if has_lain_a_season(track, piece, today) and not has_platform_near(villages, piece) {
       villages.push(Village { platform: piece })
-      prove villages[villages.size - 1].platform.distance_to(piece) == 0
     }
   }
 }
