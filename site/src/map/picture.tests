@@ -1,0 +1,40 @@
+// Reads the drawing back. A peg is at x = 54 + 42 × column, and y = 66 + 73 × row.
+import test_tabs { css, open_tab }
+import ../player { open_game }
+import ../rules/hex { Hex }
+import ../rules/track { Piece }
+
+with test_tabs
+
+test "each plot is drawn at its stage of growth" {
+  tab = open_tab("/")
+  expect tab.count(css(".plot.stubble")) == 6 and tab.count(css(".plot.shoots")) == 8
+  expect tab.count(css(".plot.tall")) == 12 and tab.count(css(".plot.ripe")) == 6
+}
+
+test "a curve's rails run from the middle of one piece to the middle of the next" {
+  var game = Game(:sweetwater)
+  game.lay(Piece(Hex(8, 4), Hex(9, 3)))
+  rails = open_game(game).attribute(css(".rails.curve"), "d")
+  expect rails == "M348.0,363.0 Q392.9,363.0 415.3,324.0 M348.0,353.0 Q387.1,353.0 406.7,319.0"
+}
+
+test "a platform stands by its own piece, and its people ask for a train if none can come" {
+  var game = Game(:sweetwater)
+  game.lay(Piece(Hex(7, 5), Hex(9, 5)))
+  for _ in 0..8 { game.run_day() }
+  tab = open_game(game)
+  expect tab.attribute(css(".platform"), "transform")?.starts_with("translate(390.0,431.0)") == true
+  expect tab.texts(css(".plea")) == ["Where's our train?"]
+  expect tab.texts(css(".villages li")) == ["Patience, 2 families no trains"]
+}
+
+test "a load that has been picked up shows on a wagon, and not in the field" {
+  var game = Game(:sweetwater)
+  game.lay(Piece(Hex(8, 4), Hex(10, 4)))
+  for _ in 0..3 { _ = game.work() }
+  tab = open_game(game)
+  expect tab.attribute(css(".load"), "transform") == "translate(516.0,285.0)"
+  expect tab.count(css(".wagon.full")) == 1
+  expect tab.has_text(css(".wagons-full"), "1 of 3 wagons full.")
+}
