@@ -49,3 +49,10 @@ test "a new game that was begun by mistake can be undone" {
   tab.click("Undo")
   expect tab.texts(css(".date b")) == ["Day 10"] and tab.count(css(".cottage")) == 2
 }
+
+test "a load that's still on a wagon is left over" {
+  var game = Game(:sweetwater)
+  game.lay(Piece(Hex(8, 4), Hex(10, 4)))
+  for _ in 0..3 { _ = game.work() }
+  expect game.aboard.size == 1 and account_of(game, :amara).left_over == 2
+}

@@ -68,3 +68,12 @@ test "a hairpin is marked, and the track beyond it is grayed out" {
   click_between(tab, Hex(8, 4), Hex(7, 3))
   expect tab.count(css(".too-sharp")) == 1 and tab.count(css(".rails.cut-off")) == 2
 }
+
+test "a swipe that scrolls the map on a phone lays nothing" {
+  tab = open_tab("/")
+  tab.resize(390, 800)
+  tab.finger_down(css(".valley"), 432.0, 431.0)
+  tab.finger_move(css(".valley"), 180.0, 431.0)
+  tab.finger_up()
+  expect tally(tab) == "27 in the shed, 3 on the ground" and tab.count(css(".ghost-piece")) == 0
+}

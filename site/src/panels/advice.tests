@@ -1,5 +1,6 @@
 import ../map/geometry { peg_of }
 import ../map/stroke { place_near }
+import ../rules/foreman
 import ../rules/hex { Hex }
 import ../rules/track { Piece }
 import ../rules/valley { Valley }
@@ -36,4 +37,11 @@ test "the advice says when the train can't get home" {
   _ = game.work()
   game.lift(Piece(Hex(2, 4), Hex(4, 4)))
   expect advice(game).starts_with("The train is cut off from the mill.")
+}
+
+test "the advice warns when the shed has less than a day's work in it" {
+  var game = Game(:dragons_back)
+  foreman.play_days(edit game, 6)
+  expect game.railway.track.in_shed == 4
+  expect advice(game).ends_with("The shed is running low, so click old track to lift it.")
 }

@@ -17,6 +17,7 @@ test "the queue says what each load is worth and whether the engine can reach it
   expect tab.texts(css(".queue li"))
     == ["9 Amara, 1 load 1 out of reach", "10 Baptiste, 2 loads 2 out of reach"]
   expect tab.texts(css(".figure")) == ["28 / 300 sacks", "28 / 450 sacks", "0 / 14 families"]
+  expect tab.attribute(css(".goal:first-child .bar i"), "style")?.contains("width: 9%") == true
 }
 
 test "a long queue shows the oldest, and counts the rest" {
