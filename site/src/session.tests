@@ -62,6 +62,13 @@ test "a saved game with an extra piece in the shed isn't accepted" {
   expect tally(tab) == "27 in the shed, 3 on the ground"
 }
 
+test "a saved game with another valley's plots gives way to a new game" {
+  tab = open_blank_tab()
+  tab.store(:local, "game", json.encode(Game(:sweetwater)).replace("sweetwater", "heron_lake"))
+  tab.visit("/")
+  expect tab.count(css(".plot")) == 32 and tab.texts(css(".figure"))[0] == "0 / 300 sacks"
+}
+
 test "the game goes on when it can't be saved" {
   tab = open_tab("/")
   tab.set_storage_full(true)

@@ -46,7 +46,7 @@ pub view Farmland(game: Game) {
   live valley = game.valley
 
   <Lowland valley={@valley}/>
-  for hex in @valley.hexes_where(ground => ground is :field(_)) key hex {
+  for hex in @valley.fields() key hex {
     <CanePlot hex={hex} plot={game.plots[hex]}/>
   }
 }

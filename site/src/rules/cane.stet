@@ -53,13 +53,34 @@ pub proof fn waiting_costs_sweetness(load: Load, today: Day, later: Day) {
   claim 0 <= load.sweetness(later) <= load.sweetness(today)
 }
 
+// Whether there's a plot on each of the valley's fields, with the right grower, and nowhere else.
+pub fn are_plots_of(valley: Valley, plots: Map<Hex, Plot>) -> Bool {
+  valley.fields().all(hex => plots.has(hex))
+    and plots.all((hex, plot) => valley.ground_at(hex) == :field(plot.grower))
+}
+
 // The plots on the eve of the game. The fields ripen one after another, each from the side that's
 // nearest to the mill.
 pub fn plant(valley: Valley) -> Map<Hex, Plot> {
+  claim are_plots_of(valley, result)
+
   yard = valley.yard()
   var plots = Map<Hex, Plot>()
-  for grower in Grower.all {
-    for hex in valley.field_of(grower).sorted_by(plot => plot.distance_to(yard)) {
+  for done, grower in Grower.all {
+    invariant every hex, plot in plots { valley.ground_at(hex) == :field(plot.grower) }
+    invariant every hex: Hex {
+      if valley.ground_at(hex) is some(:field(owner)) and Int(owner) < done { plots.has(hex) }
+    }
+
+    field = valley.field_of(grower).sorted_by(plot => plot.distance_to(yard))
+    for at, hex in field {
+      invariant every other, plot in plots { valley.ground_at(other) == :field(plot.grower) }
+      invariant every other: Hex {
+        if valley.ground_at(other) is some(:field(owner)) and Int(owner) < done { plots.has(other) }
+      }
+
+      invariant every i in 0..at { plots.has(field[i]) }
+
       days_to_cut = 1 + plots.size / plots_cut_each_day
       plots[hex] = Plot { grower, days_to_cut }
     }

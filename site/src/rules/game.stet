@@ -1,7 +1,7 @@
 // A year in one valley: what the player may do in a turn, and what happens afterward.
 import json { Json }
 import ./calendar { Day, days_in_season, days_in_year }
-import ./cane { Load, Plot }
+import ./cane { Load, Plot, are_plots_of }
 import ./dispatch { Errand, choose_errand, is_out_of_reach }
 import ./hex { Hex }
 import ./railway { Railway }
@@ -34,6 +34,7 @@ pub type Game {
   pub readonly villages: List<Village> = [],
 }
   claim @aboard.size <= wagons
+  claim are_plots_of(@valley, @plots)
 
 pub Game is Json
 

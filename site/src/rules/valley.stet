@@ -110,6 +110,14 @@ pub fn Valley.hexes_where(self, is_wanted: fn(Ground) -> Bool) -> List<Hex> {
 
 pub fn Valley.yard(self) -> Hex { @hexes_where(ground => ground == :yard)[0] }
 
+pub fn Valley.fields(self) -> List<Hex> {
+  claim every hex: Hex { result.has(hex) == (@ground_at(hex) is some(:field(_))) }
+
+  @hexes_where(ground => ground is :field(_))
+}
+
 pub fn Valley.field_of(self, grower: Grower) -> List<Hex> {
+  claim every hex: Hex { result.has(hex) == (@ground_at(hex) == :field(grower)) }
+
   @hexes_where(ground => ground == :field(grower))
 }
