@@ -2,11 +2,13 @@
 import json { Json }
 import ./calendar { Day, days_in_season, days_in_year }
 import ./cane { Load, Plot, are_plots_of }
-import ./dispatch { Errand, choose_errand, is_out_of_reach }
+import ./dispatch { Errand, choose_errand }
 import ./hex { Hex }
 import ./railway { Railway }
 import ./refusal { Refusal }
-import ./route { Route, can_follow, routes_from }
+import ./route {
+  Route, can_follow, first_move_is_nearer, is_nearer, is_out_of_reach, is_shortest_way, routes_from,
+}
 import ./track { Piece }
 import ./train { is_move }
 import ./valley { Valley }
@@ -77,7 +79,16 @@ pub fn Game.work(edit self) -> Job {
   claim identical(@railway.track, old @railway.track)
   claim @railway.train == old @railway.train
     or is_move(@railway.track, old @railway.train, @railway.train)
-  claim if result is :fetching(load) { (old self).is_oldest_reachable(load) }
+  claim if result is :fetching(load) {
+    (old self).is_oldest_reachable(load)
+      and is_nearer(@railway.track, old @railway.train, @railway.train, load.hex)
+  }
+
+  claim if result is :going_home {
+    is_nearer(@railway.track, old @railway.train, @railway.train, @valley.yard())
+  }
+
+  claim if result is :fetching(load) { (old self).is_nearest_of_its_day(load) }
   claim if result is :loading(load) {
     (old self).is_oldest_reachable(load)
       and @railway.train.touches(load.hex)
@@ -116,11 +127,40 @@ pub spec fn Game.is_oldest_reachable(self, load: Load) -> Bool {
   }
 }
 
+// Whether no load that was cut on the same day is nearer than this one.
+pub spec fn Game.is_nearest_of_its_day(self, load: Load) -> Bool {
+  any way: Route {
+    @can_take(way, load.hex) and every other in @waiting {
+      every rival: Route {
+        if other.cut_on == load.cut_on and @can_take(rival, other.hex) {
+          way.length() <= rival.length()
+        }
+      }
+    }
+  }
+}
+
+spec fn Game.can_take(self, way: Route, hex: Hex) -> Bool {
+  can_follow(@railway.track, @railway.train, way) and way.leads_to(hex)
+}
+
 fn Game.fetch(edit self, errand: Errand) -> Job {
-  proved require can_follow(@railway.track, @railway.train, errand.route)
+  proved require errand.index < @waiting.size
+  proved require is_shortest_way(
+    @railway.track,
+    @railway.train,
+    errand.route,
+    @waiting[errand.index].hex,
+  )
   proved require @aboard.size < wagons
 
   if errand.route.length() > 0 {
+    proof first_move_is_nearer(
+      @railway.track,
+      @railway.train,
+      errand.route,
+      @waiting[errand.index].hex,
+    )
     @railway.roll_to(errand.route.places[1])
     return :fetching(@waiting[errand.index])
   }
@@ -133,6 +173,7 @@ fn Game.fetch(edit self, errand: Errand) -> Job {
 fn Game.go_home(edit self) -> Job {
   route = @route_to(@valley.yard()) else return :resting
   if route.length() == 0 { return :resting }
+  proof first_move_is_nearer(@railway.track, @railway.train, route, @valley.yard())
   @railway.roll_to(route.places[1])
   :going_home
 }
@@ -145,6 +186,11 @@ fn Game.unload(edit self) -> Job {
 }
 
 pub fn Game.route_to(self, hex: Hex) -> Route? {
+  claim match result {
+    some(route) => is_shortest_way(@railway.track, @railway.train, route, hex)
+    none => is_out_of_reach(@railway.track, @railway.train, hex)
+  }
+
   routes_from(@railway.track, @railway.train).first_where(route => route.leads_to(hex))
 }
 

@@ -17,26 +17,63 @@ pub spec fn can_follow(track: Track, start: Train, route: Route) -> Bool {
     and every i in 1..route.places.size { is_move(track, route.places[i - 1], route.places[i]) }
 }
 
+// Whether the train can follow this route to the hexagon, and no shorter one.
+pub spec fn is_shortest_way(track: Track, start: Train, route: Route, hex: Hex) -> Bool {
+  can_follow(track, start, route) and route.leads_to(hex) and every other: Route {
+    if can_follow(track, start, other) and other.leads_to(hex) { route.length() <= other.length() }
+  }
+}
+
+// Whether no journey at all, however long, takes the train to this hexagon.
+pub spec fn is_out_of_reach(track: Track, train: Train, hex: Hex) -> Bool {
+  every route: Route {
+    not (can_follow(track, train, route) and route.leads_to(hex))
+  }
+}
+
+// Whether there's a way from `next` to the hexagon that's shorter than any way from `start`.
+pub spec fn is_nearer(track: Track, start: Train, next: Train, hex: Hex) -> Bool {
+  any way: Route {
+    can_follow(track, next, way) and way.leads_to(hex) and every other: Route {
+      if can_follow(track, start, other) and other.leads_to(hex) { way.length() < other.length() }
+    }
+  }
+}
+
+pub proof fn first_move_is_nearer(track: Track, start: Train, route: Route, hex: Hex) {
+  require is_shortest_way(track, start, route, hex) and route.length() > 0
+  claim is_nearer(track, start, route.places[1], hex)
+
+  rest = Route { places: route.places[1..] }
+  prove can_follow(track, route.places[1], rest) and rest.leads_to(hex)
+}
+
 // A route to each place that the train can reach. The search is breadth first, so the routes are
 // as short as they can be, and the shortest come first.
 pub fn routes_from(track: Track, start: Train) -> List<Route> {
   claim every route in result { can_follow(track, start, route) }
+  claim are_shortest_first(result)
   claim every possible: Route {
-    if can_follow(track, start, possible) { has_route_to(result, possible.end()) }
+    if can_follow(track, start, possible) { gets_to(result, possible.end(), possible.length()) }
   }
 
   var routes: List<Route> = [Route { places: [start] }]
   var explored = 0
   while explored < routes.size {
     // Every move from a place that has been explored leads to a place that has been found.
-    invariant every i in 0..explored { is_explored(track, routes, routes[i].end()) }
+    invariant every i in 0..explored { is_explored(track, routes, routes[i]) }
+    invariant are_shortest_first(routes)
+    invariant gets_to(routes, start, 0)
+    invariant if explored < routes.size {
+      every route in routes { route.length() <= routes[explored].length() + 1 }
+    }
 
     branch_out(edit routes, explored, track, start)
     explored += 1
   }
 
   prove every possible: Route {
-    if can_follow(track, start, possible) { has_route_to(routes, possible.end()) }
+    if can_follow(track, start, possible) { gets_to(routes, possible.end(), possible.length()) }
   } by {
     misses_nothing(track, start, routes, possible, possible.places.size - 1)
   }
@@ -48,37 +85,51 @@ fn has_route_to(routes: [Route], place: Train) -> Bool { routes.any(route => rou
 
 // Adds a route to each new place that's one move beyond the route at `index`.
 fn branch_out(edit routes: List<Route>, index: Int, track: Track, start: Train) {
-  proved require 0 <= index < routes.size
+  proved require 0 <= index < routes.size and are_shortest_first(routes)
   proved require every route in routes { can_follow(track, start, route) }
+  proved require every route in routes { route.length() <= routes[index].length() + 1 }
+  claim extends(routes, old routes) and are_shortest_first(routes)
   claim every route in routes { can_follow(track, start, route) }
-  claim extends(routes, old routes)
-  claim is_explored(track, routes, routes[index].end())
+  claim every route in routes { route.length() <= routes[index].length() + 1 }
+  claim is_explored(track, routes, routes[index])
 
   so_far = copy routes[index]
   moves = so_far.end().moves(track)
   for at, next in moves {
-    invariant every i in 0..at { has_route_to(routes, moves[i]) }
+    invariant every i in 0..at { gets_to(routes, moves[i], so_far.length() + 1) }
 
     if not has_route_to(routes, next) { routes.push(Route { places: so_far.places + [next] }) }
   }
+}
+
+pub spec fn are_shortest_first(routes: [Route]) -> Bool {
+  every later in 0..routes.size {
+    every earlier in 0..later { routes[earlier].length() <= routes[later].length() }
+  }
+}
+
+// Whether one of the routes ends at this place, after no more than this many moves.
+pub spec fn gets_to(routes: [Route], place: Train, moves: Int) -> Bool {
+  any route in routes { route.end() == place and route.length() <= moves }
 }
 
 spec fn extends(routes: [Route], earlier: [Route]) -> Bool {
   routes.size >= earlier.size and every i in 0..earlier.size { identical(routes[i], earlier[i]) }
 }
 
-spec fn is_explored(track: Track, routes: [Route], place: Train) -> Bool {
+spec fn is_explored(track: Track, routes: [Route], route: Route) -> Bool {
   every next: Train {
-    if is_move(track, place, next) { has_route_to(routes, next) }
+    if is_move(track, route.end(), next) { gets_to(routes, next, route.length() + 1) }
   }
 }
 
-// Once every place that was found has been explored, no journey can leave those places.
+// Once every place that was found has been explored, no journey can leave those places, or get to
+// one of them sooner.
 proof fn misses_nothing(track: Track, start: Train, routes: [Route], journey: Route, step: Int) {
-  require has_route_to(routes, start)
-  require every route in routes { is_explored(track, routes, route.end()) }
+  require gets_to(routes, start, 0)
+  require every route in routes { is_explored(track, routes, route) }
   require can_follow(track, start, journey) and 0 <= step < journey.places.size
-  claim has_route_to(routes, journey.places[step])
+  claim gets_to(routes, journey.places[step], step)
 
   if step > 0 { misses_nothing(track, start, routes, journey, step - 1) }
 }

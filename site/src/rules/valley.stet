@@ -108,7 +108,10 @@ pub fn Valley.hexes_where(self, is_wanted: fn(Ground) -> Bool) -> List<Hex> {
   hexes
 }
 
-pub fn Valley.yard(self) -> Hex { @hexes_where(ground => ground == :yard)[0] }
+// These are found by the build, so it fails if a map has no yard.
+const yards: List<Hex> = Valley.all.map(valley => valley.hexes_where(ground => ground == :yard)[0])
+
+pub fn Valley.yard(self) -> Hex { yards[Int(self)] }
 
 pub fn Valley.fields(self) -> List<Hex> {
   claim every hex: Hex { result.has(hex) == (@ground_at(hex) is some(:field(_))) }
