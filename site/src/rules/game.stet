@@ -33,6 +33,7 @@ pub type Game {
 }
   claim @aboard.size <= wagons
   claim are_plots_of(@valley, @plots)
+  claim @railway.is_up_to_date(@day)
 
 pub Game is Json
 
@@ -47,8 +48,37 @@ pub fn Game.is_over(self) -> Bool { @day > days_in_year }
 
 pub fn Game.sacks(self) -> Int { @receipts.sum(receipt => receipt.sacks) }
 
+pub spec fn Game.can_lay(self, piece: Piece) -> Bool {
+  @day <= 32 and @is_clear(piece.west) and @is_clear(piece.east) and @railway.can_lay(piece)
+}
+
+spec fn Game.is_clear(self, hex: Hex) -> Bool {
+  @valley.ground_at(hex) is some(:grass | :yard | :ford)
+    or (@plots.get(hex) is some(plot) and plot.stage() is :stubble | :shoots)
+}
+
+pub spec fn Game.can_lift(self, piece: Piece) -> Bool { @day <= 32 and @railway.can_lift(piece) }
+
+// Whether nothing has changed but which places have track.
+pub spec fn Game.has_only_moved_track(self, before: Game) -> Bool {
+  @valley == before.valley
+    and @day == before.day
+    and identical(@plots, before.plots)
+    and @waiting == before.waiting
+    and @aboard == before.aboard
+    and @receipts == before.receipts
+    and @villages == before.villages
+    and @railway.is_same_day_as(before.railway, @day)
+}
+
 pub fn Game.lay(edit self, piece: Piece) {
+  claim succeeds == (old self).can_lay(piece)
   claim if fails { identical(self, old self) } else { @railway.track.has(piece) }
+  claim every other: Piece {
+    other == piece or @railway.track.has(other) == (old @railway).track.has(other)
+  }
+
+  claim @has_only_moved_track(old self)
 
   if @is_over() { fail Refusal.year_over }
   @check_ground(piece.west)
@@ -64,7 +94,13 @@ fn Game.check_ground(self, hex: Hex) {
 
 pub fn Game.lift(edit self, piece: Piece) {
   claim if old @railway.train.stands_on(piece) { fails }
+  claim succeeds == (old self).can_lift(piece)
   claim if fails { identical(self, old self) } else { not @railway.track.has(piece) }
+  claim every other: Piece {
+    other == piece or @railway.track.has(other) == (old @railway).track.has(other)
+  }
+
+  claim @has_only_moved_track(old self)
 
   if @is_over() { fail Refusal.year_over }
   @railway.lift(piece)

@@ -1,5 +1,6 @@
 // Plays years with random meddling, and compares each step of the engine with a slow, plain model
 // that shares no code with the search.
+import json
 import random
 import ./foreman
 import ./game { Game, Step }
@@ -77,6 +78,7 @@ test "the engine agrees with the model, and no load is lost or counted twice" {
     cut += game.waiting.count(load => load.cut_on == game.day)
     for _ in 0..rng.below(5) { meddle(edit game, edit rng) }
     if rng.chance(0.7) { foreman.move_track(edit game) }
+    expect json.try_decode<Game>(json.encode(game)) == game
     for step in game.run_day() { check_step(step) }
 
     loads = game.waiting + game.aboard + game.receipts.map(receipt => receipt.load)

@@ -18,6 +18,10 @@ pub type Railway {
 }
   // The train is never left standing on bare ground.
   claim @train.is_on(@track)
+  // The gang never does more than a day's work, and its books agree with the ground.
+  claim @laid_today.size <= 5 and @lifted_today.size <= 5
+  claim every piece in @laid_today { @track.has(piece) }
+  claim every piece, _ in @lifted_today { not @track.has(piece) }
 
 pub Railway is Json
 
@@ -37,11 +41,56 @@ pub fn Railway.lays_left(self) -> Int { pieces_a_day - @laid_today.size }
 
 pub fn Railway.lifts_left(self) -> Int { pieces_a_day - @lifted_today.size }
 
+// Whether today's pieces are dated today, and none is dated later.
+pub fn Railway.is_up_to_date(self, today: Day) -> Bool {
+  @laid_today.all(piece => @track.laid.get(piece) == today)
+    and @track.laid.all((_, laid_on) => laid_on <= today)
+    and @lifted_today.all((_, laid_on) => laid_on <= today)
+}
+
+// The date of the piece at this place, or the one that a piece would get if it were laid there now.
+pub spec fn Railway.date_at(self, place: Piece, today: Day) -> Int {
+  @track.laid.get(place) else @lifted_today.get(place) else today
+}
+
+pub spec fn Railway.can_lay(self, piece: Piece) -> Bool {
+  not @track.has(piece)
+    and @track.laid.size < 30
+    and (@laid_today.size < 5 or @lifted_today.has(piece))
+}
+
+pub spec fn Railway.can_lift(self, piece: Piece) -> Bool {
+  @track.has(piece)
+    and not @train.stands_on(piece)
+    and (@lifted_today.size < 5 or @laid_today.has(piece))
+}
+
+// Whether there was a piece at this place before the gang began its day.
+pub spec fn Railway.had_this_morning(self, place: Piece) -> Bool {
+  @lifted_today.has(place) or (@track.has(place) and not @laid_today.has(place))
+}
+
+// What the gang's work leaves as it was: the train, each date, and the record of the morning's
+// track.
+pub spec fn Railway.is_same_day_as(self, before: Railway, today: Day) -> Bool {
+  @train == before.train and every place: Piece {
+    @date_at(place, today) == before.date_at(place, today)
+      and @had_this_morning(place) == before.had_this_morning(place)
+  }
+}
+
 // Putting back a piece that was lifted today costs nothing, and it keeps its age.
 pub fn Railway.lay(edit self, piece: Piece, today: Day) {
   claim if fails { identical(self, old self) } else { @track.has(piece) }
-  claim if old (not @track.has(piece) and @track.in_shed > 0 and @lays_left() > 0) { succeeds }
+  claim succeeds == (old self).can_lay(piece)
+  claim every other: Piece {
+    other == piece or @track.laid.get(other) == (old @track).laid.get(other)
+  }
+
   claim @train == old @train
+  claim if (old self).is_up_to_date(today) {
+    @is_up_to_date(today) and @is_same_day_as(old self, today)
+  }
 
   if @track.has(piece) { fail Refusal.already_laid }
   if @track.in_shed == 0 { fail Refusal.shed_empty }
@@ -58,12 +107,18 @@ pub fn Railway.lay(edit self, piece: Piece, today: Day) {
 // Taking up a piece that was laid today costs nothing either.
 pub fn Railway.lift(edit self, piece: Piece) {
   claim if old @train.stands_on(piece) { fails }
-  claim if old (@track.has(piece) and not @train.stands_on(piece) and @lifts_left() > 0) {
-    succeeds
+  claim succeeds == (old self).can_lift(piece)
+  claim if fails { identical(self, old self) } else { not @track.has(piece) }
+  claim every other: Piece {
+    other == piece or @track.laid.get(other) == (old @track).laid.get(other)
   }
 
-  claim if fails { identical(self, old self) } else { not @track.has(piece) }
   claim @train == old @train
+  claim every today: Day {
+    if (old self).is_up_to_date(today) {
+      @is_up_to_date(today) and @is_same_day_as(old self, today)
+    }
+  }
 
   if not @track.has(piece) { fail Refusal.nothing_there }
   if @train.stands_on(piece) { fail Refusal.under_train }

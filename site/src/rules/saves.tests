@@ -1,6 +1,8 @@
 // A saved game may have been damaged, or edited by hand.
 import json
 import ./game { Game }
+import ./hex { Hex }
+import ./track { Piece }
 
 // Whether the game's save can still be read once some of its text has been replaced.
 fn is_read_with(game: Game, honest: Str, forged: Str) -> Bool {
@@ -9,6 +11,11 @@ fn is_read_with(game: Game, honest: Str, forged: Str) -> Bool {
   edited = save.replace(honest, forged)
   expect json.parse(edited) succeeds
   json.try_decode<Game>(edited) is not none
+}
+
+fn as_saved(piece: Piece) -> Text {
+  ends = [piece.west, piece.east].map(hex => "\{\"column\":{hex.column},\"row\":{hex.row}}")
+  `{"west":` + ends[0] + `,"east":` + ends[1] + "}"
 }
 
 test "a save is refused unless its plots are its valley's" {
@@ -21,4 +28,20 @@ test "a save is refused unless its plots are its valley's" {
   expect not is_read_with(game, plot, on_grass)
   expect not is_read_with(game, plot, plot.replace("amara", "hana"))
   expect is_read_with(game, plot, plot.replace("15", "14"))
+}
+
+test "a save is refused if a piece is misdated, or the gang's books are wrong" {
+  (fresh, lifted) = (Piece(Hex(8, 4), Hex(10, 4)), Piece(Hex(6, 4), Hex(8, 4)))
+  var game = Game(:sweetwater)
+  game.run_day()
+  game.lay(fresh)
+  game.lift(lifted)
+  (new_place, old_place) = (as_saved(fresh), as_saved(lifted))
+  under_engine = as_saved(Piece(Hex(2, 4), Hex(4, 4)))
+  expect is_read_with(game, "[{under_engine},1]", "[{under_engine},2]")
+  expect not is_read_with(game, "[{under_engine},1]", "[{under_engine},3]")
+  expect not is_read_with(game, "[{new_place},2]", "[{new_place},1]")
+  expect not is_read_with(game, "[{old_place},1]", "[{old_place},3]")
+  expect not is_read_with(game, "[{new_place}]", "[{old_place}]")
+  expect not is_read_with(game, "[{old_place},1]", "[{new_place},1]")
 }

@@ -19,6 +19,8 @@ pub fn Train.new(head: Hex, middle: Hex, tail: Hex) -> Train {
 pub fn Train.touches(self, hex: Hex) -> Bool { @head == hex or @middle == hex or @tail == hex }
 
 pub fn Train.stands_on(self, piece: Piece) -> Bool {
+  claim result == (piece == Piece(@middle, @head) or piece == Piece(@middle, @tail))
+
   piece.touches(@middle) and (piece.touches(@head) or piece.touches(@tail))
 }
 
