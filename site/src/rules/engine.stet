@@ -10,32 +10,12 @@ pub type Job = fetching(Load) | loading(Load) | going_home | unloading(sacks: In
 
 // Takes one step. The engine fetches cane while it has an empty wagon, and otherwise goes home.
 pub fn Game.work(edit self) -> Job {
-  claim identical(@railway.track, old @railway.track)
+  claim is_lawful_step(old self, result, self)
   claim @railway.train == old @railway.train
     or is_move(@railway.track, old @railway.train, @railway.train)
-  claim if result is :fetching(load) {
-    (old self).is_oldest_reachable(load)
-      and is_nearer(@railway.track, old @railway.train, @railway.train, load.hex)
-  }
 
-  claim if result is :going_home {
-    is_nearer(@railway.track, old @railway.train, @railway.train, @valley.yard())
-  }
-
-  claim if result is :fetching(load) { (old self).is_nearest_of_its_day(load) }
-  claim if result is :loading(load) {
-    (old self).is_oldest_reachable(load)
-      and @railway.train.touches(load.hex)
-      and @aboard == old @aboard + [load]
-  }
-
-  claim @aboard.size <= old @aboard.size or result is :loading(_)
-
-  claim if result is :unloading(_) { old @aboard.size > 0 and @aboard.is_empty() }
-
-  // No load is ever lost, or made from nothing.
-  claim @waiting.size + @aboard.size + @receipts.size
-    == old (@waiting.size + @aboard.size + @receipts.size)
+  // No load is ever lost, redated, or made from nothing.
+  claim every load: Load { @copies_of(load) == (old self).copies_of(load) }
 
   // It never turns its back on cane that it could have carried.
   claim if result is :going_home | :resting and @aboard.size < wagons {
@@ -49,6 +29,73 @@ pub fn Game.work(edit self) -> Job {
   }
 
   @go_home()
+}
+
+// When the engine may do each job, and all that the job changes.
+pub spec fn is_lawful_step(before: Game, job: Job, after: Game) -> Bool {
+  has_same_landscape(before, after) and match job {
+    :unloading(sacks) => before.can_unload() and mills_all_aboard(before, after, sacks)
+    :loading(load) => before.is_next(load) and takes_aboard(before, after, load)
+    :fetching(load) => before.is_next(load) and rolls_toward(before, after, load.hex)
+    :going_home => not before.can_fetch() and rolls_toward(before, after, before.valley.yard())
+    :resting => before.has_nothing_to_do() and identical(after, before)
+  }
+}
+
+spec fn has_same_landscape(before: Game, after: Game) -> Bool {
+  after.valley == before.valley
+    and after.day == before.day
+    and after.villages == before.villages
+    and identical(after.plots, before.plots)
+    and identical(after.railway.track, before.railway.track)
+}
+
+spec fn mills_all_aboard(before: Game, after: Game, sacks: Int) -> Bool {
+  milled = before.aboard.map(load => Receipt { load, sacks: load.sweetness(before.day) })
+  after.receipts == before.receipts + milled
+    and sacks == milled.sum(receipt => receipt.sacks)
+    and after.aboard.is_empty()
+    and after.waiting == before.waiting
+    and after.railway.train == before.railway.train
+}
+
+spec fn takes_aboard(before: Game, after: Game, load: Load) -> Bool {
+  before.railway.train.touches(load.hex)
+    and after.aboard == before.aboard + [load]
+    and is_permutation(after.waiting + [load], before.waiting)
+    and after.receipts == before.receipts
+    and after.railway.train == before.railway.train
+}
+
+spec fn rolls_toward(before: Game, after: Game, hex: Hex) -> Bool {
+  is_move(before.railway.track, before.railway.train, after.railway.train)
+    and is_nearer(before.railway.track, before.railway.train, after.railway.train, hex)
+    and after.waiting == before.waiting
+    and after.aboard == before.aboard
+    and after.receipts == before.receipts
+}
+
+spec fn Game.can_unload(self) -> Bool {
+  @aboard.size > 0 and @railway.train.touches(@valley.yard())
+}
+
+spec fn Game.can_fetch(self) -> Bool {
+  @aboard.size < 3 and any load in @waiting { @can_reach(load) }
+}
+
+spec fn Game.is_next(self, load: Load) -> Bool {
+  not @can_unload()
+    and @aboard.size < 3
+    and @is_oldest_reachable(load)
+    and @is_nearest_of_its_day(load)
+}
+
+// There's nothing to unload or fetch, and the train is either at home or cut off from it.
+pub spec fn Game.has_nothing_to_do(self) -> Bool {
+  yard = @valley.yard()
+  not @can_unload()
+    and not @can_fetch()
+    and (@railway.train.touches(yard) or is_out_of_reach(@railway.track, @railway.train, yard))
 }
 
 pub spec fn Game.can_reach(self, load: Load) -> Bool {

@@ -48,6 +48,13 @@ pub fn Game.is_over(self) -> Bool { @day > days_in_year }
 
 pub fn Game.sacks(self) -> Int { @receipts.sum(receipt => receipt.sacks) }
 
+// How often this load, with its plot, grower and date, is in the fields, the wagons or the books.
+pub spec fn Game.copies_of(self, load: Load) -> Int {
+  @waiting.count(other => other == load)
+    + @aboard.count(other => other == load)
+    + @receipts.count(receipt => receipt.load == load)
+}
+
 pub spec fn Game.can_lay(self, piece: Piece) -> Bool {
   @day <= 32 and @is_clear(piece.west) and @is_clear(piece.east) and @railway.can_lay(piece)
 }

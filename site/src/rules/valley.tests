@@ -7,6 +7,7 @@ test "each map is full, and gives each grower four plots" {
 
 test "the mill stands just north of its yard" {
   valley = Valley.all[each(0..3)]
+  expect valley.hexes_where(ground => ground == :yard) == [valley.yard()]
   Hex { column, row } = valley.yard()
   expect valley.hexes_where(ground => ground == :mill)
     == [Hex(column - 1, row - 1), Hex(column + 1, row - 1)]
