@@ -91,8 +91,16 @@ pub fn plant(valley: Valley) -> Map<Hex, Plot> {
 
 // Grows the cane overnight, and returns what's cut in the morning. Nothing grows under track.
 pub fn grow(edit plots: Map<Hex, Plot>, track: Track, morning: Day) -> List<Load> {
+  claim has_grown(old plots, track, plots)
+  claim is_harvest(old plots, track, morning, result)
+
   var cut = List<Load>()
   for hex, edit plot in plots {
+    invariant every load: Load {
+      is_cut = is_due(old plots, track, morning, load) and not _rest.has(load.hex)
+      cut.count(other => other == load) == if is_cut { 1 } else { 0 }
+    }
+
     if track.covers(hex) { continue }
     if plot.days_to_cut > 1 {
       plot.days_to_cut -= 1
@@ -103,4 +111,31 @@ pub fn grow(edit plots: Map<Hex, Plot>, track: Track, morning: Day) -> List<Load
   }
 
   cut
+}
+
+pub spec fn has_grown(before: Map<Hex, Plot>, track: Track, after: Map<Hex, Plot>) -> Bool {
+  after.keys() == before.keys() and every hex, plot in before {
+    days_to_cut = if track.covers(hex) {
+      plot.days_to_cut
+    } else if plot.days_to_cut == 1 {
+      15
+    } else {
+      plot.days_to_cut - 1
+    }
+
+    after.get(hex) == Plot { grower: plot.grower, days_to_cut }
+  }
+}
+
+// Whether there's one load from each plot that was due, with this morning's date, and no other.
+pub spec fn is_harvest(plots: Map<Hex, Plot>, track: Track, morning: Day, cut: [Load]) -> Bool {
+  every load: Load {
+    cut.count(other => other == load) == if is_due(plots, track, morning, load) { 1 } else { 0 }
+  }
+}
+
+spec fn is_due(plots: Map<Hex, Plot>, track: Track, morning: Day, load: Load) -> Bool {
+  plots.get(load.hex) == Plot { grower: load.grower, days_to_cut: 1 }
+    and not track.covers(load.hex)
+    and load.cut_on == morning
 }

@@ -1,7 +1,7 @@
 // A year in one valley: what the player may do in a turn, and what happens afterward.
 import json { Json }
 import ./calendar { Day, days_in_season, days_in_year }
-import ./cane { Load, Plot, are_plots_of }
+import ./cane { Load, Plot, are_plots_of, has_grown, is_harvest }
 import ./dispatch { Errand, choose_errand }
 import ./hex { Hex }
 import ./railway { Railway }
@@ -38,6 +38,11 @@ pub type Game {
 pub Game is Json
 
 pub fn Game.new(valley: Valley) -> Game {
+  claim result.valley == valley and result.day == 1
+  claim result.aboard.is_empty() and result.receipts.is_empty() and result.villages.is_empty()
+  claim every load in result.waiting { load.cut_on == 1 }
+  claim every place: Piece { result.railway.date_at(place, 1) == 1 }
+
   railway = Railway(valley.yard())
   var plots = cane.plant(valley)
   waiting = cane.grow(edit plots, railway.track, 1)

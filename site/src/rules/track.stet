@@ -49,7 +49,15 @@ pub fn Track.exits(self, hex: Hex) -> List<Hex> {
   hex.neighbors().filter(other => @joins(hex, other))
 }
 
-pub fn Track.covers(self, hex: Hex) -> Bool { not @exits(hex).is_empty() }
+pub fn Track.covers(self, hex: Hex) -> Bool {
+  claim result == any piece, _ in @laid { piece.west == hex or piece.east == hex }
+
+  prove every piece, _ in @laid {
+    @joins(piece.west, piece.east) and @joins(piece.east, piece.west)
+  }
+
+  not @exits(hex).is_empty()
+}
 
 pub fn Track.lay(edit self, piece: Piece, day: Day) {
   require @in_shed > 0 and not @has(piece)
