@@ -12,7 +12,7 @@ import ./route {
 import ./track { Piece }
 import ./train { is_move }
 import ./valley { Valley }
-import ./village { Service, Village, has_platform_near, settle }
+import ./village { Service, Village, has_platform_near, is_well_founded, settle }
 
 part engine, night
 
@@ -120,14 +120,33 @@ pub fn Game.lift(edit self, piece: Piece) {
 
 // The pieces that the train can get onto.
 pub fn Game.usable_track(self) -> Set<Piece> {
+  claim every piece: Piece {
+    result.has(piece) == (@railway.track.has(piece) and @can_get_onto(piece))
+  }
+
   routes = routes_from(@railway.track, @railway.train)
   Set.of(
     @railway.track.laid.keys().filter(piece => routes.any(route => route.end().stands_on(piece)))
   )
 }
 
+pub spec fn Game.can_get_onto(self, piece: Piece) -> Bool {
+  any way: Route {
+    can_follow(@railway.track, @railway.train, way) and way.end().stands_on(piece)
+  }
+}
+
 // A village is served if the train can get both to its platform and to the mill.
+pub spec fn Game.serves(self, platform: Piece) -> Bool {
+  @railway.track.has(platform)
+    and @can_get_onto(platform)
+    and not is_out_of_reach(@railway.track, @railway.train, @valley.yard())
+}
+
 pub fn Game.service_at(self, village: Village) -> Service {
+  claim (result == :lifted) == not @railway.track.has(village.platform)
+  claim (result == :served) == @serves(village.platform)
+
   if not @railway.track.has(village.platform) { return :lifted }
   is_served = @usable_track().has(village.platform) and @route_to(@valley.yard()) is not none
   if is_served { :served } else { :cut_off }

@@ -41,6 +41,30 @@ pub fn Hex.distance_to(self, other: Hex) -> Int {
   down + max(0, across - down) / 2
 }
 
+// These three facts leave only one thing that a distance can be: the fewest steps from peg to peg.
+pub proof fn distance_counts_steps(from: Hex, to: Hex) {
+  require (from.column + from.row) % 2 == (to.column + to.row) % 2  // They're on the same grid.
+  claim from.distance_to(to) >= 0 and (from.distance_to(to) == 0) == (from == to)
+  claim every next: Hex {
+    if from.is_beside(next) { from.distance_to(to) <= next.distance_to(to) + 1 }
+  }
+
+  claim from == to or any next: Hex {
+    from.is_beside(next) and from.distance_to(to) == next.distance_to(to) + 1
+  }
+
+  if from == to { return }
+  across = if to.column > from.column or from.column == 0 { 1 } else { -1 }
+  down = if to.row > from.row { 1 } else { -1 }
+  nearer = if to.row == from.row {
+    Hex(from.column + 2 * across, from.row)
+  } else {
+    Hex(from.column + across, from.row + down)
+  }
+
+  prove from.is_beside(nearer) and from.distance_to(to) == nearer.distance_to(to) + 1
+}
+
 // Whether a train can run through these three pegs, in a straight line or round a curve.
 pub fn is_gentle(from: Hex, through: Hex, to: Hex) -> Bool {
   claim result

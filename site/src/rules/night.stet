@@ -10,8 +10,9 @@ fn Game.pass_night(edit self) {
     if load.cut_on != @day { @copies_of(load) == (old self).copies_of(load) }
   }
 
-  claim every piece, laid_on in @railway.track.laid {
-    if @day - laid_on >= days_in_season { has_platform_near(@villages, piece) }
+  // Nobody leaves a village whose piece is on the ground.
+  claim every i, village in old @villages {
+    if @railway.track.has(village.platform) { @villages[i].families >= village.families }
   }
 
   @day += 1
@@ -40,6 +41,7 @@ pub spec fn is_lawful_night(evening: Game, morning: Game) -> Bool {
     and morning.valley == evening.valley
     and has_rested(evening.railway, morning.railway)
     and has_cane_aged(evening, morning)
+    and have_people_settled(evening, morning)
 }
 
 // Nothing moves, and the gang starts afresh. So a piece that's in the shed loses its age.
@@ -66,4 +68,33 @@ spec fn has_cane_aged(evening: Game, morning: Game) -> Bool {
         and is_harvest(evening.plots, track, morning.day, morning.waiting[kept.size..])
         and has_grown(evening.plots, track, morning.plots)
     }
+}
+
+spec fn have_people_settled(evening: Game, morning: Game) -> Bool {
+  (track, known) = (morning.railway.track, evening.villages.size)
+  morning.villages.size >= known
+    and (every i in 0..known { has_fared(evening, evening.villages[i], morning.villages[i]) })
+    and (every i in known..morning.villages.size {
+      is_well_founded(morning.villages, i, track, morning.day)
+    })
+    and every piece, laid_on in track.laid {
+      if morning.day - laid_on >= 8 { has_platform_near(morning.villages, piece) }
+    }
+}
+
+// A village loses a family if its piece is gone, and gains one on every third day that it's served.
+spec fn has_fared(evening: Game, before: Village, after: Village) -> Bool {
+  is_served = evening.serves(before.platform)
+  families = if not evening.railway.track.has(before.platform) {
+    max(before.families - 1, 0)
+  } else if is_served and after.days_served % 3 == 0 {
+    min(before.families + 1, 6)
+  } else {
+    before.families
+  }
+
+  after.platform == before.platform
+    and after.families == families
+    and after.days_served == before.days_served + (if is_served { 1 } else { 0 })
+    and after.cottages == if is_served { max(before.cottages, families) } else { before.cottages }
 }

@@ -23,6 +23,14 @@ pub fn Piece.touches(self, hex: Hex) -> Bool { @west == hex or @east == hex }
 
 // The number of steps between the two pieces' nearest ends.
 pub fn Piece.distance_to(self, other: Piece) -> Int {
+  claim every one in [@west, @east] {
+    every end in [other.west, other.east] { result <= one.distance_to(end) }
+  }
+
+  claim any one in [@west, @east] {
+    any end in [other.west, other.east] { result == one.distance_to(end) }
+  }
+
   from_west = min(@west.distance_to(other.west), @west.distance_to(other.east))
   from_east = min(@east.distance_to(other.west), @east.distance_to(other.east))
   min(from_west, from_east)

@@ -39,6 +39,8 @@ pub fn Village.pass_night(edit self, service: Service) {
 }
 
 pub fn has_platform_near(villages: [Village], piece: Piece) -> Bool {
+  claim result == any village in villages { village.platform.distance_to(piece) <= 2 }
+
   villages.any(village => village.platform.distance_to(piece) <= walking_distance)
 }
 
@@ -51,9 +53,7 @@ pub fn settle(edit villages: List<Village>, track: Track, today: Day, yard: Hex)
 
   claim villages.size >= old villages.size
   claim every i in 0..old villages.size { villages[i] == (old villages)[i] }
-  claim every i in (old villages.size)..villages.size {
-    track.laid.get(villages[i].platform) is some(laid_on) and today - laid_on >= days_in_season
-  }
+  claim every i in (old villages.size)..villages.size { is_well_founded(villages, i, track, today) }
 
   pieces = track.laid.keys().sorted_by(piece => -piece.east.distance_to(yard))
   for at, piece in pieces {
@@ -65,6 +65,17 @@ pub fn settle(edit villages: List<Village>, track: Track, today: Day, yard: Hex)
       villages.push(Village { platform: piece })
     }
   }
+}
+
+// A new village has two families, a piece that has lain eight days, and no older village nearby.
+pub spec fn is_well_founded(villages: [Village], index: Int, track: Track, today: Day) -> Bool {
+  village = villages.get(index) else return false
+  village.families == 2
+    and village.cottages == 2
+    and village.days_served == 0
+    and track.laid.get(village.platform) is some(laid_on)
+    and today - laid_on >= 8
+    and every i in 0..index { villages[i].platform.distance_to(village.platform) > 2 }
 }
 
 fn has_lain_a_season(track: Track, piece: Piece, today: Day) -> Bool {
