@@ -171,9 +171,28 @@ pub data Step { before: Game, job: Job, after: Game }
 
 // Runs the engine for a day, and goes on to the next morning. Returns the steps, to be shown.
 pub fn Game.run_day(edit self) -> ignorable List<Step> {
+  claim if old @day > 32 {
+    result.is_empty() and identical(self, old self)
+  } else {
+    @day == old @day + 1 and is_lawful_day(old self, result, self)
+  }
+
+  // A day never touches the track, loses or redates a load, or drives out people who have a piece.
+  claim identical(@railway.track, old @railway.track)
+  claim every load: Load {
+    if load.cut_on <= old @day { @copies_of(load) == (old self).copies_of(load) }
+  }
+
+  claim @villages.size >= old @villages.size and every i, village in old @villages {
+    if @railway.track.has(village.platform) { @villages[i].families >= village.families }
+  }
+
   var steps = List<Step>()
   if @is_over() { return steps }
   for _ in 0..steps_a_day {
+    invariant are_lawful_steps(old self, steps)
+      and identical(self, game_after(old self, steps, steps.size))
+
     before = copy self
     job = @work()
     if job == :resting { break }
@@ -182,4 +201,25 @@ pub fn Game.run_day(edit self) -> ignorable List<Step> {
 
   @pass_night()
   steps
+}
+
+// A day is these steps and then a night. There are sixteen, unless the engine ran out of work.
+pub spec fn is_lawful_day(start: Game, steps: [Step], next_morning: Game) -> Bool {
+  evening = game_after(start, steps, steps.size)
+  are_lawful_steps(start, steps)
+    and (steps.size == 16 or (steps.size < 16 and evening.has_nothing_to_do()))
+    and is_lawful_night(evening, next_morning)
+}
+
+// Each step begins just where the last one ended, so nothing happens that isn't shown.
+spec fn are_lawful_steps(start: Game, steps: [Step]) -> Bool {
+  every i, step in steps {
+    identical(step.before, game_after(start, steps, i))
+      and step.job != :resting
+      and is_lawful_step(step.before, step.job, step.after)
+  }
+}
+
+spec fn game_after(start: Game, steps: [Step], taken: Int) -> Game {
+  if 0 < taken <= steps.size { steps[taken - 1].after } else { start }
 }
