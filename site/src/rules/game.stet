@@ -21,6 +21,7 @@ pub const wagons = 3
 // A load that has been milled. One that went sour made no sacks.
 pub data Receipt { load: Load, sacks: Int }
 
+// A saved game that breaks one of these claims is refused when it's read.
 pub type Game {
   pub readonly valley: Valley,
   pub readonly day: Day,
@@ -34,6 +35,12 @@ pub type Game {
   claim @aboard.size <= wagons
   claim are_plots_of(@valley, @plots)
   claim @railway.is_up_to_date(@day)
+  claim every load in @waiting { load.cut_on <= @day }
+  claim every load in @aboard { load.cut_on <= @day }
+  claim every receipt in @receipts { receipt.load.cut_on <= @day and 0 <= receipt.sacks <= 10 }
+  claim every village in @villages {
+    village.days_served <= @day and village.families <= village.cottages
+  }
 
 pub Game is Json
 
@@ -171,6 +178,8 @@ pub data Step { before: Game, job: Job, after: Game }
 
 // Runs the engine for a day, and goes on to the next morning. Returns the steps, to be shown.
 pub fn Game.run_day(edit self) -> ignorable List<Step> {
+  claim never panics
+  claim terminates
   claim if old @day > 32 {
     result.is_empty() and identical(self, old self)
   } else {

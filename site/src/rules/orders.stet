@@ -11,6 +11,8 @@ pub data Outcome { piece: Piece, effect: Effect }
 // that a new line may start along an old one.
 pub fn carry_out(edit game: Game, places: [Piece]) -> List<Outcome> {
   spec is_lifting = every piece in places { (old game).railway.track.has(piece) }
+  claim never panics
+  claim terminates
   claim game.has_only_moved_track(old game)
   claim are_true_to(result, old game, game)
 

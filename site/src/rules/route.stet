@@ -1,5 +1,5 @@
 // Finds everywhere that the train can get to.
-import ./hex { Hex }
+import ./hex { Hex, last_column, last_row }
 import ./track { Track }
 import ./train { Train, is_move }
 
@@ -51,6 +51,7 @@ pub proof fn first_move_is_nearer(track: Track, start: Train, route: Route, hex:
 // A route to each place that the train can reach. The search is breadth first, so the routes are
 // as short as they can be, and the shortest come first.
 pub fn routes_from(track: Track, start: Train) -> List<Route> {
+  claim terminates
   claim every route in result { can_follow(track, start, route) }
   claim are_shortest_first(result)
   claim every possible: Route {
@@ -60,6 +61,9 @@ pub fn routes_from(track: Track, start: Train) -> List<Route> {
   var routes: List<Route> = [Route { places: [start] }]
   var explored = 0
   while explored < routes.size {
+    decreases most_places - explored
+    invariant end_apart(routes) and routes.size <= most_places
+
     // Every move from a place that has been explored leads to a place that has been found.
     invariant every i in 0..explored { is_explored(track, routes, routes[i]) }
     invariant are_shortest_first(routes)
@@ -69,6 +73,7 @@ pub fn routes_from(track: Track, start: Train) -> List<Route> {
     }
 
     branch_out(edit routes, explored, track, start)
+    proof places_run_out(routes)
     explored += 1
   }
 
@@ -92,6 +97,7 @@ fn branch_out(edit routes: List<Route>, index: Int, track: Track, start: Train) 
   claim every route in routes { can_follow(track, start, route) }
   claim every route in routes { route.length() <= routes[index].length() + 1 }
   claim is_explored(track, routes, routes[index])
+  claim if end_apart(old routes) { end_apart(routes) }
 
   so_far = copy routes[index]
   moves = so_far.end().moves(track)
@@ -133,3 +139,27 @@ proof fn misses_nothing(track: Track, start: Train, routes: [Route], journey: Ro
 
   if step > 0 { misses_nothing(track, start, routes, journey, step - 1) }
 }
+
+const most_pegs = (last_column + 1) * (last_row + 1)
+const most_places = most_pegs * most_pegs * most_pegs
+
+spec fn end_apart(routes: [Route]) -> Bool {
+  every later in 0..routes.size {
+    every earlier in 0..later { routes[earlier].end() != routes[later].end() }
+  }
+}
+
+// The search ends, because it finds no place twice and there are only so many.
+proof fn places_run_out(routes: [Route]) {
+  require end_apart(routes)
+  claim routes.size <= most_places
+
+  pigeonhole_in_range(routes, route => place_number(route.end()), 0, most_places)
+}
+
+spec fn place_number(place: Train) -> Int {
+  (peg_number(place.head) * most_pegs + peg_number(place.middle)) * most_pegs
+    + peg_number(place.tail)
+}
+
+spec fn peg_number(hex: Hex) -> Int { hex.row * (last_column + 1) + hex.column }

@@ -45,3 +45,17 @@ test "a save is refused if a piece is misdated, or the gang's books are wrong" {
   expect not is_read_with(game, "[{new_place}]", "[{old_place}]")
   expect not is_read_with(game, "[{old_place},1]", "[{new_place},1]")
 }
+
+test "a save is refused if its loads, books or villages couldn't have come about" {
+  var game = Game(:sweetwater)
+  for _ in 0..10 { game.run_day() }
+  expect is_read_with(game, `"cut_on":2}`, `"cut_on":11}`)
+  expect not is_read_with(game, `"cut_on":2}`, `"cut_on":12}`)
+  expect not is_read_with(game, `"cut_on":1}`, `"cut_on":12}`)
+  expect not is_read_with(game, `"families":2`, `"families":3`)
+  expect not is_read_with(game, `"sacks":0`, `"sacks":-1`)
+
+  // Each of these once made the page panic.
+  expect not is_read_with(game, `"sacks":0`, `"sacks":9000000000000000000`)
+  expect not is_read_with(game, `"days_served":2`, `"days_served":72057594037927936`)
+}
