@@ -14,7 +14,14 @@ import ./panels/shed { Shed }
 import ./panels/villages { Villages }
 import ./panels/year_strip { YearStrip }
 import ./rules/calendar { season_of }
+import ./rules/game { Game }
+import ./rules/orders
 import ./session
+
+// No control goes round the two calls whose rules are proved.
+claim never uses Game.work except [Game.run_day]
+claim never uses Game.lay except [orders.carry_out]
+claim never uses Game.lift except [orders.carry_out]
 
 type Dialog = help | report | valleys
 

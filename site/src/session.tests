@@ -1,6 +1,7 @@
 import json
 import test_tabs { css, open_blank_tab, open_tab, wait }
-import ./player { allowances, click_between, drag_through, open_game, run_days, tally }
+import ./panels/advice { commentary }
+import ./player { allowances, click_between, drag_through, open_game, run_days, status, tally }
 import ./rules/foreman
 import ./rules/hex { Hex }
 
@@ -24,6 +25,29 @@ test "Undo takes back a day, even while it's being shown" {
   wait(5s)
   expect tab.texts(css(".date b")) == ["Day 1"] and tab.texts(css(".figure b"))[0] == "0"
   expect allowances(tab) == "4 to lay today, 5 to lift today"
+}
+
+test "the page shows each job of a full day in order, and saves the game that the day leaves" {
+  var played = Game(:sweetwater)
+  foreman.play_days(edit played, 9)
+  foreman.move_track(edit played)
+  tab = open_game(played)
+  steps = played.run_day()
+  expect steps.size == 16
+
+  var expected = List<Text>(), seen = List<Text>()
+  for step in steps {
+    if expected.last() != commentary(step.job) { expected.push(commentary(step.job)) }
+  }
+
+  tab.click("Run the engine")
+  while tab.is_visible("Skip to morning") {
+    if seen.last() != status(tab) { seen.push(status(tab)) }
+    wait(100ms)
+  }
+
+  expect seen == expected
+  expect tab.stored(:local, "game") == json.encode(played)
 }
 
 test "a reload keeps the game, and what the gang has done today" {
