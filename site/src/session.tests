@@ -1,4 +1,5 @@
 import json
+import random
 import test_tabs { css, open_blank_tab, open_tab, wait }
 import ./panels/advice { commentary }
 import ./player { allowances, click_between, drag_through, open_game, run_days, status, tally }
@@ -91,6 +92,27 @@ test "a saved game with another valley's plots gives way to a new game" {
   tab.store(:local, "game", json.encode(Game(:sweetwater)).replace("sweetwater", "heron_lake"))
   tab.visit("/")
   expect tab.count(css(".plot")) == 32 and tab.texts(css(".figure"))[0] == "0 / 300 sacks"
+}
+
+test "a damaged save that can still be read can be drawn and played" {
+  set_time_limit(120s)
+  var rng = random.new(each(0..3))
+  var played = Game(Valley.all[each(0..3)])
+  foreman.play_days(edit played, 12)
+  var save = json.encode(played).into_bytes()
+  for at in 0..save.size {
+    digit = save[at]
+    if not digit.is_digit() or rng.chance(0.5) { continue }
+    save[at] = '0' + u8(rng.below(10))
+    if json.try_decode<Game>(save.utf8_lossy()) is none { save[at] = digit }
+  }
+
+  var damaged = json.decode<Game>(save.utf8_lossy())
+  expect damaged != played
+  tab = open_game(damaged)
+  run_days(tab, 1)
+  damaged.run_day()
+  expect tab.stored(:local, "game") == json.encode(damaged) and tab.count(css(".plot")) == 32
 }
 
 test "the game goes on when it can't be saved" {

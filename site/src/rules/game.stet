@@ -41,6 +41,16 @@ pub type Game {
   claim every village in @villages {
     village.days_served <= @day and village.families <= village.cottages
   }
+  // No load waits twice.
+  // allow(slow-guard): a whole year has fewer than a hundred loads.
+  claim every later in 0..@waiting.size {
+    every earlier in 0..later { @waiting[earlier] != @waiting[later] }
+  }
+  // No piece has two villages.
+  // allow(slow-guard): the map has room for only a dozen or so.
+  claim every later in 0..@villages.size {
+    every earlier in 0..later { @villages[earlier].platform != @villages[later].platform }
+  }
 
 pub Game is Json
 

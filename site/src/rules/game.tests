@@ -117,3 +117,9 @@ test "a piece that spends a night in the shed starts its season again" {
   game.run_day()
   expect game.villages.any(village => village.platform == stray)
 }
+
+test "each valley's first line lies on open ground" {
+  game = Game(Valley.all[each(0..3)])
+  pegs = game.railway.track.laid.keys().flat_map(piece => [piece.west, piece.east])
+  expect pegs.size == 6 and pegs.all(peg => game.valley.ground_at(peg) is some(:grass | :yard))
+}

@@ -3,6 +3,8 @@ part of game
 // What happens between the engine's last step and the next morning.
 
 fn Game.pass_night(edit self) {
+  proved require not @is_over()
+  claim never panics
   claim is_lawful_night(old self, self)
 
   // No load that had been cut is lost or redated overnight.
@@ -23,7 +25,14 @@ fn Game.pass_night(edit self) {
   }
 
   services = @villages.map(village => @service_at(village))
-  for i, service in services { @villages[i].pass_night(service) }
+  for i, service in services {
+    invariant @villages.size == old @villages.size
+    invariant every done in 0..i { has_fared(old self, (old @villages)[done], @villages[done]) }
+    invariant every next in i..@villages.size { @villages[next] == (old @villages)[next] }
+
+    @villages[i].pass_night(service)
+  }
+
   settle(edit @villages, @railway.track, @day, @valley.yard())
 }
 

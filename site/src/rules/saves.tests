@@ -59,3 +59,12 @@ test "a save is refused if its loads, books or villages couldn't have come about
   expect not is_read_with(game, `"sacks":0`, `"sacks":9000000000000000000`)
   expect not is_read_with(game, `"days_served":2`, `"days_served":72057594037927936`)
 }
+
+test "a save is refused if it has a load or a village twice" {
+  var game = Game(:sweetwater)
+  for _ in 0..8 { game.run_day() }
+  load = `{"hex":{"column":10,"row":4},"grower":"amara","cut_on":1},`
+  expect not is_read_with(game, load, load + load)
+  village = `{"platform":` + as_saved(game.villages[0].platform)
+  expect not is_read_with(game, village, village + "}," + village)
+}
