@@ -35,3 +35,25 @@ test "keys do nothing to the game while the help is open" {
   tab.click("Back to the valley")
   expect tab.texts(css(".date b")) == ["Day 1"]
 }
+
+test "holding the key down runs only one day" {
+  tab = open_tab("/")
+  tab.focus(css(".valley"))
+  tab.key_down("r")
+  for _ in 0..5 { tab.key_repeat("r") }
+  tab.key_up("r")
+  wait(5s)
+  expect tab.texts(css(".date b")) == ["Day 2"]
+}
+
+test "keys can't lift a piece from under the train, or move track while it runs" {
+  tab = open_tab("/")
+  tab.focus(css(".valley"))
+  tab.press("a")
+  expect status(tab) == "A piece can't be lifted while the train stands on it."
+  for key in ["right", "d", "r"] { tab.press(key) }
+  wait(600ms)
+  tab.press("a")
+  wait(5s)
+  expect tally(tab) == "26 in the shed, 4 on the ground"
+}

@@ -48,3 +48,11 @@ test "the seasons turn, and cane that nobody fetches goes stale" {
   expect status(tab) == "The engine has nothing to fetch. 18 loads are out of reach."
   expect tab.texts(css(".load.sour")) == ["2", "2", "3", "3"]
 }
+
+test "with reduced motion, the day is done at once and makes the same sugar" {
+  tab = open_tab("/")
+  tab.set_reduced_motion(true)
+  click_between(tab, Hex(8, 4), Hex(10, 4))
+  tab.click("Run the engine")
+  expect tab.texts(css(".date b")) == ["Day 2"] and tab.texts(css(".figure b"))[0] == "10"
+}

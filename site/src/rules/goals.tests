@@ -11,3 +11,16 @@ test "leaving the track alone earns none" {
   for _ in 0..32 { game.run_day() }
   expect stars(game) == 0
 }
+
+test "a goal is met on reaching its target, and not before" {
+  var game = Game(:sweetwater)
+  var met_at = List<Int>(), missed_at = List<Int>()
+  while not game.is_over() {
+    foreman.play_days(edit game, 1)
+    families = game.families_served()
+    if Goal.homes.is_met(game) { met_at.push(families) } else { missed_at.push(families) }
+  }
+
+  // No morning of this year has just 13 families.
+  expect met_at.min() == 14 and missed_at.max() == 12
+}
