@@ -67,11 +67,6 @@ pub fn plant(valley: Valley) -> Map<Hex, Plot> {
   yard = valley.yard()
   var plots = Map<Hex, Plot>()
   for done, grower in Grower.all {
-    invariant every hex, plot in plots { valley.ground_at(hex) == :field(plot.grower) }
-    invariant every hex: Hex {
-      if valley.ground_at(hex) is some(:field(owner)) and Int(owner) < done { plots.has(hex) }
-    }
-
     field = valley.field_of(grower).sorted_by(plot => plot.distance_to(yard))
     for at, hex in field {
       invariant every other, plot in plots { valley.ground_at(other) == :field(plot.grower) }

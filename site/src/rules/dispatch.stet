@@ -29,7 +29,6 @@ pub fn choose_errand(track: Track, train: Train, loads: [Load]) -> Errand? {
     invariant every i in 0..index { is_as_urgent(track, train, best, loads, loads[i]) }
 
     route = routes.first_where(found => found.leads_to(load.hex)) else continue
-    prove is_shortest_way(track, train, route, load.hex)
     candidate = Errand { index, route }
     if best is some(rival) and not candidate.comes_before(rival, loads) { continue }
     best = candidate

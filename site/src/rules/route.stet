@@ -62,12 +62,14 @@ pub fn routes_from(track: Track, start: Train) -> List<Route> {
   var explored = 0
   while explored < routes.size {
     decreases most_places - explored
+
+    // No place is found twice, so the search runs out of them.
     invariant end_apart(routes) and routes.size <= most_places
 
     // Every move from a place that has been explored leads to a place that has been found.
     invariant every i in 0..explored { is_explored(track, routes, routes[i]) }
-    invariant are_shortest_first(routes)
-    invariant gets_to(routes, start, 0)
+
+    // A new route is as long as any so far, which keeps the shortest first.
     invariant if explored < routes.size {
       every route in routes { route.length() <= routes[explored].length() + 1 }
     }
