@@ -206,6 +206,11 @@ pub fn Game.run_day(edit self) -> ignorable List<Step> {
     if @railway.track.has(village.platform) { @villages[i].families >= village.families }
   }
 
+  // A piece that has spent a night in the shed starts its season again.
+  claim every place: Piece {
+    if old @day <= 32 and not @railway.track.has(place) { @railway.date_at(place, @day) == @day }
+  }
+
   var steps = List<Step>()
   if @is_over() { return steps }
   for _ in 0..steps_a_day {

@@ -59,6 +59,7 @@ spec fn has_rested(evening: Railway, morning: Railway) -> Bool {
     and morning.train == evening.train
     and morning.lays_left() == 5
     and morning.lifts_left() == 5
+    and every place: Piece { morning.had_this_morning(place) == morning.track.has(place) }
 }
 
 // A load stays where it is, unless that was its tenth night in the field. Cane grows and is cut on
