@@ -1,6 +1,6 @@
 // A year in one valley: what the player may do in a turn, and what happens afterward.
 import json { Json }
-import ./calendar { Day, days_in_season, days_in_year }
+import ./calendar { Day, days_in_year }
 import ./cane { Load, Plot, are_plots_of, has_grown, is_harvest }
 import ./dispatch { Errand, choose_errand }
 import ./hex { Hex }
