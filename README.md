@@ -14,32 +14,48 @@ Click between two pegs to lay a piece, or on a piece to lift it. With a mouse, d
 
 ## The rules, and what's proved
 
-These are proved for every game. A proof says nothing about a call that panics or never ends.
+The page plays the game through two calls: `orders.carry_out` for the gang, and `Game.run_day` for the engine and the night. The compiler checks that it lays, lifts and drives in no other way. The rules below are proved for every game, including any saved one that can be read, and neither call can panic or run forever.
 
 - **There are always thirty pieces,** counting those on the ground and those in the shed.
 - **A piece under the train can't be lifted,** and the train never stands on bare ground.
 - **The train never takes an impossible angle.** It moves one piece at a time, forward or backward, and is never bent by more than 60°.
-- **The engine fetches the oldest reachable load.** The load that it heads for or picks up can be reached, and no older one can, by any journey however long. It never goes home or rests with an empty wagon while there's cane in reach. That each move takes it nearer to that load, by a shortest way, is only tested.
-- **Cane loses sweetness while it waits.** A load has 10 points when it's cut, and one fewer after each night, down to none. That the mill makes a sack for each point is only tested.
-- **Track that's left for a season attracts settlers.** Each morning, every piece that has lain for eight days has a platform within two pegs, and no platform is built by a younger piece. A village loses families only on nights when it's told that its piece is gone. Telling it so, dating the pieces and counting the pegs are only tested.
+- **The engine fetches the oldest reachable load.** The load that it heads for or picks up can be reached, and no older one can, by any journey however long. Each move is along a shortest way to that load, or to the mill if it's going home. It never goes home or rests with an empty wagon while there's cane in reach.
+- **Cane loses sweetness while it waits.** A load is dated the morning that it's cut, and is never redated, lost or doubled. It has 10 points that day, and one fewer after each night, down to none. It's unloaded only at the mill's yard, and makes a sack for each point that it has then.
+- **Track that's left for a season attracts settlers.** A piece is dated the day that it's laid, and keeps that date while it lies. Each morning, every piece that has lain for eight days has a platform within two pegs. No platform is built by a younger piece, or within two pegs of another. A village loses families only on nights when its own piece is off the ground.
 
-These are this game's own choices, where the brief is silent. They're only tested.
+These are this game's own choices, where the brief is silent. They're proved too.
 
-- The gang can lay five pieces a day, and lift five. A change of mind on the same day is free, and a piece that's put back keeps its age.
-- The train is two pieces long, and neither can be lifted. It may reverse anywhere, so it can back into a switch that faces away if there's room to get past first.
-- It has three wagons and sixteen steps a day. Of loads cut on the same day, it takes the nearest. It unloads whenever it touches the mill's yard.
-- Track can't cross water, trees, rocks or standing cane, and nothing regrows under it. A load left in the field for ten nights is written off.
-- A village starts with two families. While the train can reach both it and the mill, it gains one every three days, up to six, and they count toward the star. While its piece is lifted, one leaves each night.
+- A day is the engine's steps, each beginning where the last one ended, and then one night. There are sixteen steps, unless it's left with nothing to fetch or unload, and is at home or cut off from there. After day 32, nothing changes.
+- The gang can lay five pieces a day, and lift five. A change of mind on the same day is free, and a piece that's put back that day keeps its age. After a night in the shed, it starts again.
+- Track can't be laid across water, trees, rocks, the mill or standing cane. A lay or a lift that these rules allow is never refused, and moves no other piece.
+- An order lifts if every marked place has a piece, and otherwise lays. It does all of that which it can, and reports just the pieces that it moved as laid or lifted.
+- The train is two pieces long. It may reverse anywhere, so it can back into a switch that faces away if there's room to get past first.
+- It has three wagons. Of loads cut on the same day, it takes the nearest. If it's touching the yard with cane aboard, its next step is to unload.
+- A plot is cut again after fifteen nights' growth, and nothing grows under track. A load left in the field for ten nights is written off.
+- A village starts with two families. It gains one on every third night that the train can reach both it and the mill, up to six. While its piece is lifted, one leaves each night.
 
-All that the page draws, and all that its controls do, is only tested. The tests also compare the engine with a plain model over years of random play, and have a simple player win three stars in each valley. A saved game that breaks one of the first three rules is refused when it's read.
+### Checked as the page runs
+
+A saved game is checked when it's read. It's refused if it breaks one of the first three rules, if its plots aren't its valley's, if anything is dated in the future, if a waiting load or a village is there twice, or if the gang's books, the sacks or a village's figures are out of range. The page then starts a new game, without saying why. The check doesn't show that a save came from fair play, so one that's been edited to have track on the river is accepted.
+
+### Only tested
+
+- All that the page draws and says, which places a click or a key means, and that the page plays back and saves the day that was run. So are Undo and playing in two tabs.
+- The three maps, where their yards and first lines are, the order in which the fields first ripen, and the age at which cane counts as standing.
+- Which reason is given for a refusal, and which pieces are moved when an order is too long for the day.
+- The totals of sacks and of served families, the stars, the report, and where tents appear.
+
+The tests also compare the engine with a plain model over years of random play, play on from damaged saves, and have a simple player win three stars in each valley.
 
 ## The code
 
 | In site/src | What it has |
 |-|-|
-| rules/ | The game and its claims, with no vars or views. Start at game.stet |
+| rules/ | The game and its claims, with no vars or views. Start at game.stet, whose `is_lawful_day` leads to the rules in engine.stet and night.stet |
 | session.stet, playback.stet | The game that's being played, and the showing of the engine's day |
 | map/ | The SVG valley, and the pointer and keys that work on it |
 | panels/, dialogs/ | Everything round the map |
+
+The claims spell out most of the game's numbers, so that a slip in a constant fails a proof. To change one on purpose, change both. Saves are checked against the maps, so moving a field would lose the games that are saved in that valley.
 
 The page uses Stet's look, icons, dialog, toasts, shortcuts, extra/data_table and extra/undo. It leaves out extra/zoomable, because that takes drags, double clicks and the arrow keys, which are needed here for laying track. On a phone the map scrolls sideways instead.
