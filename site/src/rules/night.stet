@@ -24,6 +24,9 @@ fn Game.pass_night(edit self) {
     @waiting.append(cane.grow(edit @plots, @railway.track, @day))
   }
 
+  // The night's proof is steadier when it's taken in two halves, the cane and then the people.
+  prove has_cane_aged(old self, self)
+
   services = @villages.map(village => @service_at(village))
   for i, service in services {
     invariant @villages.size == old @villages.size
@@ -34,6 +37,7 @@ fn Game.pass_night(edit self) {
   }
 
   settle(edit @villages, @railway.track, @day, @valley.yard())
+  prove have_people_settled(old self, self)  // This is the second half.
 }
 
 fn Game.write_off_sour_cane(edit self) {
