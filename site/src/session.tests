@@ -69,6 +69,16 @@ test "two tabs share one game, and neither can undo the other's turn" {
   expect not second.is_disabled("Undo")
 }
 
+test "a tab that slept through twenty days of play doesn't write over them" {
+  tab = open_tab("/")
+  var played = Game(:sweetwater)
+  foreman.play_days(edit played, 20)
+  tab.store(:local, "game", json.encode(played), is_heard: false)
+  tab.click("Run the engine")
+  tab.reload()
+  expect tab.texts(css(".date b")) == ["Day 21"]
+}
+
 test "a game from the middle of the year reads back as it was saved" {
   var played = Game(:heron_lake)
   foreman.play_days(edit played, 20)
