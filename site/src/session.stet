@@ -42,7 +42,7 @@ pub fn take_back() {
   var earlier = copy @game
   if not @history.undo(edit earlier) { return }
   clear_display()
-  @saved.set(earlier)
+  replace_game(earlier)
 }
 
 pub fn start_year(valley: Valley) {
@@ -59,8 +59,10 @@ fn clear_display() {
 fn advance_to(next: Game) {
   if next == @game { return }
   @history.record(@game)
-  @saved.set(next)
+  replace_game(next)
 }
+
+fn replace_game(next: Game) { @saved.set(next) }
 
 fn announce_village(name: Str) {
   toasts.show(

@@ -1,6 +1,6 @@
 import json
 import random
-import test_tabs { css, open_blank_tab, open_tab, wait }
+import test_tabs { BrowserTab, css, open_blank_tab, open_tab, wait }
 import ./panels/advice { commentary }
 import ./player { allowances, click_between, drag_through, open_game, run_days, status, tally }
 import ./rules/foreman
@@ -77,6 +77,45 @@ test "a tab that slept through twenty days of play doesn't write over them" {
   tab.click("Run the engine")
   tab.reload()
   expect tab.texts(css(".date b")) == ["Day 21"]
+}
+
+type Move = lay | lift | run | undo | new_game
+
+fn make_move(tab: BrowserTab, move: Move) {
+  match move {
+    :lay => tab.press_in(css(".valley"), "x")
+    :lift => tab.press_in(css(".valley"), "d")
+    :run => tab.click("Run the engine")
+    :undo => tab.click("Undo")
+    :new_game => {
+      tab.click("New game")
+      tab.click("Heron Lake")
+    }
+  }
+}
+
+test "any move in a tab that's out of date only brings it up to date, and says so" {
+  set_time_limit(120s)
+
+  // This tab has a day to undo, and its next night would found a village.
+  var behind = Game(:sweetwater)
+  for _ in 0..6 { behind.run_day() }
+  tab = open_game(behind)
+  run_days(tab, 1)
+
+  var latest = Game(Valley.all[each(0, 2)])
+  foreman.play_days(edit latest, each(0, 7))
+  tab.store(:local, "game", json.encode(latest), is_heard: false)
+  make_move(tab, Move.all[each(0..Move.all.size)])
+  expect tab.stored(:local, "game") == json.encode(latest) and tab.is_disabled("Undo")
+  expect tab.has_text(css(".toasts"), "another tab")
+  expect not tab.has_text(css(".toasts"), "Settlers")
+  expect tab.texts(css("aside, .date, .advice"))
+    == open_tab("/").texts(css("aside, .date, .advice"))
+
+  run_days(tab, 1)
+  latest.run_day()
+  expect tab.stored(:local, "game") == json.encode(latest)
 }
 
 test "a game from the middle of the year reads back as it was saved" {
