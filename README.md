@@ -10,7 +10,7 @@ It's written in Stet, whose pages are experimental. It has only been tried in Ch
 
 ## How to play
 
-Click between two pegs to lay a piece, or on a piece to lift it. With a mouse, drag to do several. Then press **Run the engine** to end the day. A year has four seasons of eight days. In each of the three valleys there are two stars for sugar, and one for families who live on the line. **How to play** has the rest, and the keys. The game is saved in the browser, and Undo goes back as far as the last reload.
+Click between two pegs to lay a piece, or on a piece to lift it. With a mouse, drag to do several. Then press **Run the engine** to end the day. A year has four seasons of eight days. In each of the three valleys there are two stars for sugar, and one for families who live on the line. **How to play** has the rest, and the keys. The game is saved in the browser, and Undo goes back as far as the last reload. Tabs share one game. If one has slept through another's play, its next move only brings it up to date.
 
 ## The rules, and what's proved
 

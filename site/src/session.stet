@@ -32,10 +32,12 @@ pub fn give_order(places: [Piece]) {
 pub fn run_or_skip() {
   if playback.is_playing { return playback.stop() }
   var next = copy @game
-  playback.play(next.run_day())
-  for i in @game.villages.size..next.villages.size { announce_village(village.name(i)) }
+  known = next.villages.size
+  steps = next.run_day()
   @refusal = none
-  advance_to(next)
+  if not advance_to(next) { return }
+  playback.play(steps)
+  for i in known..next.villages.size { announce_village(village.name(i)) }
 }
 
 pub fn take_back() {
@@ -56,13 +58,30 @@ fn clear_display() {
   @refusal = none
 }
 
-fn advance_to(next: Game) {
-  if next == @game { return }
+// Returns whether the game moved on to this one.
+fn advance_to(next: Game) -> ignorable Bool {
+  if next == @game { return false }
   @history.record(@game)
   replace_game(next)
 }
 
-fn replace_game(next: Game) { @saved.set(next) }
+type OutOfDate {}
+
+// A tab that the browser has frozen doesn't hear of what the others save. If this one has missed
+// anything, it catches up instead of saving, and returns false.
+fn replace_game(next: Game) -> ignorable Bool {
+  seen = copy @game
+  @saved.change(newest => {
+    if newest != seen { fail OutOfDate {} }
+    newest = copy next
+  }) catch _ {
+    @saved.read_again()
+    toasts.show("The game has moved on in another tab, so that move wasn't made.", duration: 9s)
+    return false
+  }
+
+  true
+}
 
 fn announce_village(name: Str) {
   toasts.show(

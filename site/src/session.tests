@@ -170,3 +170,15 @@ test "the game goes on when it can't be saved" {
   run_days(tab, 2)
   expect tab.texts(css(".date b")) == ["Day 3"]
 }
+
+test "a tab that's ahead of its save isn't out of date, and saves once there's room" {
+  tab = open_tab("/")
+  run_days(tab, 1)
+  tab.set_storage_full(true)
+  run_days(tab, 3)
+  tab.click("Undo")
+  tab.set_storage_full(false)
+  run_days(tab, 1)
+  tab.reload()
+  expect tab.texts(css(".date b")) == ["Day 5"]
+}
