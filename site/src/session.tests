@@ -143,6 +143,13 @@ test "a saved game with another valley's plots gives way to a new game" {
   expect tab.count(css(".plot")) == 32 and tab.texts(css(".figure"))[0] == "0 / 300 sacks"
 }
 
+test "a player whose saved game has been cut short is told that it couldn't be read" {
+  tab = open_blank_tab()
+  tab.store(:local, "game", json.encode(Game(:heron_lake)).first_bytes(500))
+  tab.visit("/")
+  expect tab.has_text(css("body"), "Your saved game couldn't be read")
+}
+
 test "a damaged save that can still be read can be drawn and played" {
   set_time_limit(120s)
   var rng = random.new(each(0..3))
