@@ -150,6 +150,31 @@ test "a player whose saved game has been cut short is told that it couldn't be r
   expect tab.has_text(css("body"), "Your saved game couldn't be read")
 }
 
+test "whenever a save arrives, it's either shown or said to be unreadable, and is left as it was" {
+  var played = Game(:heron_lake)
+  played.run_day()
+  honest = json.encode(played)
+  saves: List<Text> = [
+    honest,
+    "null",
+    honest.first_bytes(honest.size - 1),
+    honest.replace("heron_lake", "a_later_valley"),
+    honest.replace("heron_lake", "sweetwater"),
+    honest.replace(`"in_shed":27`, `"in_shed":28`),
+  ]
+  save = saves[each(0..saves.size)]
+  is_open_already = each(false, true)
+  tab = if is_open_already { open_tab("/") } else { open_blank_tab() }
+  tab.store(:local, "game", save)
+  if not is_open_already { tab.visit("/") }
+
+  // The player may not be looking yet.
+  wait(5m)
+  expect tab.has_text(css("body"), "Your saved game couldn't be read") == (save != honest)
+  expect tab.texts(css(".date b")) == [if save == honest { "Day 2" } else { "Day 1" }]
+  expect tab.stored(:local, "game") == save
+}
+
 test "a damaged save that can still be read can be drawn and played" {
   set_time_limit(120s)
   var rng = random.new(each(0..3))
