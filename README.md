@@ -36,7 +36,7 @@ These are this game's own choices, where the brief is silent. They're proved too
 
 ### Checked as the page runs
 
-A saved game is checked when it's read. It's refused if it breaks one of the first three rules, if its plots aren't its valley's, if anything is dated in the future, if a waiting load or a village is there twice, or if the gang's books, the sacks or a village's figures are out of range. The page then starts a new game, without saying why. The check doesn't show that a save came from fair play, so one that's been edited to have track on the river is accepted.
+A saved game is checked when it's read. It's refused if it breaks one of the first three rules, if its plots aren't its valley's, if anything is dated in the future, if a waiting load or a village is there twice, or if the gang's books, the sacks or a village's figures are out of range. The page then says so, and starts a new game. At the first move, the refused text is set aside in the browser's storage, as `game.unread`. The check doesn't show that a save came from fair play, so one that's been edited to have track on the river is accepted.
 
 ### Only tested
 

@@ -22,6 +22,12 @@ pub live can_undo = @history.can_undo()
 // While a day is being shown, the page is a little behind the game.
 pub live shown: Game = playback.step?.before else @game
 
+task report_unreadable_save {
+  run while @saved.is_unreadable
+
+  toasts.show("Your saved game couldn't be read, so this is a new one.", kind: :error, duration: 0s)
+}
+
 pub fn give_order(places: [Piece]) {
   if playback.is_playing { return }
   var next = copy @game
