@@ -118,6 +118,17 @@ test "a piece that spends a night in the shed starts its season again" {
   expect game.villages.any(village => village.platform == stray)
 }
 
+test "a piece that's lifted and put straight back still gets the village that was camped by it" {
+  var game = Game(:sweetwater)
+  lay_through(edit game, [Hex(9, 3), Hex(8, 4), Hex(9, 5)])
+  run_days(edit game, 7)
+  campsite = game.campsites()[0]
+  game.lift(campsite)
+  game.lay(campsite)
+  game.run_day()
+  expect game.villages.map(village => village.platform) == [campsite]
+}
+
 test "each valley's first line lies on open ground" {
   game = Game(Valley.all[each(0..3)])
   pegs = game.railway.track.laid.keys().flat_map(piece => [piece.west, piece.east])
