@@ -89,7 +89,7 @@ spec fn have_people_settled(evening: Game, morning: Game) -> Bool {
   morning.villages.size >= known
     and (every i in 0..known { has_fared(evening, evening.villages[i], morning.villages[i]) })
     and (every i in known..morning.villages.size {
-      is_well_founded(morning.villages, i, track, morning.day)
+      is_well_founded(morning.villages, i, track, morning.day, morning.valley.yard())
     })
     and every piece, laid_on in track.laid {
       if morning.day - laid_on >= 8 { has_platform_near(morning.villages, piece) }

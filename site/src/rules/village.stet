@@ -45,7 +45,6 @@ pub fn has_platform_near(villages: [Village], piece: Piece) -> Bool {
 }
 
 // Founds a village by each piece that has lain for a whole season, unless there's one nearby.
-// Settlers go as far from the mill as they can.
 pub fn settle(edit villages: List<Village>, track: Track, today: Day, yard: Hex) {
   claim every piece, laid_on in track.laid {
     if today - laid_on >= days_in_season { has_platform_near(villages, piece) }
@@ -53,9 +52,11 @@ pub fn settle(edit villages: List<Village>, track: Track, today: Day, yard: Hex)
 
   claim villages.size >= old villages.size
   claim every i in 0..old villages.size { villages[i] == (old villages)[i] }
-  claim every i in (old villages.size)..villages.size { is_well_founded(villages, i, track, today) }
+  claim every i in (old villages.size)..villages.size {
+    is_well_founded(villages, i, track, today, yard)
+  }
 
-  pieces = track.laid.keys().sorted_by(piece => -piece.east.distance_to(yard))
+  pieces = track.laid.keys().sorted_by(piece => site_rank(piece, yard))
   for at, piece in pieces {
     invariant every i in 0..at {
       if has_lain_a_season(track, pieces[i], today) { has_platform_near(villages, pieces[i]) }
@@ -67,15 +68,47 @@ pub fn settle(edit villages: List<Village>, track: Track, today: Day, yard: Hex)
   }
 }
 
-// A new village has two families, a piece that has lain eight days, and no older village nearby.
-pub spec fn is_well_founded(villages: [Village], index: Int, track: Track, today: Day) -> Bool {
+// Settlers take the piece with the lowest rank, which is as far from the mill as they can get.
+fn site_rank(piece: Piece, yard: Hex) -> Int { -piece.east.distance_to(yard) }
+
+pub proof fn settlers_go_far(far: Piece, near: Piece, yard: Hex) {
+  require far.west.distance_to(yard) + far.east.distance_to(yard)
+    > near.west.distance_to(yard) + near.east.distance_to(yard)
+  claim site_rank(far, yard) < site_rank(near, yard)
+}
+
+// A new village has two families, and the one best site that's free. There's never a tie, so its
+// place depends on where the track lies, and not on the order in which the gang handled it.
+pub spec fn is_well_founded(
+  villages: [Village],
+  index: Int,
+  track: Track,
+  today: Day,
+  yard: Hex,
+) -> Bool {
   village = villages.get(index) else return false
   village.families == 2
     and village.cottages == 2
     and village.days_served == 0
-    and track.laid.get(village.platform) is some(laid_on)
+    and is_free_site(village.platform, villages, index, track, today)
+    and every rival: Piece {
+      if rival != village.platform and is_free_site(rival, villages, index, track, today) {
+        site_rank(village.platform, yard) < site_rank(rival, yard)
+      }
+    }
+}
+
+// Whether the piece has lain eight days, and none of the villages before `index` is nearby.
+spec fn is_free_site(
+  piece: Piece,
+  villages: [Village],
+  index: Int,
+  track: Track,
+  today: Day,
+) -> Bool {
+  track.laid.get(piece) is some(laid_on)
     and today - laid_on >= 8
-    and every i in 0..index { villages[i].platform.distance_to(village.platform) > 2 }
+    and every i, older in villages { i >= index or older.platform.distance_to(piece) > 2 }
 }
 
 fn has_lain_a_season(track: Track, piece: Piece, today: Day) -> Bool {
