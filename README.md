@@ -32,6 +32,7 @@ These are this game's own choices, where the brief is silent. They're proved too
 - The train is two pieces long. It may reverse anywhere, so it can back into a switch that faces away if there's room to get past first.
 - It has three wagons. Of loads cut on the same day, it takes the nearest. If it's touching the yard with cane aboard, its next step is to unload.
 - A plot is cut again after fifteen nights' growth, and nothing grows under track. A load left in the field for ten nights is written off.
+- Settlers take the free piece that's farthest from the mill. A tie goes by where the pieces lie, and never by the order in which they were laid or lifted.
 - A village starts with two families. It gains one on every third night that the train can reach both it and the mill, up to six. While its piece is lifted, one leaves each night.
 
 ### Checked as the page runs

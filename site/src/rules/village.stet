@@ -68,8 +68,12 @@ pub fn settle(edit villages: List<Village>, track: Track, today: Day, yard: Hex)
   }
 }
 
-// Settlers take the piece with the lowest rank, which is as far from the mill as they can get.
-fn site_rank(piece: Piece, yard: Hex) -> Int { -piece.east.distance_to(yard) }
+// Settlers take the piece with the lowest rank, which is as far from the mill as they can get. Of
+// those that are as far, they prefer the east, and then the north.
+fn site_rank(piece: Piece, yard: Hex) -> (Int, Int, Int, Int, Int) {
+  (west, east) = (piece.west, piece.east)
+  (-east.distance_to(yard), -west.distance_to(yard), -east.column, west.row, east.row)
+}
 
 pub proof fn settlers_go_far(far: Piece, near: Piece, yard: Hex) {
   require far.west.distance_to(yard) + far.east.distance_to(yard)
