@@ -57,3 +57,11 @@ test "keys can't lift a piece from under the train, or move track while it runs"
   wait(5s)
   expect tally(tab) == "26 in the shed, 4 on the ground"
 }
+
+test "in a narrow window, the keys can bring the east of the valley into sight" {
+  tab = open_tab("/")
+  tab.resize(480, 800)
+  tab.focus(css(".valley"))
+  for _ in 0..8 { tab.press("right") }
+  expect tab.bounding_box(css(".cursor")).x < 480.0
+}
