@@ -1,4 +1,5 @@
-import test_tabs { css, open_tab, wait }
+import random
+import test_tabs { BrowserTab, css, open_tab, wait }
 import ../player { status, tally }
 
 with test_tabs
@@ -64,4 +65,28 @@ test "in a narrow window, the keys can bring the east of the valley into sight" 
   tab.focus(css(".valley"))
   for _ in 0..8 { tab.press("right") }
   expect tab.bounding_box(css(".cursor")).x < 480.0
+}
+
+// Whether the cursor's peg is inside both the map's frame and the window.
+fn is_cursor_in_sight(tab: BrowserTab, window_height: Int) -> Bool {
+  (ring, frame) = (tab.bounding_box(css(".cursor")), tab.bounding_box(css(".frame")))
+  (x, y) = (ring.x + ring.width / 2.0, ring.y + ring.height / 2.0)
+  frame.x < x < frame.x + frame.width and 0.0 < y < F64(window_height)
+}
+
+test "in any window, the cursor is in sight after each of its keys, and on tabbing to the map" {
+  set_time_limit(120s)
+  (width, height) = each((200, 300), (390, 800), (640, 360), (1280, 300))
+  var rng = random.new(width)
+  tab = open_tab("/")
+  tab.resize(width, height)
+  tab.press_in("New game", "tab")
+  expect is_cursor_in_sight(tab, height)
+
+  for command in rng.sample(commands, commands.size) {
+    for _ in 0..rng.between(3, 8) {
+      tab.press(command.keys)
+      expect is_cursor_in_sight(tab, height)
+    }
+  }
 }
