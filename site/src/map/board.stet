@@ -56,6 +56,7 @@ pub view Board() {
       aria-label="The valley"
       tabindex="0"
       on.keydown={cursor.press(event)}
+      on.keyup={if event.key == "Tab" { cursor.bring_into_sight() }}
       on.pointerdown={press(event)}
       on.pointermove={follow(event)}
       on.pointerup={release()}

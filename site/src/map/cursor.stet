@@ -31,6 +31,7 @@ live position: Hex = @moved_to else session.game.railway.train.tail
 
 pub fn press(event: KeyEvent) {
   stride = @listener.press(event, commands) else return
+  bring_into_sight()
   match stride {
     :walk(across, down) => @moved_to = step_from(@position, across, down) else @position
     :work(across, down) => work_toward(step_from(@position, across, down) else return)
@@ -50,15 +51,22 @@ fn step_from(hex: Hex, across: Int, down: Int) -> Hex? {
   Hex(try Column.of(column), try Row.of(hex.row + down))
 }
 
+// The arrow keys move the cursor, so in a small window it has to do the scrolling for them.
+pub action bring_into_sight() {
+  restart if running
+
+  await next_draw()
+  Window.scroll_into_view("cursor-surroundings")
+}
+
 pub fn put_away() { @moved_to = none }
 
 pub view Cursor() {
-  <circle
-    class="cursor"
-    class.in-use={@moved_to is not none}
-    transform={peg_of(@position).translation()}
-    r="18"
-  />
+  <g transform={peg_of(@position).translation()}>
+    <circle class="cursor" class.in-use={@moved_to is not none} r="18"/>
+    // This takes in the six pegs to which the next piece could go.
+    <circle id="cursor-surroundings" fill="none" r="100"/>
+  </g>
 }
 
 // Tells a screen reader what's at the cursor.
