@@ -38,3 +38,17 @@ test "a load that has been picked up shows on a wagon, and not in the field" {
   expect tab.count(css(".wagon.full")) == 1
   expect tab.has_text(css(".wagons-full"), "1 of 3 wagons full.")
 }
+
+test "a load's peg stops glowing once new cane stands round it" {
+  var game = Game(:sweetwater)
+  for _ in 0..6 { game.run_day() }
+  expect game.lay(Piece(Hex(8, 4), Hex(10, 4))) fails _
+  tab = open_game(game)
+  expect tab.count(css(".load")) == 14 and tab.count(css(".beacon")) == 12
+}
+
+test "on day 31, only tomorrow's cuts are counted down" {
+  var game = Game(:sweetwater)
+  for _ in 0..30 { game.run_day() }
+  expect open_game(game).texts(css(".countdown")) == ["1 day", "1 day"]
+}
