@@ -1,8 +1,11 @@
 // Reads the drawing back. A peg is at x = 54 + 42 × column, and y = 66 + 73 × row.
 import test_tabs { css, open_tab }
-import ../player { open_game }
+import ../player { open_game, run_days }
+import ../rules/foreman
 import ../rules/hex { Hex }
+import ../rules/orders
 import ../rules/track { Piece }
+import ../rules/valley { Valley }
 
 with test_tabs
 
@@ -51,4 +54,39 @@ test "on day 31, only tomorrow's cuts are counted down" {
   var game = Game(:sweetwater)
   for _ in 0..30 { game.run_day() }
   expect open_game(game).texts(css(".countdown")) == ["1 day", "1 day"]
+}
+
+// Whether the gang could lay track to this peg, if it had a piece to spare.
+fn takes_track(game: Game, hex: Hex) -> Bool {
+  hex.neighbors().any(
+    side => orders.first_refusal(orders.preview(game, [Piece(hex, side)])) is none
+      | some(:shed_empty)
+  )
+}
+
+test "all year, each countdown comes true, and a peg glows if track can be laid to its load" {
+  set_time_limit(120s)
+  var game = Game(Valley.all[each(0..3)])
+  foreman.play_days(edit game, 4)
+  tab = open_game(game)
+  while not game.is_over() {
+    run_days(tab, 1)
+    game.run_day()
+
+    wanted =
+      game.waiting.filter(load => game.route_to(load.hex) is none and takes_track(game, load.hex))
+    expect tab.count(css(".beacon")) == wanted.size
+    for load in wanted {
+      expect tab.count(css("[transform='{peg_of(load.hex).translation()}'] > .beacon")) == 1
+    }
+
+    var later = copy game
+    for _ in 0..3 { later.run_day() }
+    coming = later.waiting.filter(load => load.cut_on > game.day)
+    expect tab.count(css(".countdown")) == coming.size
+    for load in coming {
+      expect tab.texts(css(".countdown[transform='{peg_of(load.hex).translation()}']"))
+        == [(load.cut_on - game.day).with_noun("day", "days")]
+    }
+  }
 }
