@@ -1,5 +1,6 @@
 // The whole valley, drawn from the back to the front.
 import ../playback
+import ../rules/calendar { days_in_year }
 import ../rules/game { Game }
 import ../rules/valley { Grower }
 import ../rules/village
@@ -28,10 +29,13 @@ pub view Picture(game: Game) {
     <Nameboard game={game} name={village.name(i)} village={place}/>
   }
   for hex, plot in game.plots {
-    if plot.stage() == :ripe { <Countdown hex={hex} days={plot.days_to_cut}/> }
+    if plot.stage() == :ripe and game.day + plot.days_to_cut <= days_in_year {
+      <Countdown hex={hex} days={plot.days_to_cut}/>
+    }
   }
   for load in game.waiting key load {
-    if game.route_to(load.hex) is none { <Beacon hex={load.hex}/> }
+    can_be_built_to = game.is_clear(load.hex) and not game.is_over()
+    if can_be_built_to and game.route_to(load.hex) is none { <Beacon hex={load.hex}/> }
     <Stack hex={load.hex} sweetness={load.sweetness(game.day)}/>
   }
   <MovingTrain game={game}/>

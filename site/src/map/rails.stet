@@ -8,7 +8,7 @@ const half_gauge = 5.0
 
 pub view Pegs(game: Game) {
   for hex in game.valley.hexes_where(ground => ground.can_bear_track()) key hex {
-    if game.plots.get(hex)?.stage().is_standing() == true { continue }
+    if not game.is_clear(hex) { continue }
     <circle class="peg" cx={peg_of(hex).x} cy={peg_of(hex).y} r="3.2"/>
   }
 }

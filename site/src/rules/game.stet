@@ -81,7 +81,8 @@ pub spec fn Game.can_lay(self, piece: Piece) -> Bool {
   @day <= 32 and @is_clear(piece.west) and @is_clear(piece.east) and @railway.can_lay(piece)
 }
 
-spec fn Game.is_clear(self, hex: Hex) -> Bool {
+// Whether the ground at this peg would take track today.
+pub fn Game.is_clear(self, hex: Hex) -> Bool {
   @valley.ground_at(hex) is some(:grass | :yard | :ford)
     or (@plots.get(hex) is some(plot) and plot.stage() is :stubble | :shoots)
 }
