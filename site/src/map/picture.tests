@@ -22,6 +22,12 @@ test "a curve's rails run from the middle of one piece to the middle of the next
   expect rails == "M348.0,363.0 Q392.9,363.0 415.3,324.0 M348.0,353.0 Q387.1,353.0 406.7,319.0"
 }
 
+test "a switch that the train has no room to back into is gray from where it leaves the line" {
+  var game = Game(:sweetwater)
+  game.lay(Piece(Hex(6, 4), Hex(5, 5)))
+  expect open_game(game).count(css(".rails.curve.cut-off")) == 1
+}
+
 test "a platform stands by its own piece, and its people ask for a train if none can come" {
   var game = Game(:sweetwater)
   game.lay(Piece(Hex(7, 5), Hex(9, 5)))
