@@ -1,4 +1,5 @@
 // Reads the drawing back. A peg is at x = 54 + 42 × column, and y = 66 + 73 × row.
+import random
 import test_tabs { css, open_tab }
 import ../player { open_game, run_days }
 import ../rules/foreman
@@ -6,6 +7,8 @@ import ../rules/hex { Hex }
 import ../rules/orders
 import ../rules/track { Piece }
 import ../rules/valley { Valley }
+import ./geometry { middle_of }
+import ./joints { all_runs }
 
 with test_tabs
 
@@ -26,6 +29,32 @@ test "a switch that the train has no room to back into is gray from where it lea
   var game = Game(:sweetwater)
   game.lay(Piece(Hex(6, 4), Hex(5, 5)))
   expect open_game(game).count(css(".rails.curve.cut-off")) == 1
+}
+
+test "in any tangle, rails are gray just where they run onto a piece that the train can't use" {
+  var rng = random.new(each(0..16))
+  var game = Game(:sweetwater)
+  for _ in 0..3 {
+    for _ in 0..4 {
+      piece = rng.sample(game.railway.track.laid.keys(), 1)[0]
+      peg = if rng.chance(0.5) { piece.west } else { piece.east }
+      _ = orders.carry_out(edit game, rng.sample(peg.neighbors(), 1).map(side => Piece(peg, side)))
+    }
+
+    game.run_day()
+  }
+
+  usable = game.usable_track()
+  beyond = game.railway.track.laid.keys().filter(piece => not usable.has(piece)).map(middle_of)
+  tab = open_game(game)
+  for run in all_runs(game.railway.track) {
+    is_gray = tab.count(css(".bed.cut-off[d='{run.curve.path()}']")) == 1
+    expect is_gray == (beyond.has(run.curve.from) or beyond.has(run.curve.to))
+  }
+
+  gray_beds = tab.count(css(".bed.cut-off"))
+  expect tab.count(css(".sleepers.cut-off")) == gray_beds
+  expect tab.count(css(".rails.cut-off")) == gray_beds
 }
 
 test "a platform stands by its own piece, and its people ask for a train if none can come" {
