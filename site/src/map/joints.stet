@@ -8,8 +8,10 @@ import ./geometry { Curve, Point, middle_of, peg_of }
 // there.
 pub type Shape = straight | curve | dead_end | hairpin
 
-// A pair of rails within one hexagon, which enter it along `piece`.
-pub data Run { hex: Hex, piece: Piece, shape: Shape, curve: Curve }
+// A pair of rails within one hexagon, which are half of one piece or join the halves of two.
+pub data Run { hex: Hex, pieces: List<Piece>, shape: Shape, curve: Curve }
+
+pub fn Run.lies_on(self, pieces: Set<Piece>) -> Bool { @pieces.all(piece => pieces.has(piece)) }
 
 pub fn runs_at(track: Track, hex: Hex) -> List<Run> {
   exits = track.exits(hex)
@@ -18,7 +20,12 @@ pub fn runs_at(track: Track, hex: Hex) -> List<Run> {
     piece = Piece(from, hex)
     if not exits.any(to => is_gentle(from, hex, to)) {
       shape: Shape = if exits.size == 1 { :dead_end } else { :hairpin }
-      runs.push(Run { hex, piece, shape, curve: Curve.straight(middle_of(piece), peg_of(hex)) })
+      runs.push(Run {
+        hex,
+        pieces: [piece],
+        shape,
+        curve: Curve.straight(middle_of(piece), peg_of(hex)),
+      })
     }
 
     for to in exits[i + 1..] {
@@ -26,7 +33,7 @@ pub fn runs_at(track: Track, hex: Hex) -> List<Run> {
       shape: Shape = if is_in_line(from, hex, to) { :straight } else { :curve }
       runs.push(Run {
         hex,
-        piece,
+        pieces: [piece, Piece(hex, to)],
         shape,
         curve: Curve.across(peg_of(from), peg_of(hex), peg_of(to)),
       })

@@ -15,16 +15,17 @@ pub view Pegs(game: Game) {
 
 // All the beds are drawn, and then all the sleepers, so that a switch looks like one piece of work.
 pub view Rails(track: Track, usable: Set<Piece>) {
-  live runs = all_runs(track)
+  // Gray rails go under the live ones that they meet.
+  live runs = all_runs(track).sorted_by(run => run.lies_on(usable))
   live hairpins = Set.of(@runs.filter(run => run.shape == :hairpin).map(run => run.hex))
 
   for i, run in @runs key i {
-    <path class="bed" class.cut-off={not usable.has(run.piece)} d={run.curve.path()}/>
+    <path class="bed" class.cut-off={not run.lies_on(usable)} d={run.curve.path()}/>
   }
   for i, run in @runs key i {
     <path
       class="sleepers"
-      class.cut-off={not usable.has(run.piece)}
+      class.cut-off={not run.lies_on(usable)}
       d={run.curve.path()}
       pathLength={if run.shape is :straight | :curve { 80 } else { 40 }}
     />
@@ -32,7 +33,7 @@ pub view Rails(track: Track, usable: Set<Piece>) {
   for i, run in @runs key i {
     <path
       class="rails {run.shape.name}"
-      class.cut-off={not usable.has(run.piece)}
+      class.cut-off={not run.lies_on(usable)}
       d="{run.curve.shifted(half_gauge).path()} {run.curve.shifted(-half_gauge).path()}"
     />
     if run.shape == :dead_end { <BufferStop curve={run.curve}/> }
