@@ -1,6 +1,6 @@
 // Finds everywhere that the train can get to.
 import ./hex { Hex, last_column, last_row }
-import ./track { Track }
+import ./track { Piece, Track }
 import ./train { Train, is_move }
 
 // Each place where the train stands on a journey, beginning with where it is now.
@@ -11,6 +11,19 @@ pub fn Route.end(self) -> Train { @places[@places.size - 1] }
 pub fn Route.length(self) -> Int { @places.size - 1 }
 
 pub fn Route.leads_to(self, hex: Hex) -> Bool { @end().touches(hex) }
+
+// The search and the claims about it share these helpers, so this says what they have to mean. A
+// journey of any length gets to a peg if it leaves the train on a piece that ends there.
+pub proof fn journeys_end_where_the_train_stands(route: Route, last: Train, hex: Hex) {
+  require route.places.last() == last
+  claim route.end() == last and route.length() == route.places[1..].size
+  claim route.leads_to(hex) == any piece: Piece {
+    last.stands_on(piece) and (piece.west == hex or piece.east == hex)
+  }
+
+  prove last.stands_on(Piece(last.middle, last.head))
+    and last.stands_on(Piece(last.middle, last.tail))
+}
 
 pub spec fn can_follow(track: Track, start: Train, route: Route) -> Bool {
   route.places[0] == start

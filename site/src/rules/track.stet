@@ -50,6 +50,13 @@ pub fn Track.joins(self, one: Hex, other: Hex) -> Bool {
   one.is_beside(other) and @has(Piece(one, other))
 }
 
+// The train rolls only between pegs that are joined, so it can use every piece and jump no gap.
+pub proof fn pegs_are_joined_by_a_piece(track: Track, one: Hex, other: Hex) {
+  claim track.joins(one, other) == any piece, _ in track.laid {
+    (piece.west == one and piece.east == other) or (piece.west == other and piece.east == one)
+  }
+}
+
 // The pegs that are one piece of track away from this one.
 pub fn Track.exits(self, hex: Hex) -> List<Hex> {
   claim every other: Hex { result.has(other) == @joins(hex, other) }
