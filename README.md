@@ -8,20 +8,30 @@ It's written in Stet, whose pages are experimental. It has only been tried in Ch
     stet test           # runs the tests, some of which need Chromium
     stet prove          # proves the claims
 
+## Questions for the owner
+
+The brief doesn't settle these. Each says what the game does today.
+
+1. **Should a deserted village keep settlers away?** It does, so track within two pegs of one can lie all year and never get residents. New settlers could ignore a village that's empty and has lost its piece.
+2. **Should a load be fetchable for as long as it's sweet?** New cane stands on its plot after six nights, and no track can then be laid to it. It's still listed, as worth four sacks down to one. Track could be allowed to it, or it could be written off sooner.
+3. **Should the engine come home on the last day?** It fetches the oldest load as on any other, and cane that's aboard when the year ends makes no sugar.
+4. **Should a double click on Run the engine spend two days?** It does if there's nothing to show, or motion is reduced. Undo takes a day back. Ignoring the second click would slow anyone who means to hurry.
+5. **Should a save that has been edited to cheat be refused?** One with track on the river, or with a load both waiting and aboard, plays on to the year's end. A stricter check would lose more honest saves whenever a map changed, as moving a field already would.
+
 ## How to play
 
 Click between two pegs to lay a piece, or on a piece to lift it. With a mouse, drag to do several. Then press **Run the engine** to end the day. A year has four seasons of eight days. In each of the three valleys there are two stars for sugar, and one for families who live on the line. **How to play** has the rest, and the keys. The game is saved in the browser, and Undo goes back as far as the last reload. Tabs share one game. If one has slept through another's play, its next move only brings it up to date.
 
 ## The rules, and what's proved
 
-The page plays the game through two calls: `orders.carry_out` for the gang, and `Game.run_day` for the engine and the night. The compiler checks that it lays, lifts and drives in no other way. The rules below are proved for every game, including any saved one that can be read, and neither call can panic or run forever.
+The page plays the game through two calls: `orders.carry_out` for the gang, and `Game.run_day` for the engine and the night. The compiler checks that it lays, lifts and drives in no other way, and that just one function saves. The rules below are proved for every game, including any saved one that can be read, and neither call can panic or run forever.
 
 - **There are always thirty pieces,** counting those on the ground and those in the shed.
 - **A piece under the train can't be lifted,** and the train never stands on bare ground.
 - **The train never takes an impossible angle.** It moves one piece at a time, forward or backward, and is never bent by more than 60°.
-- **The engine fetches the oldest reachable load.** The load that it heads for or picks up can be reached, and no older one can, by any journey however long. Each move is along a shortest way to that load, or to the mill if it's going home. It never goes home or rests with an empty wagon while there's cane in reach.
+- **The engine fetches the oldest reachable load.** The load that it heads for or picks up can be reached, and no older one can, by any journey however long. To reach a load is to stand on a piece that ends at its peg. Each move is along a shortest way to that load, or to the mill if it's going home. It never goes home or rests with an empty wagon while there's cane in reach.
 - **Cane loses sweetness while it waits.** A load is dated the morning that it's cut, and is never redated, lost or doubled. It has 10 points that day, and one fewer after each night, down to none. It's unloaded only at the mill's yard, and makes a sack for each point that it has then.
-- **Track that's left for a season attracts settlers.** A piece is dated the day that it's laid, and keeps that date while it lies. Each morning, every piece that has lain for eight days has a platform within two pegs. No platform is built by a younger piece, or within two pegs of another. A village loses families only on nights when its own piece is off the ground.
+- **Track that's left for a season attracts settlers.** A piece is dated the day that it's laid, and keeps that date while it lies. After each night, every piece that has lain for eight days has a platform within two pegs, though that may be a deserted one. No platform is built by a younger piece, or within two pegs of another. A village loses families only on nights when its own piece is off the ground.
 
 These are this game's own choices, where the brief is silent. They're proved too.
 
@@ -31,18 +41,18 @@ These are this game's own choices, where the brief is silent. They're proved too
 - An order lifts if every marked place has a piece, and otherwise lays. It does all of that which it can, and reports just the pieces that it moved as laid or lifted.
 - The train is two pieces long. It may reverse anywhere, so it can back into a switch that faces away if there's room to get past first.
 - It has three wagons. Of loads cut on the same day, it takes the nearest. If it's touching the yard with cane aboard, its next step is to unload.
-- A plot is cut again after fifteen nights' growth, and nothing grows under track. A load left in the field for ten nights is written off.
+- A plot's cane is standing after six nights' growth, and is cut after fifteen. Nothing grows under track. A load left in the field for ten nights is written off.
 - Settlers take the free piece that's farthest from the mill. A tie goes by where the pieces lie, and never by the order in which they were laid or lifted.
 - A village starts with two families. It gains one on every third night that the train can reach both it and the mill, up to six. While its piece is lifted, one leaves each night.
 
 ### Checked as the page runs
 
-A saved game is checked when it's read. It's refused if it breaks one of the first three rules, if its plots aren't its valley's, if anything is dated in the future, if a waiting load or a village is there twice, or if the gang's books, the sacks or a village's figures are out of range. The page then says so, and starts a new game. At the first move, the refused text is set aside in the browser's storage, as `game.unread`. The check doesn't show that a save came from fair play, so one that's been edited to have track on the river is accepted.
+A saved game is checked when it's read. It's refused if it breaks one of the first three rules, if its plots aren't its valley's, if anything is dated in the future, if a waiting load or a village is there twice, or if the gang's books, the sacks or a village's figures are out of range. The page then says so, and starts a new game. At the first move, the refused text is set aside in the browser's storage, as `game.unread`. The check doesn't show that a save came from fair play.
 
 ### Only tested
 
 - All that the page draws and says, which places a click or a key means, and that the page plays back and saves the day that was run. So are Undo and playing in two tabs.
-- The three maps, where their yards and first lines are, the order in which the fields first ripen, and the age at which cane counts as standing.
+- The three maps, where their yards and first lines are, and the order in which the fields first ripen.
 - Which reason is given for a refusal, and which pieces are moved when an order is too long for the day.
 - The totals of sacks and of served families, the stars, the report, and where tents appear.
 

@@ -145,9 +145,12 @@ test "a saved game with another valley's plots gives way to a new game" {
 
 test "a player whose saved game has been cut short is told that it couldn't be read" {
   tab = open_blank_tab()
-  tab.store(:local, "game", json.encode(Game(:heron_lake)).first_bytes(500))
+  save = json.encode(Game(:heron_lake)).first_bytes(500)
+  tab.store(:local, "game", save)
   tab.visit("/")
   expect tab.has_text(css("body"), "Your saved game couldn't be read")
+  run_days(tab, 1)
+  expect tab.stored(:local, "game.unread") == save
 }
 
 test "whenever a save arrives, it's either shown or said to be unreadable, and is left as it was" {
