@@ -23,7 +23,7 @@ claim never uses Game.work except [Game.run_day]
 claim never uses Game.lay except [orders.carry_out]
 claim never uses Game.lift except [orders.carry_out]
 
-// Nor does any save the game except by the one function that looks out for other tabs.
+// The game is saved only by the one function that looks out for other tabs.
 claim never uses Storage.set except [session.replace_game]
 
 type Dialog = help | report | valleys

@@ -31,7 +31,7 @@ pub fn Plot.stage(self) -> Stage {
   }
 }
 
-// So track has to reach a load before its sixth night, or new cane will be in the way.
+// Track has to reach a load before its sixth night, or new cane will be in the way.
 pub proof fn cane_stands_after_six_nights(plot: Plot) {
   claim plot.stage().is_standing() == (15 - plot.days_to_cut >= 6)
 }

@@ -36,12 +36,15 @@ pub fn carry_out(edit game: Game, places: [Piece]) -> List<Outcome> {
   var outcomes = List<Outcome>()
   if gaps.is_empty() {
     for at, piece in places {
+      // Each place gets one outcome. Without this, the proof takes a long search.
+      invariant outcomes.map(outcome => outcome.piece) == places[..at]
       invariant every i in 0..at { not game.can_lift(places[i]) }
 
       outcomes.push(Outcome { piece, effect: lift(edit game, piece) })
     }
   } else {
     for at, piece in gaps {
+      invariant outcomes.map(outcome => outcome.piece) == gaps[..at]
       invariant every i in 0..at { not game.can_lay(gaps[i]) }
 
       outcomes.push(Outcome { piece, effect: lay(edit game, piece) })
