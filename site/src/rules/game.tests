@@ -134,3 +134,11 @@ test "each valley's first line lies on open ground" {
   pegs = game.railway.track.laid.keys().flat_map(piece => [piece.west, piece.east])
   expect pegs.size == 6 and pegs.all(peg => game.valley.ground_at(peg) is some(:grass | :yard))
 }
+
+test "track that's left beside a deserted village attracts people" {
+  var game = Game(:sweetwater)
+  run_days(edit game, 8)
+  game.lift(Piece(Hex(6, 4), Hex(8, 4)))
+  run_days(edit game, 20)
+  expect game.families_served() == 6
+}
