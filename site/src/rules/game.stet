@@ -207,6 +207,15 @@ pub fn Game.run_day(edit self) -> ignorable List<Step> {
     if @railway.track.has(village.platform) { @villages[i].families >= village.families }
   }
 
+  // Track that has lain for a season always has people living near it.
+  claim every piece, laid_on in @railway.track.laid {
+    if old @day <= 32 and @day - laid_on >= 8 {
+      any village in @villages {
+        village.families > 0 and village.platform.distance_to(piece) <= 2
+      }
+    }
+  }
+
   // A piece that has spent a night in the shed starts its season again.
   claim every place: Piece {
     if old @day <= 32 and not @railway.track.has(place) { @railway.date_at(place, @day) == @day }
