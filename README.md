@@ -12,7 +12,6 @@ It's written in Stet, whose pages are experimental. It has only been tried in Ch
 
 The brief doesn't settle these. Each says what the game does today.
 
-1. **Should a deserted village keep settlers away?** It does, so track within two pegs of one can lie all year and never get residents. New settlers could ignore a village that's empty and has lost its piece.
 2. **Should a load be fetchable for as long as it's sweet?** New cane stands on its plot after six nights, and no track can then be laid to it. It's still listed, as worth four sacks down to one. Track could be allowed to it, or it could be written off sooner.
 3. **Should the engine come home on the last day?** It fetches the oldest load as on any other, and cane that's aboard when the year ends makes no sugar.
 4. **Should a double click on Run the engine spend two days?** It does if there's nothing to show, or motion is reduced. Undo takes a day back. Ignoring the second click would slow anyone who means to hurry.
@@ -31,9 +30,9 @@ The page plays the game through two calls: `orders.carry_out` for the gang, and 
 - **The train never takes an impossible angle.** It moves one piece at a time, forward or backward, and is never bent by more than 60°.
 - **The engine fetches the oldest reachable load.** The load that it heads for or picks up can be reached, and no older one can, by any journey however long. To reach a load is to stand on a piece that ends at its peg. Each move is along a shortest way to that load, or to the mill if it's going home. It never goes home or rests with an empty wagon while there's cane in reach.
 - **Cane loses sweetness while it waits.** A load is dated the morning that it's cut, and is never redated, lost or doubled. It has 10 points that day, and one fewer after each night, down to none. It's unloaded only at the mill's yard, and makes a sack for each point that it has then.
-- **Track that's left for a season attracts settlers.** A piece is dated the day that it's laid, and keeps that date while it lies. After each night, every piece that has lain for eight days has a platform within two pegs, though that may be a deserted one. No platform is built by a younger piece, or within two pegs of another. A village loses families only on nights when its own piece is off the ground.
+- **Track that's left for a season attracts settlers.** A piece is dated the day that it's laid, and keeps that date while it lies. After each night, every piece that has lain for eight days has a village with at least one family within two pegs. No platform is built by a younger piece, and play never leaves two villages with families within two pegs of each other. A village loses families only on nights when its own piece is off the ground.
 
-These are this game's own choices, where the brief is silent. They're proved too.
+These are the rules where the brief is silent. They're proved too.
 
 - A day is the engine's steps, each beginning where the last one ended, and then one night. There are sixteen steps, unless it's left with nothing to fetch or unload, and is at home or cut off from there. After day 32, nothing changes.
 - The gang can lay five pieces a day, and lift five. A change of mind on the same day is free, and a piece that's put back that day keeps its age. After a night in the shed, it starts again.
@@ -42,12 +41,13 @@ These are this game's own choices, where the brief is silent. They're proved too
 - The train is two pieces long. It may reverse anywhere, so it can back into a switch that faces away if there's room to get past first.
 - It has three wagons. Of loads cut on the same day, it takes the nearest. If it's touching the yard with cane aboard, its next step is to unload.
 - A plot's cane is standing after six nights' growth, and is cut after fifteen. Nothing grows under track. A load left in the field for ten nights is written off.
-- Settlers take the free piece that's farthest from the mill. A tie goes by where the pieces lie, and never by the order in which they were laid or lifted.
+- Each night, families come and go first, and then settlers choose. Only a village that has families keeps them away. They take the free piece that's farthest from the mill. A tie goes by where the pieces lie, and never by the order in which they were laid or lifted.
 - A village starts with two families. It gains one on every third night that the train can reach both it and the mill, up to six. While its piece is lifted, one leaves each night.
+- An empty village can fill again, until settlers build within two pegs of it, or on its very piece. It's then a ruin for good, and never has a family, even if its piece is laid again.
 
 ### Checked as the page runs
 
-A saved game is checked when it's read. It's refused if it breaks one of the first three rules, if its plots aren't its valley's, if anything is dated in the future, if a waiting load or a village is there twice, or if the gang's books, the sacks or a village's figures are out of range. The page then says so, and starts a new game. At the first move, the refused text is set aside in the browser's storage, as `game.unread`. The check doesn't show that a save came from fair play.
+A saved game is checked when it's read. It's refused if it breaks one of the first three rules, if its plots aren't its valley's, if anything is dated in the future, if a waiting load is there twice, if a village is on the piece of an older one that isn't a ruin, if a ruin has families, or if the gang's books, the sacks or a village's figures are out of range. The page then says so, and starts a new game. At the first move, the refused text is set aside in the browser's storage, as `game.unread`. The check doesn't show that a save came from fair play.
 
 ### Only tested
 

@@ -12,6 +12,10 @@ pub fn open_game(game: Game) -> BrowserTab {
   tab
 }
 
+pub fn saved_game(tab: BrowserTab) -> Game {
+  json.decode<Game>(tab.stored(:local, "game") else panic("nothing has been saved"))
+}
+
 pub fn point_at(tab: BrowserTab, point: Point) { tab.point_at(css(".valley"), point.x, point.y) }
 
 pub fn click_between(tab: BrowserTab, one: Hex, other: Hex) {

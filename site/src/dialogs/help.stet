@@ -43,9 +43,10 @@ pub view Help(on.close) {
     </p>
     <p>
       <b>"People settle. "</b>
-      "A piece that lies for a season of {days_in_season} days gets a platform and cottages, unless there are some nearby. "
+      "A piece that lies for a season of {days_in_season} days gets a platform and cottages, unless people already live nearby. "
       "While trains can run from there to the mill, a family arrives every {days_for_new_family} days, up to {most_families}, and they count as homes on the line. "
-      "Lift their piece, and one leaves each night."
+      "Lift their piece, and one leaves each night. "
+      "An empty village can fill again, but if settlers build near it first, it's a ruin for good."
     </p>
     <details>
       <summary>"Keys"</summary>

@@ -20,7 +20,7 @@ pub view Picture(game: Game) {
   <Rails track={game.railway.track} usable={game.usable_track()}/>
   <Landmarks valley={@valley}/>
   for piece in game.campsites() key piece { <Tent piece={piece}/> }
-  for place in game.villages key place.platform { <Settlement valley={@valley} village={place}/> }
+  for i, place in game.villages key i { <Settlement valley={@valley} village={place}/> }
   for grower in Grower.all {
     southwest = @valley.field_of(grower).sorted_by(hex => -hex.row)[0]
     <Signpost hex={southwest} name={grower.title}/>

@@ -3,6 +3,7 @@ import ../rules/game { Game }
 import ../rules/village { Service, Village, most_families }
 
 fn mood(place: Village, service: Service) -> Str {
+  if place.is_ruin { return "in ruins" }
   match service {
     :served => if place.families == most_families { "thriving" } else { "growing" }
     :cut_off => "no trains"
@@ -23,7 +24,7 @@ pub view Villages(game: Game) {
         service = game.service_at(place)
         <li>
           <span><b>{village.name(i)}</b>", {place.families.with_noun("family", "families")} "</span>
-          <em class.trouble={service != :served}>{mood(place, service)}</em>
+          <em class.trouble={service != :served or place.is_ruin}>{mood(place, service)}</em>
         </li>
       }
     </ul>

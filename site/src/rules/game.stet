@@ -12,7 +12,9 @@ import ./route {
 import ./track { Piece }
 import ./train { is_move }
 import ./valley { Valley }
-import ./village { Service, Village, has_platform_near, is_well_founded, settle }
+import ./village {
+  Service, Village, has_families_near, is_well_founded, leave_to_ruin, settle, stand_apart,
+}
 
 part engine, night
 
@@ -41,15 +43,20 @@ pub type Game {
   claim every village in @villages {
     village.days_served <= @day and village.families <= village.cottages
   }
+  claim every village in @villages {
+    if village.is_ruin { village.families == 0 }
+  }
   // No load waits twice.
   // allow(slow-guard): a whole year has fewer than a hundred loads.
   claim every later in 0..@waiting.size {
     every earlier in 0..later { @waiting[earlier] != @waiting[later] }
   }
-  // No piece has two villages.
-  // allow(slow-guard): the map has room for only a dozen or so.
+  // A piece gets another village only once the last is in ruins.
+  // allow(slow-guard): a year has time for only a hundred or so.
   claim every later in 0..@villages.size {
-    every earlier in 0..later { @villages[earlier].platform != @villages[later].platform }
+    every earlier in 0..later {
+      @villages[earlier].is_ruin or @villages[earlier].platform != @villages[later].platform
+    }
   }
 
 pub Game is Json
@@ -174,14 +181,15 @@ pub fn Game.families_served(self) -> Int {
   @villages.filter(village => @service_at(village) == :served).sum(village => village.families)
 }
 
-// Where villages will be founded in the next two days, if the track stays as it is.
+// Where villages will be founded in the next two days, if the track stays as it is. That depends on
+// who comes and goes meanwhile.
 pub fn Game.campsites(self) -> List<Piece> {
-  var foreseen = copy @villages
-  for days_ahead in 1..=2 {
-    settle(edit foreseen, @railway.track, Day.of(@day + days_ahead) else break, @valley.yard())
+  var foreseen = copy self
+  for _ in 0..2 {
+    if not foreseen.is_over() { foreseen.pass_night() }
   }
 
-  foreseen[@villages.size..].map(village => village.platform)
+  foreseen.villages[@villages.size..].map(village => village.platform)
 }
 
 // One step of the engine's day, with the game as it stood on either side of it.
@@ -215,6 +223,13 @@ pub fn Game.run_day(edit self) -> ignorable List<Step> {
       }
     }
   }
+
+  // A ruin stays as it is for good, and no village is ever crowded by another.
+  claim every i, village in old @villages {
+    if village.is_ruin { @villages[i] == village }
+  }
+
+  claim if stand_apart(old @villages) { stand_apart(@villages) }
 
   // A piece that has spent a night in the shed starts its season again.
   claim every place: Piece {

@@ -1,3 +1,6 @@
+import random
+import ./wrecker
+
 fn lay_through(edit game: Game, pegs: [Hex]) {
   for i in 1..pegs.size { game.lay(Piece(pegs[i - 1], pegs[i])) }
 }
@@ -141,4 +144,36 @@ test "track that's left beside a deserted village attracts people" {
   game.lift(Piece(Hex(6, 4), Hex(8, 4)))
   run_days(edit game, 20)
   expect game.families_served() == 6
+}
+
+test "however villages come and go, tents stand just where the next two days' will be founded" {
+  set_time_limit(120s)
+  var rng = random.new(each(0..4))
+  var game = Game(Valley.all[each(0..3)])
+  while not game.is_over() {
+    wrecker.move_track(edit game, edit rng)
+    var later = copy game
+    run_days(edit later, 2)
+    expect game.campsites() == later.villages[game.villages.size..].map(village => village.platform)
+    game.run_day()
+  }
+
+  expect game.campsites().is_empty() and game.villages.any(village => village.is_ruin)
+}
+
+test "a family that returns on the night that settlers are due saves its village" {
+  (platform, rival) = (Piece(Hex(13, 5), Hex(15, 5)), Piece(Hex(12, 6), Hex(14, 6)))
+  line = [Hex(8, 4), Hex(9, 5), Hex(11, 5), Hex(13, 5), Hex(15, 5)]
+  var game = Game(:sweetwater)
+  lay_through(edit game, line)
+  run_days(edit game, 5)
+  game.lay(rival)
+  run_days(edit game, 3)
+  game.lift(platform)
+  is_late = each(false, true)
+  run_days(edit game, if is_late { 3 } else { 2 })
+  game.lay(platform)
+  run_days(edit game, 14 - game.day)
+  expect game.villages[0].is_ruin == is_late
+  expect game.villages.any(village => village.platform == rival) == is_late
 }

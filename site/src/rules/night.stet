@@ -17,6 +17,8 @@ fn Game.pass_night(edit self) {
     if @railway.track.has(village.platform) { @villages[i].families >= village.families }
   }
 
+  claim if stand_apart(old @villages) { stand_apart(@villages) }
+
   @day += 1
   @railway.rest_gang()
   @write_off_sour_cane()
@@ -31,12 +33,16 @@ fn Game.pass_night(edit self) {
   for i, service in services {
     invariant @villages.size == old @villages.size
     invariant every done in 0..i { has_fared(old self, (old @villages)[done], @villages[done]) }
+    invariant every done in 0..i { @villages[done].is_ruin == (old @villages)[done].is_ruin }
     invariant every next in i..@villages.size { @villages[next] == (old @villages)[next] }
 
     @villages[i].pass_night(service)
   }
 
+  known = @villages.size
   settle(edit @villages, @railway.track, @day, @valley.yard())
+  newcomers: List<Village> = @villages[known..]
+  leave_to_ruin(edit @villages, newcomers)
   prove have_people_settled(old self, self)  // This is the second half.
 }
 
@@ -88,17 +94,30 @@ spec fn have_people_settled(evening: Game, morning: Game) -> Bool {
   (track, known) = (morning.railway.track, evening.villages.size)
   morning.villages.size >= known
     and (every i in 0..known { has_fared(evening, evening.villages[i], morning.villages[i]) })
+    and (every i in 0..known {
+      morning.villages[i].is_ruin == is_left_to_ruin(evening, morning, i)
+    })
     and (every i in known..morning.villages.size {
       is_well_founded(morning.villages, i, track, morning.day, morning.valley.yard())
     })
     and every piece, laid_on in track.laid {
-      if morning.day - laid_on >= 8 { has_platform_near(morning.villages, piece) }
+      if morning.day - laid_on >= 8 { has_families_near(morning.villages, piece) }
     }
+}
+
+// Whether this village was a ruin already, or is empty and has had a new one built within two pegs.
+spec fn is_left_to_ruin(evening: Game, morning: Game, index: Int) -> Bool {
+  before = evening.villages.get(index) else return false
+  after = morning.villages.get(index) else return false
+  before.is_ruin
+    or (after.families == 0 and any i in evening.villages.size..morning.villages.size {
+      morning.villages[i].platform.distance_to(after.platform) <= 2
+    })
 }
 
 // A village loses a family if its piece is gone, and gains one on every third day that it's served.
 spec fn has_fared(evening: Game, before: Village, after: Village) -> Bool {
-  is_served = evening.serves(before.platform)
+  is_served = evening.serves(before.platform) and not before.is_ruin
   families = if not evening.railway.track.has(before.platform) {
     max(before.families - 1, 0)
   } else if is_served and after.days_served % 3 == 0 {

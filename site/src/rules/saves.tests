@@ -53,6 +53,7 @@ test "a save is refused if its loads, books or villages couldn't have come about
   expect not is_read_with(game, `"cut_on":2}`, `"cut_on":12}`)
   expect not is_read_with(game, `"cut_on":1}`, `"cut_on":12}`)
   expect not is_read_with(game, `"families":2`, `"families":3`)
+  expect not is_read_with(game, `"is_ruin":false`, `"is_ruin":true`)
   expect not is_read_with(game, `"sacks":0`, `"sacks":-1`)
 
   // Each of these once made the page panic.

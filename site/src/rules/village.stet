@@ -7,7 +7,7 @@ pub const first_families = 2
 pub const most_families = 6
 pub const days_for_new_family = 3
 
-// Nobody builds a platform within this many pegs of another.
+// Nobody settles within this many pegs of a village that has families.
 pub const walking_distance = 2
 
 pub type Families = Int where 0 <= it <= most_families
@@ -18,6 +18,7 @@ pub data Village {
   families: Families = first_families,
   cottages: Families = first_families,
   days_served: Size = 0,
+  is_ruin: Bool = false,
 }
 
 // Whether trains can call at a platform, and if not, why.
@@ -28,6 +29,7 @@ pub fn Village.pass_night(edit self, service: Service) {
   claim (@families < old @families) == (service == :lifted and old @families > 0)
 
   match service {
+    :served if @is_ruin => {}
     :served => {
       @days_served += 1
       if @days_served % days_for_new_family == 0 and @families < most_families { @families += 1 }
@@ -38,16 +40,30 @@ pub fn Village.pass_night(edit self, service: Service) {
   }
 }
 
-pub fn has_platform_near(villages: [Village], piece: Piece) -> Bool {
-  claim result == any village in villages { village.platform.distance_to(piece) <= 2 }
+pub fn has_families_near(villages: [Village], piece: Piece) -> Bool {
+  claim result == any village in villages {
+    village.families > 0 and village.platform.distance_to(piece) <= 2
+  }
 
-  villages.any(village => village.platform.distance_to(piece) <= walking_distance)
+  villages.any(
+    village => village.families > 0 and village.platform.distance_to(piece) <= walking_distance
+  )
 }
 
-// Founds a village by each piece that has lain for a whole season, unless there's one nearby.
+// Whether each village that has families, or could have again, is over two pegs from the others.
+pub spec fn stand_apart(villages: [Village]) -> Bool {
+  every later in 0..villages.size {
+    every earlier in 0..later {
+      (one, other) = (villages[earlier], villages[later])
+      one.is_ruin or other.is_ruin or one.platform.distance_to(other.platform) > 2
+    }
+  }
+}
+
+// Founds a village by each piece that has lain for a whole season, unless people live nearby.
 pub fn settle(edit villages: List<Village>, track: Track, today: Day, yard: Hex) {
   claim every piece, laid_on in track.laid {
-    if today - laid_on >= days_in_season { has_platform_near(villages, piece) }
+    if today - laid_on >= days_in_season { has_families_near(villages, piece) }
   }
 
   claim villages.size >= old villages.size
@@ -59,11 +75,26 @@ pub fn settle(edit villages: List<Village>, track: Track, today: Day, yard: Hex)
   pieces = track.laid.keys().sorted_by(piece => site_rank(piece, yard))
   for at, piece in pieces {
     invariant every i in 0..at {
-      if has_lain_a_season(track, pieces[i], today) { has_platform_near(villages, pieces[i]) }
+      if has_lain_a_season(track, pieces[i], today) { has_families_near(villages, pieces[i]) }
     }
 
-    if has_lain_a_season(track, piece, today) and not has_platform_near(villages, piece) {
+    if has_lain_a_season(track, piece, today) and not has_families_near(villages, piece) {
       villages.push(Village { platform: piece })
+    }
+  }
+}
+
+// Makes a ruin of each empty village that the newcomers have built near.
+pub fn leave_to_ruin(edit villages: List<Village>, newcomers: [Village]) {
+  claim villages.size == old villages.size
+  claim every i, before in old villages {
+    is_displaced = before.families == 0 and has_families_near(newcomers, before.platform)
+    villages[i] == Village { ..before, is_ruin: before.is_ruin or is_displaced }
+  }
+
+  for edit village in villages {
+    if village.families == 0 and has_families_near(newcomers, village.platform) {
+      village.is_ruin = true
     }
   }
 }
@@ -94,6 +125,7 @@ pub spec fn is_well_founded(
   village.families == 2
     and village.cottages == 2
     and village.days_served == 0
+    and not village.is_ruin
     and is_free_site(village.platform, villages, index, track, today)
     and every rival: Piece {
       if rival != village.platform and is_free_site(rival, villages, index, track, today) {
@@ -102,7 +134,7 @@ pub spec fn is_well_founded(
     }
 }
 
-// Whether the piece has lain eight days, and none of the villages before `index` is nearby.
+// Whether the piece has lain eight days, and no village before `index` has families nearby.
 spec fn is_free_site(
   piece: Piece,
   villages: [Village],
@@ -110,9 +142,9 @@ spec fn is_free_site(
   track: Track,
   today: Day,
 ) -> Bool {
-  track.laid.get(piece) is some(laid_on)
-    and today - laid_on >= 8
-    and every i, older in villages { i >= index or older.platform.distance_to(piece) > 2 }
+  track.laid.get(piece) is some(laid_on) and today - laid_on >= 8 and every i, older in villages {
+    i >= index or older.families == 0 or older.platform.distance_to(piece) > 2
+  }
 }
 
 fn has_lain_a_season(track: Track, piece: Piece, today: Day) -> Bool {
