@@ -31,3 +31,8 @@ test "a village grows while trains call, empties without its track, and can fill
   expect village.cottages == 4
   expect families_each_night(edit village, :served, 30).last() == 6
 }
+
+test "the seventeenth village isn't mistaken for the first" {
+  expect name(0) == "Patience" and name(15) == "Buffer's End"
+  expect name(16) != name(0)
+}
