@@ -159,3 +159,7 @@ const names: List<Text> = [
 
 // Villages are named in the order of their founding.
 pub fn name(index: Size) -> Str { names[index % names.size] }
+
+pub proof fn no_two_share_a_name(one: Size, other: Size) {
+  claim (name(one) == name(other)) == (one == other)
+}
