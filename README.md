@@ -44,6 +44,7 @@ These are the rules where the brief is silent. They're proved too.
 - Each night, families come and go first, and then settlers choose. Only a village that has families keeps them away. They take the free piece that's farthest from the mill. A tie goes by where the pieces lie, and never by the order in which they were laid or lifted.
 - A village starts with two families. It gains one on every third night that the train can reach both it and the mill, up to six. While its piece is lifted, one leaves each night.
 - An empty village can fill again, until settlers build within two pegs of it, or on its very piece. It's then a ruin for good, and never has a family, even if its piece is laid again.
+- Villages are named in the order of their founding, and no two share a name. After sixteen, the names come round with a number, as in "Patience 2".
 
 ### Checked as the page runs
 

@@ -157,8 +157,11 @@ const names: List<Text> = [
   "Bel Air", "Last Straw", "Content", "Buffer's End",
 ]
 
-// Villages are named in the order of their founding.
-pub fn name(index: Size) -> Str { names[index % names.size] }
+// Villages are named in the order of their founding. After the last name comes "Patience 2".
+pub fn name(index: Size) -> Text {
+  (base, round) = (names[index % names.size], index / names.size + 1)
+  if round == 1 { base } else { "{base} {round}" }
+}
 
 pub proof fn no_two_share_a_name(one: Size, other: Size) {
   claim (name(one) == name(other)) == (one == other)
