@@ -1,5 +1,5 @@
 import test_tabs { css, open_tab }
-import ../player { click_between, run_days }
+import ../player { click_between, run_days, status }
 import ../rules/hex { Hex }
 
 with test_tabs
@@ -26,4 +26,26 @@ test "a long queue shows the oldest, and counts the rest" {
   expect tab.texts(css(".sweetness")) == ["2", "3", "4", "5", "6"]
   expect tab.is_visible("and 8 more loads")
   expect tab.texts(css(".figure")).last() == "2 / 14 families"
+}
+
+test "loads leave the list, the map and the count on the morning that new cane stands round them" {
+  tab = open_tab("/")
+  run_days(tab, 5)
+  expect tab.texts(css(".queue li"))[..2]
+    == ["5 Amara, 2 loads 2 out of reach", "6 Amara, 2 loads 2 out of reach"]
+  run_days(tab, 1)
+  expect tab.texts(css(".queue li"))[..2]
+    == ["5 Amara, 2 loads 2 out of reach", "6 Baptiste, 2 loads 2 out of reach"]
+  expect status(tab) == "The engine has nothing to fetch. 12 loads are out of reach."
+  expect tab.count(css(".load")) == 12
+}
+
+test "a load lasts while track holds the growth back, and can be fetched on its tenth day" {
+  tab = open_tab("/")
+  click_between(tab, Hex(9, 5), Hex(10, 4))
+  run_days(tab, 9)
+  expect tab.texts(css(".queue li"))[0] == "1 Amara, 1 load 1 out of reach"
+  click_between(tab, Hex(8, 4), Hex(10, 4))
+  run_days(tab, 1)
+  expect tab.texts(css(".figure"))[0] == "1 / 300 sacks"
 }
