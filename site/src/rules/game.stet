@@ -215,6 +215,11 @@ pub fn Game.run_day(edit self) -> ignorable List<Step> {
     if @railway.track.has(village.platform) { @villages[i].families >= village.families }
   }
 
+  // No load is left waiting on a plot that wouldn't take track.
+  claim every load in @waiting {
+    if old @day <= 32 and @plots.has(load.hex) { @is_clear(load.hex) }
+  }
+
   // Track that has lain for a season always has people living near it.
   claim every piece, laid_on in @railway.track.laid {
     if old @day <= 32 and @day - laid_on >= 8 {
