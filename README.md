@@ -12,7 +12,6 @@ It's written in Stet, whose pages are experimental. It has only been tried in Ch
 
 The brief doesn't settle these. Each says what the game does today.
 
-2. **Should a load be fetchable for as long as it's sweet?** New cane stands on its plot after six nights, and no track can then be laid to it. It's still listed, as worth four sacks down to one. Track could be allowed to it, or it could be written off sooner.
 3. **Should the engine come home on the last day?** It fetches the oldest load as on any other, and cane that's aboard when the year ends makes no sugar.
 4. **Should a double click on Run the engine spend two days?** It does if there's nothing to show, or motion is reduced. Undo takes a day back. Ignoring the second click would slow anyone who means to hurry.
 5. **Should a save that has been edited to cheat be refused?** One with track on the river, or with a load both waiting and aboard, plays on to the year's end. A stricter check would lose more honest saves whenever a map changed, as moving a field already would.
@@ -40,7 +39,8 @@ These are the rules where the brief is silent. They're proved too.
 - An order lifts if every marked place has a piece, and otherwise lays. It does all of that which it can, and reports just the pieces that it moved as laid or lifted.
 - The train is two pieces long. It may reverse anywhere, so it can back into a switch that faces away if there's room to get past first.
 - It has three wagons. Of loads cut on the same day, it takes the nearest. If it's touching the yard with cane aboard, its next step is to unload.
-- A plot's cane is standing after six nights' growth, and is cut after fifteen. Nothing grows under track. A load left in the field for ten nights is written off.
+- A plot's cane is standing after six nights' growth, and is cut after fifteen. Nothing grows under track.
+- A waiting load is written off on the morning that new cane stands on its plot, or after ten nights if track holds the growth back, and at no other time. An older save's overgrown loads go after its next night.
 - Each night, families come and go first, and then settlers choose. Only a village that has families keeps them away. They take the free piece that's farthest from the mill. A tie goes by where the pieces lie, and never by the order in which they were laid or lifted.
 - A village starts with two families. It gains one on every third night that the train can reach both it and the mill, up to six. While its piece is lifted, one leaves each night.
 - An empty village can fill again, until settlers build within two pegs of it, or on its very piece. It's then a ruin for good, and never has a family, even if its piece is laid again.

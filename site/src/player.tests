@@ -5,9 +5,15 @@ import ./rules/game { Game }
 import ./map/geometry { Point, peg_of }
 import ./rules/hex { Hex }
 
-pub fn open_game(game: Game) -> BrowserTab {
+// Day 11 at Sweetwater Flats, as it was saved before there were ruins. Patience is deserted, and
+// eight of the twenty loads are in standing cane.
+pub const older_save: Str = embed "older_save.json"
+
+pub fn open_game(game: Game) -> BrowserTab { open_save(json.encode(game)) }
+
+pub fn open_save(save: Str) -> BrowserTab {
   tab = open_blank_tab()
-  tab.store(:local, "game", json.encode(game))
+  tab.store(:local, "game", save)
   tab.visit("/")
   tab
 }

@@ -2,7 +2,10 @@ import json
 import random
 import test_tabs { BrowserTab, css, open_blank_tab, open_tab, wait }
 import ./panels/advice { commentary }
-import ./player { allowances, click_between, drag_through, open_game, run_days, status, tally }
+import ./player {
+  allowances, click_between, drag_through, older_save, open_game, open_save, run_days, saved_game,
+  status, tally,
+}
 import ./rules/foreman
 import ./rules/hex { Hex }
 
@@ -124,6 +127,15 @@ test "a game from the middle of the year reads back as it was saved" {
   foreman.move_track(edit played)
   expect json.decode<Game>(json.encode(played)) == played
   expect open_game(played).texts(css(".date b")) == ["Day 21"]
+}
+
+test "an older save opens, and a night clears its overgrown loads and brings settlers" {
+  tab = open_save(older_save)
+  expect tab.texts(css(".villages li")) == ["Patience, 0 families deserted"]
+  expect tab.count(css(".load")) == 20 and tab.count(css(".tent")) == 1
+  run_days(tab, 1)
+  expect tab.count(css(".load")) == 12 and saved_game(tab).receipts.size == 12
+  expect tab.texts(css(".villages em")) == ["in ruins", "growing"]
 }
 
 test "a saved game with an extra piece in the shed isn't accepted" {

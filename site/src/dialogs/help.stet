@@ -39,7 +39,8 @@ pub view Help(on.close) {
     <p>
       <b>"Cane won't wait. "</b>
       "A load makes {fresh_sweetness} sacks on the day it's cut, and one fewer after each night. "
-      "Track can't go through standing cane, and nothing grows back under track."
+      "Track can't go through standing cane, and nothing grows back under track. "
+      "A load is written off when it has no sweetness left, or when new cane stands on its plot."
     </p>
     <p>
       <b>"People settle. "</b>

@@ -56,3 +56,10 @@ test "a load that's still on a wagon is left over" {
   for _ in 0..3 { _ = game.work() }
   expect game.aboard.size == 1 and account_of(game, :amara).left_over == 2
 }
+
+test "an idle year sours 54 loads, and leaves 14 over" {
+  var game = Game(:sweetwater)
+  for _ in 0..32 { game.run_day() }
+  rows = open_game(game).texts(css("tbody td, tbody th")).map(cell => cell.to_int()).chunks(5)
+  expect rows.filter_map(row => row[2]).sum() == 54 and rows.filter_map(row => row[3]).sum() == 14
+}

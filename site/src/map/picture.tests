@@ -1,7 +1,7 @@
 // Reads the drawing back. A peg is at x = 54 + 42 × column, and y = 66 + 73 × row.
 import random
 import test_tabs { css, open_tab }
-import ../player { open_game, run_days }
+import ../player { older_save, open_game, open_save, run_days }
 import ../rules/foreman
 import ../rules/hex { Hex }
 import ../rules/orders
@@ -77,12 +77,9 @@ test "a load that has been picked up shows on a wagon, and not in the field" {
   expect tab.has_text(css(".wagons-full"), "1 of 3 wagons full.")
 }
 
-test "a load's peg stops glowing once new cane stands round it" {
-  var game = Game(:sweetwater)
-  for _ in 0..6 { game.run_day() }
-  expect game.lay(Piece(Hex(8, 4), Hex(10, 4))) fails _
-  tab = open_game(game)
-  expect tab.count(css(".load")) == 14 and tab.count(css(".beacon")) == 12
+test "in an older save, a load's peg doesn't glow if new cane stands round it" {
+  tab = open_save(older_save)
+  expect tab.count(css(".load")) == 20 and tab.count(css(".beacon")) == 12
 }
 
 test "on day 31, only tomorrow's cuts are counted down" {

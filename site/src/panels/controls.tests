@@ -45,8 +45,8 @@ test "the seasons turn, and cane that nobody fetches goes stale" {
   tab = open_tab("/")
   run_days(tab, 8)
   expect tab.texts(css(".date")) == ["Day 9 of 32 · Dry season"] and tab.count(css(".past")) == 8
-  expect status(tab) == "The engine has nothing to fetch. 18 loads are out of reach."
-  expect tab.texts(css(".load.sour")) == ["2", "2", "3", "3"]
+  expect status(tab) == "The engine has nothing to fetch. 12 loads are out of reach."
+  expect tab.texts(css(".load.stale")) == ["5", "5", "6", "6", "7", "7"]
 }
 
 test "with reduced motion, the day is done at once and makes the same sugar" {

@@ -23,8 +23,8 @@ test "the queue says what each load is worth and whether the engine can reach it
 test "a long queue shows the oldest, and counts the rest" {
   tab = open_tab("/")
   run_days(tab, 8)
-  expect tab.texts(css(".sweetness")) == ["2", "3", "4", "5", "6"]
-  expect tab.is_visible("and 8 more loads")
+  expect tab.texts(css(".sweetness")) == ["5", "6", "7", "8", "9"]
+  expect tab.is_visible("and 2 more loads")
   expect tab.texts(css(".figure")).last() == "2 / 14 families"
 }
 
@@ -45,6 +45,7 @@ test "a load lasts while track holds the growth back, and can be fetched on its 
   click_between(tab, Hex(9, 5), Hex(10, 4))
   run_days(tab, 9)
   expect tab.texts(css(".queue li"))[0] == "1 Amara, 1 load 1 out of reach"
+  expect tab.texts(css(".load.sour")) == ["1"]
   click_between(tab, Hex(8, 4), Hex(10, 4))
   run_days(tab, 1)
   expect tab.texts(css(".figure"))[0] == "1 / 300 sacks"

@@ -44,6 +44,11 @@ pub fn Load.sweetness(self, today: Day) -> Int {
   (fresh_sweetness - (today - @cut_on)).clamp(0, fresh_sweetness)
 }
 
+// Whether the load has no sweetness left, or new cane stands round it and keeps all track away.
+pub fn Load.is_spoiled(self, today: Day, plots: Map<Hex, Plot>) -> Bool {
+  @sweetness(today) == 0 or (plots.get(@hex) is some(plot) and plot.stage().is_standing())
+}
+
 pub type Freshness = fresh | stale | sour
 
 pub fn freshness(sweetness: Int) -> Freshness {

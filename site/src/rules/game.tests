@@ -27,13 +27,18 @@ test "cane that has waited three nights makes three sacks fewer" {
   expect game.sacks() == 7
 }
 
-test "cane that has waited ten nights is written off" {
+test "a load lasts six nights, and one more for each that its plot is under track, up to ten" {
+  (held_back, nights) = each((0, 6), (1, 7), (3, 9), (4, 10), (9, 10))
+  load = Load { hex: Hex(10, 4), grower: :amara, cut_on: 1 }
+  stray = Piece(Hex(9, 5), load.hex)
   var game = Game(:sweetwater)
-  run_days(edit game, 9)
-  expect game.receipts.is_empty()
+  game.lay(stray)
+  run_days(edit game, held_back)
+  game.lift(stray)
+  run_days(edit game, nights - held_back - 1)
+  expect game.waiting.has(load) and game.receipts.all(receipt => receipt.load != load)
   game.run_day()
-  expect game.receipts.map(receipt => (receipt.load.cut_on, receipt.sacks)) == [(1, 0), (1, 0)]
-  expect game.waiting.all(load => load.cut_on > 1)
+  expect not game.waiting.has(load) and game.receipts.has(Receipt { load, sacks: 0 })
 }
 
 test "the engine loads older cane first, and carries three loads at a time" {

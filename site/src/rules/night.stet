@@ -12,6 +12,11 @@ fn Game.pass_night(edit self) {
     if load.cut_on != @day { @copies_of(load) == (old self).copies_of(load) }
   }
 
+  // A load that could still be fetched and make sugar is never written off.
+  claim every load in old @waiting {
+    if load.sweetness(@day) > 0 and @is_clear(load.hex) { @waiting.has(load) }
+  }
+
   // Nobody leaves a village whose piece is on the ground.
   claim every i, village in old @villages {
     if @railway.track.has(village.platform) { @villages[i].families >= village.families }
@@ -21,10 +26,9 @@ fn Game.pass_night(edit self) {
 
   @day += 1
   @railway.rest_gang()
+  cut = if @is_over() { List<Load>() } else { cane.grow(edit @plots, @railway.track, @day) }
   @write_off_sour_cane()
-  if not @is_over() {
-    @waiting.append(cane.grow(edit @plots, @railway.track, @day))
-  }
+  @waiting.append(cut)
 
   // The night's proof is steadier when it's taken in two halves, the cane and then the people.
   prove has_cane_aged(old self, self)
@@ -47,12 +51,15 @@ fn Game.pass_night(edit self) {
 }
 
 fn Game.write_off_sour_cane(edit self) {
-  today = @day
+  spec sour = (old @waiting).filter(load => is_written_off(load, old @day, old @plots))
+  claim @receipts == old @receipts + sour.map(load => Receipt { load, sacks: 0 })
+  claim @waiting == (old @waiting).filter(load => not is_written_off(load, @day, @plots))
+
   for load in @waiting {
-    if load.sweetness(today) == 0 { @receipts.push(Receipt { load, sacks: 0 }) }
+    if load.is_spoiled(@day, @plots) { @receipts.push(Receipt { load, sacks: 0 }) }
   }
 
-  @waiting.retain(load => load.sweetness(today) > 0)
+  @waiting = @waiting.filter(load => not load.is_spoiled(@day, @plots))
 }
 
 pub spec fn is_lawful_night(evening: Game, morning: Game) -> Bool {
@@ -72,12 +79,17 @@ spec fn has_rested(evening: Railway, morning: Railway) -> Bool {
     and every place: Piece { morning.had_this_morning(place) == morning.track.has(place) }
 }
 
-// A load stays where it is, unless that was its tenth night in the field. Cane grows and is cut on
-// every night but the year's last.
+// Whether that was the load's tenth night in the field, or new cane now stands on its plot.
+spec fn is_written_off(load: Load, morning: Day, plots: Map<Hex, Plot>) -> Bool {
+  morning - load.cut_on >= 10 or (plots.get(load.hex) is some(plot) and 15 - plot.days_to_cut >= 6)
+}
+
+// A load stays where it is, unless it's written off. Cane grows and is cut on every night but the
+// year's last.
 spec fn has_cane_aged(evening: Game, morning: Game) -> Bool {
   track = evening.railway.track
-  kept = evening.waiting.filter(load => morning.day - load.cut_on < 10)
-  sour = evening.waiting.filter(load => morning.day - load.cut_on >= 10)
+  kept = evening.waiting.filter(load => not is_written_off(load, morning.day, morning.plots))
+  sour = evening.waiting.filter(load => is_written_off(load, morning.day, morning.plots))
   morning.aboard == evening.aboard
     and morning.receipts == evening.receipts + sour.map(load => Receipt { load, sacks: 0 })
     and if morning.day > 32 {

@@ -49,8 +49,8 @@ test "a save is refused if a piece is misdated, or the gang's books are wrong" {
 test "a save is refused if its loads, books or villages couldn't have come about" {
   var game = Game(:sweetwater)
   for _ in 0..10 { game.run_day() }
-  expect is_read_with(game, `"cut_on":2}`, `"cut_on":11}`)
-  expect not is_read_with(game, `"cut_on":2}`, `"cut_on":12}`)
+  expect is_read_with(game, `"cut_on":6}`, `"cut_on":11}`)
+  expect not is_read_with(game, `"cut_on":6}`, `"cut_on":12}`)
   expect not is_read_with(game, `"cut_on":1}`, `"cut_on":12}`)
   expect not is_read_with(game, `"families":2`, `"families":3`)
   expect not is_read_with(game, `"is_ruin":false`, `"is_ruin":true`)
@@ -64,7 +64,7 @@ test "a save is refused if its loads, books or villages couldn't have come about
 test "a save is refused if it has a load or a village twice" {
   var game = Game(:sweetwater)
   for _ in 0..8 { game.run_day() }
-  load = `{"hex":{"column":10,"row":4},"grower":"amara","cut_on":1},`
+  load = `{"hex":{"column":11,"row":7},"grower":"baptiste","cut_on":4},`
   expect not is_read_with(game, load, load + load)
   village = `{"platform":` + as_saved(game.villages[0].platform)
   expect not is_read_with(game, village, village + "}," + village)
