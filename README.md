@@ -20,6 +20,8 @@ The brief doesn't settle these. Each says what the game does today.
 
 Click between two pegs to lay a piece, or on a piece to lift it. With a mouse, drag to do several. Then press **Run the engine** to end the day. A year has four seasons of eight days. In each of the three valleys there are two stars for sugar, and one for families who live on the line. **How to play** has the rest, and the keys. The game is saved in the browser, and Undo goes back as far as the last reload. Tabs share one game. If one has slept through another's play, its next move only brings it up to date.
 
+A new village is announced when its morning is shown. The notice goes early if the village empties, or if Undo, a new game or another tab's play takes it away.
+
 ## The rules, and what's proved
 
 The page plays the game through two calls: `orders.carry_out` for the gang, and `Game.run_day` for the engine and the night. The compiler checks that it lays, lifts and drives in no other way, and that just one function saves. The rules below are proved for every game, including any saved one that can be read, and neither call can panic or run forever.

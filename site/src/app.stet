@@ -8,6 +8,7 @@ import ./dialogs/report { Report }
 import ./dialogs/valleys { Valleys }
 import ./map/board { Board }
 import ./panels/controls { Controls }
+import ./panels/news { News }
 import ./panels/progress { Progress }
 import ./panels/queue { Queue }
 import ./panels/shed { Shed }
@@ -74,6 +75,7 @@ view Page() {
       <Villages game={session.shown}/>
     </aside>
     if @dialog is some(dialog) { <OpenDialog which={dialog}/> }
+    <News/>
     <toasts.ToastList/>
   </div>
 }

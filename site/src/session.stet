@@ -8,7 +8,6 @@ import ./rules/orders
 import ./rules/refusal { Refusal }
 import ./rules/track { Piece }
 import ./rules/valley { Valley }
-import ./rules/village
 
 live saved = storage.slot("game", Game(:sweetwater), on.outside_change: forget_the_past())
 var history = undo.History<Game>.new()
@@ -21,6 +20,25 @@ pub live can_undo = @history.can_undo()
 
 // While a day is being shown, the page is a little behind the game.
 pub live shown: Game = playback.step?.before else @game
+
+// Another game may have a village of the same name, so this says where it is too.
+pub data Founding { valley: Valley, index: Size, platform: Piece }
+
+// Whether the game has this village, and people still live there.
+pub fn Founding.stands_in(self, other: Game) -> Bool {
+  village = other.villages.get(@index) else return false
+  other.valley == @valley and village.platform == @platform and village.families > 0
+}
+
+// The villages that this tab's runs have founded, and that haven't been taken away since.
+pub var foundings = Set<Founding>()
+
+task forget_lost_villages {
+  restart on @game
+
+  now = copy @game
+  @foundings.retain(founding => founding.stands_in(now))
+}
 
 task report_unreadable_save {
   run while @saved.is_unreadable
@@ -43,7 +61,9 @@ pub fn run_or_skip() {
   @refusal = none
   if not advance_to(next) { return }
   playback.play(steps)
-  for i in known..next.villages.size { announce_village(village.name(i)) }
+  for i in known..next.villages.size {
+    @foundings.add(Founding { valley: next.valley, index: i, platform: next.villages[i].platform })
+  }
 }
 
 pub fn take_back() {
@@ -87,13 +107,6 @@ fn replace_game(next: Game) -> ignorable Bool {
   }
 
   true
-}
-
-fn announce_village(name: Str) {
-  toasts.show(
-    "Settlers are building {name}. They'd like their track to stay forever.",
-    duration: 9s,
-  )
 }
 
 // Another game has taken this one's place, and Undo mustn't write over it.

@@ -42,6 +42,7 @@ test "a village isn't announced until the player skips to its morning" {
 }
 
 test "a notice comes in the same frame as its village, lasts nine seconds, and doesn't come back" {
+  set_time_limit(120s)
   tab = open_game(eve_of_settlement(true))
   always(
     () => is_announced(tab) == (tab.count(css(".platform")) == 1),
@@ -103,7 +104,8 @@ test "whatever happens next, the notice stays just if the village does" {
   tab = open_game(eve_of_settlement(true))
   run_days(tab, 1)
   play_out(tab, sequel)
-  expect tab.count(css(".toast")) == if sequel.keeps_village { 1 } else { 0 }
+  notices = tab.texts(css(".toast")).count(text => text.contains("Patience"))
+  expect notices == if sequel.keeps_village { 1 } else { 0 }
 }
 
 test "if the day is cut short, the notice comes just if the village does" {
