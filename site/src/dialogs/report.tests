@@ -1,5 +1,5 @@
 import test_tabs { css, open_tab, wait }
-import ../player { open_game, run_days }
+import ../player { allowances, open_game, run_days }
 import ../rules/foreman
 import ../rules/hex { Hex }
 import ../rules/track { Piece }
@@ -62,4 +62,14 @@ test "an idle year sours 54 loads, and leaves 14 over" {
   for _ in 0..32 { game.run_day() }
   rows = open_game(game).texts(css("tbody td, tbody th")).map(cell => cell.to_int()).chunks(5)
   expect rows.filter_map(row => row[2]).sum() == 54 and rows.filter_map(row => row[3]).sum() == 14
+}
+
+test "after the year's end, no pieces are offered to lay or lift" {
+  var game = Game(:sweetwater)
+  for _ in 0..31 { game.run_day() }
+  tab = open_game(game)
+  expect allowances(tab) == "5 to lay today, 5 to lift today"
+  run_days(tab, 1)
+  tab.click("Look at the valley")
+  expect allowances(tab) == ""
 }
