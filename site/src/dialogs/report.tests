@@ -3,6 +3,7 @@ import ../player { allowances, open_game, run_days }
 import ../rules/foreman
 import ../rules/hex { Hex }
 import ../rules/track { Piece }
+import ../rules/valley { Valley }
 
 with test_tabs
 
@@ -72,4 +73,22 @@ test "after the year's end, no pieces are offered to lay or lift" {
   run_days(tab, 1)
   tab.click("Look at the valley")
   expect allowances(tab) == ""
+}
+
+test "nothing on the page speaks of today once the year is over, however it got there" {
+  set_time_limit(120s)
+  var game = Game(Valley.all[each(0..3)])
+  foreman.play_days(edit game, 31)
+  (playing, watching) = (open_game(game), open_tab("/"))
+  run_days(playing, 1)
+  tabs = [playing, watching, open_tab("/")]
+  for tab in tabs {
+    tab.click("Look at the valley")
+    expect not tab.screen().lower_ascii().contains("today") and tab.count(css(".unspent")) == 0
+  }
+
+  playing.click("Undo")
+  for tab in tabs {
+    expect tab.screen().contains("today") and tab.count(css(".unspent")) == 10
+  }
 }
