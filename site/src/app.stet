@@ -69,7 +69,7 @@ view Page() {
       <Controls on.read_report={@dialog = :report}/>
     </main>
     <aside>
-      <Shed railway={session.shown.railway}/>
+      <Shed game={session.shown}/>
       <section><h2>"By the year's end"</h2><Progress game={session.shown}/></section>
       <Queue game={session.shown}/>
       <Villages game={session.shown}/>
