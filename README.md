@@ -8,17 +8,9 @@ It's written in Stet, whose pages are experimental. It has only been tried in Ch
     stet test           # runs the tests, some of which need Chromium
     stet prove          # proves the claims
 
-## Questions for the owner
-
-The brief doesn't settle these. Each says what the game does today.
-
-3. **Should the engine come home on the last day?** It fetches the oldest load as on any other, and cane that's aboard when the year ends makes no sugar.
-4. **Should a double click on Run the engine spend two days?** It does if there's nothing to show, or motion is reduced. Undo takes a day back. Ignoring the second click would slow anyone who means to hurry.
-5. **Should a save that has been edited to cheat be refused?** One with track on the river, or with a load both waiting and aboard, plays on to the year's end. A stricter check would lose more honest saves whenever a map changed, as moving a field already would.
-
 ## How to play
 
-Click between two pegs to lay a piece, or on a piece to lift it. With a mouse, drag to do several. Then press **Run the engine** to end the day. A year has four seasons of eight days. In each of the three valleys there are two stars for sugar, and one for families who live on the line. **How to play** has the rest, and the keys. The game is saved in the browser, and Undo goes back as far as the last reload. Tabs share one game. If one has slept through another's play, its next move only brings it up to date.
+Click between two pegs to lay a piece, or on a piece to lift it. With a mouse, drag to do several. Then press **Run the engine** to end the day. A double click on it may spend two. A year has four seasons of eight days. In each of the three valleys there are two stars for sugar, and one for families who live on the line. **How to play** has the rest, and the keys. The game is saved in the browser, and Undo goes back as far as the last reload. Tabs share one game. If one has slept through another's play, its next move only brings it up to date.
 
 A new village is announced when its morning is shown. The notice goes early if the village empties, or if Undo, a new game or another tab's play takes it away.
 
@@ -35,7 +27,7 @@ The page plays the game through two calls: `orders.carry_out` for the gang, and 
 
 These are the rules where the brief is silent. They're proved too.
 
-- A day is the engine's steps, each beginning where the last one ended, and then one night. There are sixteen steps, unless it's left with nothing to fetch or unload, and is at home or cut off from there. After day 32, nothing changes.
+- A day is the engine's steps, each beginning where the last one ended, and then one night. There are sixteen steps, unless it's left with nothing to fetch or unload, and is at home or cut off from there. On day 32 it fetches the oldest load as usual, and cane still aboard at the year's end makes no sugar. After that, nothing changes.
 - The gang can lay five pieces a day, and lift five. A change of mind on the same day is free, and a piece that's put back that day keeps its age. After a night in the shed, it starts again.
 - Track can't be laid across water, trees, rocks, the mill or standing cane. A lay or a lift that these rules allow is never refused, and moves no other piece.
 - An order lifts if every marked place has a piece, and otherwise lays. It does all of that which it can, and reports just the pieces that it moved as laid or lifted.
@@ -50,7 +42,7 @@ These are the rules where the brief is silent. They're proved too.
 
 ### Checked as the page runs
 
-A saved game is checked when it's read. It's refused if it breaks one of the first three rules, if its plots aren't its valley's, if anything is dated in the future, if a waiting load is there twice, if a village is on the piece of an older one that isn't a ruin, if a ruin has families, or if the gang's books, the sacks or a village's figures are out of range. The page then says so, and starts a new game. At the first move, the refused text is set aside in the browser's storage, as `game.unread`. The check doesn't show that a save came from fair play.
+A saved game is checked when it's read. It's refused if it breaks one of the first three rules, if its plots aren't its valley's, if anything is dated in the future, if a waiting load is there twice, if a village is on the piece of an older one that isn't a ruin, if a ruin has families, or if the gang's books, the sacks or a village's figures are out of range. The page then says so, and starts a new game. At the first move, the refused text is set aside in the browser's storage, as `game.unread`. A save isn't checked for fair play, so one with track on the river plays on.
 
 ### Only tested
 

@@ -34,7 +34,8 @@ pub view Help(on.close) {
     <p>
       <b>"The engine drives itself. "</b>
       "It goes for the oldest load that it can reach, and heads for the mill when its {wagons} wagons are full or there's no more. "
-      "It has {steps_a_day} steps a day, and takes one to roll a piece, load a wagon or unload."
+      "It has {steps_a_day} steps a day, and takes one to roll a piece, load a wagon or unload. "
+      "It doesn't come home early on the last day, and cane still aboard at the year's end makes no sugar."
     </p>
     <p>
       <b>"Cane won't wait. "</b>
