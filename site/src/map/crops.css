@@ -15,6 +15,10 @@ path { fill: none }
 .plumes { stroke: #fbeee2; stroke-width: 3 }
 .plants { animation: sprout 0.8s ease-out }
 
+.fence-edge { stroke: #5d3f22; stroke-width: 7 }
+.fence-bar { stroke: #fff6df; stroke-width: 3.5 }
+.fence-post { fill: #fff6df; stroke: #5d3f22; stroke-width: 1.6 }
+
 text { font: 700 14px var(--font-sans); text-anchor: middle; fill: #fff }
 .signpost { font: 700 13px var(--font-heading); fill: #fff6df; stroke: #5d3f22; stroke-width: 4; paint-order: stroke }
 .countdown rect { fill: #33290fc4 }

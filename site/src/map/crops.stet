@@ -1,7 +1,9 @@
 // The cane in the fields, and the loads that wait there.
 import ../rules/cane { Plot, Stage, freshness }
 import ../rules/hex { Hex }
-import ./geometry { Point, hex_radius, outline, peg_of }
+import ../rules/track { Piece }
+import ../rules/valley { Valley }
+import ./geometry { Point, hex_radius, middle_of, outline, peg_of }
 
 // Repeats a plant, which is a relative path, in rows that fill a hexagon.
 fn planted(plant: Str) -> Text {
@@ -46,6 +48,28 @@ view Plants(stage: Stage) {
         if stage == :ripe { <path class="plumes" d={plumes}/> }
       }
     }
+  </g>
+}
+
+// A fence runs along each side that's shared by plots of two growers.
+pub view Fences(valley: Valley) {
+  for hex in valley.fields() key hex {
+    for other in hex.neighbors() key other {
+      ground = valley.ground_at(other)
+      if other.column > hex.column and ground is some(:field(_)) and ground != valley.ground_at(hex) {
+        <Fence across={Piece(hex, other)}/>
+      }
+    }
+  }
+}
+
+view Fence(across: Piece) {
+  heading = (peg_of(across.east) - peg_of(across.west)).degrees()
+
+  <g class="fence" transform="{middle_of(across).translation()} rotate({heading})">
+    <path class="fence-edge" d="M0-24v48"/>
+    <path class="fence-bar" d="M0-24v48"/>
+    for y in [-24, -8, 8, 24] { <circle class="fence-post" cy={y} r="3.6"/> }
   </g>
 }
 

@@ -4,7 +4,7 @@ import ../rules/calendar { days_in_year }
 import ../rules/game { Game }
 import ../rules/valley { Grower }
 import ../rules/village
-import ./crops { Beacon, CanePlot, Countdown, Signpost, Stack }
+import ./crops { Beacon, CanePlot, Countdown, Fences, Signpost, Stack }
 import ./geometry { peg_of }
 import ./joints { Stretch }
 import ./rails { Pegs, Rails }
@@ -53,6 +53,7 @@ pub view Farmland(game: Game) {
   for hex in @valley.fields() key hex {
     <CanePlot hex={hex} plot={game.plots[hex]}/>
   }
+  <Fences valley={@valley}/>
 }
 
 // This is a view of its own, so that nothing else is redrawn on each frame.

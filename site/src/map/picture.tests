@@ -18,6 +18,29 @@ test "each plot is drawn at its stage of growth" {
   expect tab.count(css(".plot.tall")) == 12 and tab.count(css(".plot.ripe")) == 6
 }
 
+test "two fences part Hana's field from Amara's at Heron Lake" {
+  tab = open_game(Game(:heron_lake))
+  for middle in ["411.0,613.5", "432.0,650.0"] {
+    expect tab.count(css(".fence[transform^='translate({middle})']")) == 1
+  }
+}
+
+test "in each valley, there's a fence just where one grower's plot meets another's" {
+  game = Game(Valley.all[each(0..3)])
+  tab = open_game(game)
+  var borders = Set<Text>()
+  for hex, plot in game.plots {
+    for other, neighbor in game.plots {
+      if hex.is_beside(other) and plot.grower != neighbor.grower {
+        borders.add(middle_of(Piece(hex, other)).translation())
+      }
+    }
+  }
+
+  expect tab.count(css(".fence")) == borders.size and borders.size > 0
+  for border in borders { expect tab.count(css(".fence[transform^='{border}']")) == 1 }
+}
+
 test "a curve's rails run from the middle of one piece to the middle of the next" {
   var game = Game(:sweetwater)
   game.lay(Piece(Hex(8, 4), Hex(9, 3)))
