@@ -10,7 +10,7 @@ import ./joints { Stretch }
 import ./rails { Pegs, Rails }
 import ./rolling_stock { RollingStock }
 import ./scenery { Landmarks, Lowland }
-import ./settlements { Nameboard, Settlement, Tent }
+import ./settlements { Nameboard, Ruin, Settlement, Tent }
 
 pub view Picture(game: Game) {
   live valley = game.valley
@@ -19,14 +19,19 @@ pub view Picture(game: Game) {
   <Pegs game={game}/>
   <Rails track={game.railway.track} usable={game.usable_track()}/>
   <Landmarks valley={@valley}/>
+  for i, place in game.villages key i {
+    if place.is_ruin { <Ruin game={game} name={village.name(i)} village={place}/> }
+  }
   for piece in game.campsites() key piece { <Tent piece={piece}/> }
-  for i, place in game.villages key i { <Settlement valley={@valley} village={place}/> }
+  for i, place in game.villages key i {
+    if not place.is_ruin { <Settlement valley={@valley} village={place}/> }
+  }
   for grower in Grower.all {
     southwest = @valley.field_of(grower).sorted_by(hex => -hex.row)[0]
     <Signpost hex={southwest} name={grower.title}/>
   }
   for i, place in game.villages key i {
-    <Nameboard game={game} name={village.name(i)} village={place}/>
+    if not place.is_ruin { <Nameboard game={game} name={village.name(i)} village={place}/> }
   }
   for hex, plot in game.plots {
     if plot.stage() == :ripe and game.day + plot.days_to_cut <= days_in_year {

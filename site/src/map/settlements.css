@@ -17,8 +17,13 @@
 .resident path { stroke: var(--roof); stroke-width: 5 }
 .resident circle { fill: #7a4b2b }
 
+.stones { fill: #a9a79a; stroke: #5f5e54 }
+.cracks { fill: none; stroke: #5f5e54; stroke-width: 0.8 }
+.weeds { fill: none; stroke: #3f6b34; stroke-width: 1.6 }
+
 text { text-anchor: middle; stroke: #fffaea; stroke-width: 4.5; paint-order: stroke }
 .village-name { font: italic 700 17px var(--font-heading); fill: var(--ink) }
+.ruin-name { font: italic 13px var(--font-heading); fill: #45443c; stroke: #dcdac8; stroke-width: 3 }
 .plea { font: 700 14px var(--font-sans); fill: #b3301f }
 
 @keyframes build { from { scale: 0 } }

@@ -1,4 +1,4 @@
-// Platforms, cottages, and the tents of people who are waiting to build them.
+// Platforms, cottages, ruins, and the tents of people who are waiting to build.
 import ../rules/game { Game }
 import ../rules/track { Piece }
 import ../rules/valley { Valley }
@@ -73,6 +73,24 @@ view Cottage(at: Point, number: Int, is_lived_in: Bool) {
         <g class="resident"><path d="M17 6v4"/><circle cx="17" cy="1" r="2.6"/></g>
       }
     </g>
+  </g>
+}
+
+// A ruin has lost its platform and its roofs, and its name has faded.
+pub view Ruin(game: Game, name: Str, village: Village) {
+  <g class="ruin">
+    for i, site in building_sites(game.valley, village.platform)[..village.cottages] key i {
+      <g class="rubble" transform={site.translation()}>
+        <path class="stones" d="M-14 9v-19l5-5v6h4v6h5v4h5v-5h4v-4h4v17z"/>
+        <path class="cracks" d="M-14-3h5M-2 5h8M9 0h4M2 5v4"/>
+        <path fill="#4b4a42" d="M-10 9v-7q2.5-4 5 0v7z"/>
+        <path class="stones" d="M11 13v-4h6v4zM1 14v-3h5v3z"/>
+        <path class="weeds" d="M-15 12l-3-7m4 7v-8m2 8l3-5M8 10l-1-6m2 6l2-4"/>
+      </g>
+    }
+    <text class="ruin-name" transform={clear_spot(game, village.platform).translation()} y="4">
+      {name}
+    </text>
   </g>
 }
 

@@ -92,3 +92,13 @@ test "a new village can have a ruin's very piece, and both are there after a rel
   tab.reload()
   expect tab.texts(css(".date b")) == ["Day 19"] and listed(tab) == expected
 }
+
+test "a ruin is drawn as rubble with a faded name, and has no platform or cottages" {
+  tab = open_tab("/")
+  run_days(tab, 8)
+  tab.press_in(css(".valley"), "d")
+  run_days(tab, 2)
+  expect tab.texts(css(".ruin-name")) == ["Patience"] and tab.count(css(".rubble")) == 2
+  expect tab.texts(css(".village-name")) == ["Stay-a-While"]
+  expect tab.count(css(".platform")) == 1 and tab.count(css(".cottage")) == 2
+}
