@@ -88,7 +88,7 @@ pub view Landmarks(valley: Valley) {
 }
 
 view Crag(hex: Hex) {
-  <g transform="{peg_of(hex).translation()} scale({1.1 + 0.08 * wobble(hex, 1)} {1.1 + 0.25 * wobble(hex, 2)})">
+  <g class="crag" transform="{peg_of(hex).translation()} scale({1.1 + 0.08 * wobble(hex, 1)} {1.1 + 0.25 * wobble(hex, 2)})">
     <ellipse class="shadow" cx="4" cy="22" rx="40" ry="11"/>
     <path fill="#a8a292" d="M-38 22l14-30 9-4 11-24 13 14 5 16 9-5 15 33q-38 12-76 0z"/>
     <path fill="#7f7c72" d="M-4-36l13 14 5 16 9-5 15 33q-17 6-34 6l5-18-10-14z"/>
@@ -106,7 +106,7 @@ view Grove(hex: Hex) {
 }
 
 view Tree(at: Point, can_bloom: Bool) {
-  <g transform={at.translation()}>
+  <g class="tree" transform={at.translation()}>
     <ellipse class="shadow" cx="5" rx="19" ry="6"/>
     <path fill="#6b4a2f" d="M-3 0l1-14h4l1 14z"/>
     <path fill="#35693f" d="M-12-9a10 10 0 0 1-3-19a15 14 0 0 1 29-1a10 10 0 0 1-1 20z"/>
@@ -119,7 +119,7 @@ view Tree(at: Point, can_bloom: Bool) {
 }
 
 view Palm(at: Point) {
-  <g transform={at.translation()}>
+  <g class="tree" transform={at.translation()}>
     <ellipse class="shadow" cx="5" rx="12" ry="4"/>
     <path class="palm-trunk" d="M0 0q-2-18 4-34"/>
     <path

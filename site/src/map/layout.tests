@@ -1,0 +1,82 @@
+// Measures the drawing in a real browser.
+import test_tabs { BoundingBox, BrowserTab, css }
+import ../player { open_game }
+import ../rules/foreman
+import ../rules/game { Game }
+import ../rules/valley { Valley }
+import ./geometry { Curve, Point, map_width }
+import ./joints { all_runs }
+
+with test_tabs
+
+fn after_days(valley: Valley, days: Int) -> Game {
+  var game = Game(valley)
+  foreman.play_days(edit game, days)
+  game
+}
+
+// With no motion, everything is at its full size at once.
+fn open_still(game: Game) -> BrowserTab {
+  tab = open_game(game)
+  tab.set_reduced_motion(true)
+  if game.is_over() { tab.click("Look at the valley") }
+  tab
+}
+
+// Where these things are drawn, in the map's own units.
+fn boxes(tab: BrowserTab, selector: Str) -> List<BoundingBox> {
+  if tab.count(css(selector)) == 0 { return [] }
+  map = tab.bounding_box(css(".valley"))
+  scale = map_width / map.width
+  tab.bounding_boxes(css(selector)).map(box => BoundingBox {
+    x: (box.x - map.x) * scale,
+    y: (box.y - map.y) * scale,
+    width: box.width * scale,
+    height: box.height * scale,
+  })
+}
+
+fn overlapping(things: [BoundingBox], others: [BoundingBox]) -> List<BoundingBox> {
+  things.filter(thing => others.any(other => thing.overlaps(other)))
+}
+
+fn distance(box: BoundingBox, point: Point) -> F64 {
+  nearest = Point(point.x.clamp(box.x, box.x + box.width), point.y.clamp(box.y, box.y + box.height))
+  (nearest - point).length()
+}
+
+// The things that touch a line of this width along any of the curves.
+fn touching(things: [BoundingBox], curves: [Curve], width: F64) -> List<BoundingBox> {
+  points = curves.flat_map(curve => List.filled_by(41, i => curve.point_at(F64(i) / 40.0)))
+  things.filter(thing => points.any(point => distance(thing, point) < width / 2.0))
+}
+
+fn on_rails(things: [BoundingBox], game: Game) -> List<BoundingBox> {
+  touching(things, all_runs(game.railway.track).map(run => run.curve), 25.0)
+}
+
+// The water is taken at its widest, in the rainy season.
+fn in_water(things: [BoundingBox], tab: BrowserTab) -> List<BoundingBox> {
+  path = tab.attribute(css(".shallows"), "d") else panic("each valley has water")
+  spaced = path.replace("M", " ").replace("Q", " ").replace(",", " ")
+  numbers = spaced.words().list().filter_map(word => word.to_float())
+  points = numbers.chunks(2).map(pair => Point(pair[0], pair[1]))
+  curves = points.chunks(3).map(three => Curve { from: three[0], control: three[1], to: three[2] })
+  touching(things, curves, 69.0)
+}
+
+test "after 28 days at Dragon's Back, no cottage is on a rock or under a name, and no name floats" {
+  tab = open_still(after_days(:dragons_back, 28))
+  cottages = boxes(tab, ".cottage")
+  expect cottages.size == 24
+  expect overlapping(cottages, boxes(tab, ".signpost, .crag")) == []
+  expect in_water(boxes(tab, ".village-name"), tab) == []
+}
+
+test "after a year at Heron Lake, no cottage is in the water or against the rails" {
+  game = after_days(:heron_lake, 32)
+  tab = open_still(game)
+  cottages = boxes(tab, ".cottage")
+  expect cottages.size == 24
+  expect in_water(cottages, tab) == [] and on_rails(cottages, game) == []
+}
