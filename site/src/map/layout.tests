@@ -1,9 +1,11 @@
 // Measures the drawing in a real browser.
+import random
 import test_tabs { BoundingBox, BrowserTab, css }
 import ../player { open_game }
 import ../rules/foreman
 import ../rules/game { Game }
 import ../rules/valley { Valley }
+import ../rules/wrecker
 import ./geometry { Curve, Point, map_width }
 import ./joints { all_runs }
 
@@ -12,6 +14,16 @@ with test_tabs
 fn after_days(valley: Valley, days: Int) -> Game {
   var game = Game(valley)
   foreman.play_days(edit game, days)
+  game
+}
+
+fn after_wrecking(valley: Valley, days: Int) -> Game {
+  var game = Game(valley), rng = random.new(days)
+  for _ in 0..days {
+    game.run_day()
+    wrecker.move_track(edit game, edit rng)
+  }
+
   game
 }
 
@@ -79,4 +91,34 @@ test "after a year at Heron Lake, no cottage is in the water or against the rail
   cottages = boxes(tab, ".cottage")
   expect cottages.size == 24
   expect in_water(cottages, tab) == [] and on_rails(cottages, game) == []
+}
+
+fn crowded(things: [BoundingBox]) -> List<BoundingBox> {
+  things.filter(thing => things.count(other => thing.overlaps(other)) > 1)
+}
+
+test "in any valley, well or badly run, each cottage and name has a clear spot by its platform" {
+  set_time_limit(120s)
+  (valley, days) = (Valley.all[each(0..3)], each(15, 23, 31))
+  game = if each(false, true) { after_wrecking(valley, days) } else { after_days(valley, days) }
+  standing = game.villages.filter(place => not place.is_ruin)
+  tab = open_still(game)
+  stations = boxes(tab, ".platform, .platform + g, .tent")
+
+  cottages = boxes(tab, ".cottage")
+  expect cottages.size == standing.sum(place => place.cottages) and crowded(cottages) == []
+  expect overlapping(cottages, stations + boxes(tab, ".crag, .tree, .mill-sign, .peg")) == []
+  expect in_water(cottages, tab) == [] and on_rails(cottages, game) == []
+  expect overlapping(boxes(tab, ".tent"), boxes(tab, ".platform + g")) == []
+
+  labels = boxes(tab, "g:has(> .village-name), .signpost")
+  expect overlapping(labels, stations + cottages) == [] and crowded(labels) == []
+
+  (names, platforms) = (boxes(tab, ".village-name"), boxes(tab, ".platform"))
+  expect names.size == standing.size and in_water(names, tab) == []
+  for i, name in names {
+    gaps =
+      platforms.map(box => distance(name, Point(box.x + box.width / 2.0, box.y + box.height / 2.0)))
+    expect gaps[i] < 100.0 and gaps.min() == gaps[i]
+  }
 }
