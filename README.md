@@ -14,6 +14,8 @@ Click between two pegs to lay a piece, or on a piece to lift it. With a mouse, d
 
 A new village is announced when its morning is shown. The notice goes early if the village empties, or if Undo, a new game or another tab's play takes it away.
 
+Wherever there's room, cottages keep off water, rocks, trees, rails and pegs, and names keep off platforms and cottages, with each village's beside it. Cottages never block track, and move aside when it's laid, so in a tight spot one may end up three pegs from its platform. A ruin is gray rubble with a faded name and no platform, and gets only the room that's left. A fence runs between neighboring growers' fields.
+
 ## The rules, and what's proved
 
 The page plays the game through two calls: `orders.carry_out` for the gang, and `Game.run_day` for the engine and the night. The compiler checks that it lays, lifts and drives in no other way, and that just one function saves. The rules below are proved for every game, including any saved one that can be read, and neither call can panic or run forever.
@@ -46,7 +48,8 @@ A saved game is checked when it's read. It's refused if it breaks one of the fir
 
 ### Only tested
 
-- All that the page draws and says, which places a click or a key means, and that the page plays back and saves the day that was run. So are Undo and playing in two tabs.
+- All that the page draws and says, including its notices and where cottages and names go.
+- Which places a click or a key means, that the page plays back and saves the day that was run, Undo, and playing in two tabs.
 - The three maps, where their yards and first lines are, and the order in which the fields first ripen.
 - Which reason is given for a refusal, and which pieces are moved when an order is too long for the day.
 - The totals of sacks and of served families, the stars, the report, and where tents appear.
@@ -59,7 +62,7 @@ The tests also compare the engine with a plain model over years of random play, 
 |-|-|
 | rules/ | The game and its claims, with no vars or views. Start at game.stet, whose `is_lawful_day` leads to the rules in engine.stet and night.stet |
 | session.stet, playback.stet | The game that's being played, and the showing of the engine's day |
-| map/ | The SVG valley, and the pointer and keys that work on it |
+| map/ | The SVG valley, and the pointer and keys that work on it. layout.stet finds room for cottages and names |
 | panels/, dialogs/ | Everything round the map |
 
 The claims spell out most of the game's numbers, so that a slip in a constant fails a proof. To change one on purpose, change both. Saves are checked against the maps, so moving a field would lose the games that are saved in that valley.

@@ -56,7 +56,9 @@ pub view Fences(valley: Valley) {
   for hex in valley.fields() key hex {
     for other in hex.neighbors() key other {
       ground = valley.ground_at(other)
-      if other.column > hex.column and ground is some(:field(_)) and ground != valley.ground_at(hex) {
+      if other.column > hex.column
+          and ground is some(:field(_))
+          and ground != valley.ground_at(hex) {
         <Fence across={Piece(hex, other)}/>
       }
     }
@@ -73,9 +75,8 @@ view Fence(across: Piece) {
   </g>
 }
 
-// A grower's name, at the foot of one of their plots.
-pub view Signpost(hex: Hex, name: Str) {
-  <text class="signpost" transform={peg_of(hex).translation()} y="51">{name}</text>
+pub view Signpost(at: Point, name: Str) {
+  <text class="signpost" transform={at.translation()}>{name}</text>
 }
 
 // Says how soon a ripe plot will be cut.

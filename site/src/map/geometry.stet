@@ -40,7 +40,7 @@ pub fn peg_of(hex: Hex) -> Point {
 
 pub fn middle_of(piece: Piece) -> Point { peg_of(piece.west).toward(peg_of(piece.east), 0.5) }
 
-pub fn corners(center: Point, radius: F64) -> List<Point> {
+fn corners(center: Point, radius: F64) -> List<Point> {
   List.filled_by(6, i => {
     angle = pi / 3.0 * F64(i)
     center + Point(angle.sin(), -angle.cos()) * radius

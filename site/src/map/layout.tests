@@ -1,12 +1,11 @@
 // Measures the drawing in a real browser.
 import random
 import test_tabs { BoundingBox, BrowserTab, css }
-import ../player { open_game }
+import ../player { click_between, open_game, tally }
 import ../rules/foreman
-import ../rules/game { Game }
-import ../rules/valley { Valley }
+import ../rules/hex { Hex }
 import ../rules/wrecker
-import ./geometry { Curve, Point, map_width }
+import ./geometry { map_width }
 import ./joints { all_runs }
 
 with test_tabs
@@ -51,6 +50,8 @@ fn boxes(tab: BrowserTab, selector: Str) -> List<BoundingBox> {
 fn overlapping(things: [BoundingBox], others: [BoundingBox]) -> List<BoundingBox> {
   things.filter(thing => others.any(other => thing.overlaps(other)))
 }
+
+fn center_of(box: BoundingBox) -> Point { Point(box.x + box.width / 2.0, box.y + box.height / 2.0) }
 
 fn distance(box: BoundingBox, point: Point) -> F64 {
   nearest = Point(point.x.clamp(box.x, box.x + box.width), point.y.clamp(box.y, box.y + box.height))
@@ -117,8 +118,55 @@ test "in any valley, well or badly run, each cottage and name has a clear spot b
   (names, platforms) = (boxes(tab, ".village-name"), boxes(tab, ".platform"))
   expect names.size == standing.size and in_water(names, tab) == []
   for i, name in names {
-    gaps =
-      platforms.map(box => distance(name, Point(box.x + box.width / 2.0, box.y + box.height / 2.0)))
+    gaps = platforms.map(box => distance(name, center_of(box)))
     expect gaps[i] < 100.0 and gaps.min() == gaps[i]
   }
+}
+
+test "however many ruins there are, they take no room from anything else" {
+  game = after_wrecking(Valley.all[each(0..3)], 31)
+  (places, track) = (places_in(game), game.railway.track)
+  with_ruins = Layout(game.valley, track, places, game.campsites())
+  standing = places.filter(place => not place.village.is_ruin)
+  expect with_ruins.ruins.size > 10
+  expect Layout { ..with_ruins, ruins: [] }
+    == Layout(game.valley, track, standing, game.campsites())
+}
+
+test "on a piece that's settled twice, the tent and then the ruin are in plain sight" {
+  piece = Piece(Hex(19, 5), Hex(21, 5))
+  var game = Game(:sweetwater)
+  for days in [8, 2, 7] {
+    if game.railway.track.has(piece) { game.lift(piece) } else { game.lay(piece) }
+    for _ in 0..days { game.run_day() }
+  }
+
+  eve = open_still(game)
+  tents = boxes(eve, ".tent")
+  expect tents.size == 1 and overlapping(tents, boxes(eve, ".platform + g, .cottage")) == []
+
+  game.run_day()
+  tab = open_still(game)
+  (rubble, names) = (boxes(tab, ".rubble"), boxes(tab, ".ruin-name"))
+  others = boxes(tab, ".platform, .platform + g, .cottage, .village-name, .plea, .signpost")
+  expect rubble.size == 2 and crowded(rubble + names) == []
+  expect overlapping(rubble + names, others) == []
+  expect in_water(rubble + names, tab) == [] and on_rails(rubble, game) == []
+  expect distance(rubble[0], middle_of(piece)) < 100.0
+  expect distance(names[0], center_of(rubble[0])) < 60.0
+}
+
+test "track can be laid through a cottage, which moves out of its way" {
+  var game = Game(:sweetwater)
+  for _ in 0..20 { game.run_day() }
+  tab = open_still(game)
+  before = boxes(tab, ".cottage")
+  for end in [Hex(5, 5), Hex(7, 5)] {
+    game.lay(Piece(Hex(6, 4), end))
+    click_between(tab, Hex(6, 4), end)
+  }
+
+  after = boxes(tab, ".cottage")
+  expect tally(tab) == "25 in the shed, 5 on the ground" and after.size == 6
+  expect on_rails(before, game) != [] and on_rails(after, game) == []
 }

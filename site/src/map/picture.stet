@@ -2,37 +2,35 @@
 import ../playback
 import ../rules/calendar { days_in_year }
 import ../rules/game { Game }
-import ../rules/valley { Grower }
-import ../rules/village
 import ./crops { Beacon, CanePlot, Countdown, Fences, Signpost, Stack }
 import ./geometry { peg_of }
 import ./joints { Stretch }
+import ./layout { Layout, places_in }
 import ./rails { Pegs, Rails }
 import ./rolling_stock { RollingStock }
 import ./scenery { Landmarks, Lowland }
-import ./settlements { Nameboard, Ruin, Settlement, Tent }
+import ./settlements { Nameboard, Rubble, Settlement, Tent }
 
 pub view Picture(game: Game) {
+  // None of these changes as the engine works, so the layout is kept through all of its steps.
   live valley = game.valley
+  live track = game.railway.track
+  live places = places_in(game)
+  live campsites = game.campsites()
+  live plan = Layout(@valley, @track, @places, @campsites)
 
   <Farmland game={game}/>
   <Pegs game={game}/>
   <Rails track={game.railway.track} usable={game.usable_track()}/>
   <Landmarks valley={@valley}/>
-  for i, place in game.villages key i {
-    if place.is_ruin { <Ruin game={game} name={village.name(i)} village={place}/> }
+  for lot in @plan.ruins key lot.place.name {
+    for i, site in lot.cottages key i { <Rubble at={site}/> }
   }
-  for piece in game.campsites() key piece { <Tent piece={piece}/> }
-  for i, place in game.villages key i {
-    if not place.is_ruin { <Settlement valley={@valley} village={place}/> }
-  }
-  for grower in Grower.all {
-    southwest = @valley.field_of(grower).sorted_by(hex => -hex.row)[0]
-    <Signpost hex={southwest} name={grower.title}/>
-  }
-  for i, place in game.villages key i {
-    if not place.is_ruin { <Nameboard game={game} name={village.name(i)} village={place}/> }
-  }
+  for lot in @plan.ruins key lot.place.name { <Nameboard lot={lot}/> }
+  for _, site in @plan.tents { <Tent at={site}/> }
+  for lot in @plan.villages key lot.place.name { <Settlement lot={lot}/> }
+  for grower, site in @plan.signposts { <Signpost at={site} name={grower.title}/> }
+  for lot in @plan.villages key lot.place.name { <Nameboard lot={lot}/> }
   for hex, plot in game.plots {
     if plot.stage() == :ripe and game.day + plot.days_to_cut <= days_in_year {
       <Countdown hex={hex} days={plot.days_to_cut}/>

@@ -4,7 +4,7 @@ import ../rules/valley { Valley }
 import ./geometry { Curve, Point, map_height, map_width, peg_of, wobble }
 
 pub view Lowland(valley: Valley) {
-  live water = water_path(valley)
+  live water = water_curves(valley).map(curve => curve.path()).join("")
 
   <rect class="grass" width={map_width} height={map_height}/>
   for hex in valley.hexes_where(ground => ground is :grass | :trees | :rocks) key hex {
@@ -24,21 +24,21 @@ pub view Lowland(valley: Valley) {
   for hex in valley.hexes_where(ground => ground == :ford) key hex { <Ford at={peg_of(hex)}/> }
 }
 
-fn water_path(valley: Valley) -> Text {
+pub fn water_curves(valley: Valley) -> List<Curve> {
   wet = valley.hexes_where(ground => ground is :water | :ford)
-  var path = ""
+  var curves = List<Curve>()
   for hex in wet {
     peg = peg_of(hex)
     var outlets = hex.neighbors().filter(other => wet.has(other)).map(peg_of)
     if outlets.size == 1 { outlets.push(beyond_the_edge(hex)) }
     if outlets is [one, other] {
-      path += Curve.across(one, peg, other).path()
+      curves.push(Curve.across(one, peg, other))
     } else {
-      for outlet in outlets { path += Curve.straight(peg, peg.toward(outlet, 0.5)).path() }
+      for outlet in outlets { curves.push(Curve.straight(peg, peg.toward(outlet, 0.5))) }
     }
   }
 
-  path
+  curves
 }
 
 // Where a river goes once it has reached this hexagon, at the edge of the map.
@@ -88,7 +88,10 @@ pub view Landmarks(valley: Valley) {
 }
 
 view Crag(hex: Hex) {
-  <g class="crag" transform="{peg_of(hex).translation()} scale({1.1 + 0.08 * wobble(hex, 1)} {1.1 + 0.25 * wobble(hex, 2)})">
+  <g
+    class="crag"
+    transform="{peg_of(hex).translation()} scale({1.1 + 0.08 * wobble(hex, 1)} {1.1 + 0.25 * wobble(hex, 2)})"
+  >
     <ellipse class="shadow" cx="4" cy="22" rx="40" ry="11"/>
     <path fill="#a8a292" d="M-38 22l14-30 9-4 11-24 13 14 5 16 9-5 15 33q-38 12-76 0z"/>
     <path fill="#7f7c72" d="M-4-36l13 14 5 16 9-5 15 33q-17 6-34 6l5-18-10-14z"/>
