@@ -25,7 +25,7 @@ The page plays the game through two calls: `orders.carry_out` for the gang, and 
 - **The train never takes an impossible angle.** It moves one piece at a time, forward or backward, and is never bent by more than 60°.
 - **The engine fetches the oldest reachable load.** The load that it heads for or picks up can be reached, and no older one can, by any journey however long. To reach a load is to stand on a piece that ends at its peg. Each move is along a shortest way to that load, or to the mill if it's going home. It never goes home or rests with an empty wagon while there's cane in reach.
 - **Cane loses sweetness while it waits.** A load is dated the morning that it's cut, and is never redated, lost or doubled. It has 10 points that day, and one fewer after each night, down to none. It's unloaded only at the mill's yard, and makes a sack for each point that it has then.
-- **Track that's left for a season attracts settlers.** A piece is dated the day that it's laid, and keeps that date while it lies. After each night, every piece that has lain for eight days has a village with at least one family within two pegs. No platform is built by a younger piece, and play never leaves two villages with families within two pegs of each other. A village loses families only on nights when its own piece is off the ground.
+- **Track that's left for a season attracts settlers.** A piece is dated the day that it's laid, and keeps that date while it lies. After each night, every piece that has lain for eight days has a village with at least one family within two pegs. No platform is built by a younger piece, and play never leaves two villages with families within two pegs of each other, unless a save was edited to put them that close. A village loses families only on nights when its own piece is off the ground.
 
 These are the rules where the brief is silent. They're proved too.
 
@@ -52,7 +52,7 @@ A saved game is checked when it's read. It's refused if it breaks one of the fir
 - Which places a click or a key means, that the page plays back and saves the day that was run, Undo, and playing in two tabs.
 - The three maps, where their yards and first lines are, and the order in which the fields first ripen.
 - Which reason is given for a refusal, and which pieces are moved when an order is too long for the day.
-- The totals of sacks and of served families, the stars, the report, and where tents appear.
+- The totals of sacks and of served families, the stars, the report, where tents appear, and which name each village gets.
 
 The tests also compare the engine with a plain model over years of random play, play on from damaged saves, and have a simple player win three stars in each valley.
 

@@ -235,6 +235,13 @@ pub fn Game.run_day(edit self) -> ignorable List<Step> {
   }
 
   claim if stand_apart(old @villages) { stand_apart(@villages) }
+  claim every i, one in @villages {
+    every j, other in @villages {
+      if stand_apart(old @villages) and i < j and one.families > 0 and other.families > 0 {
+        one.platform.distance_to(other.platform) > 2
+      }
+    }
+  }
 
   // A piece that has spent a night in the shed starts its season again.
   claim every place: Piece {

@@ -34,5 +34,5 @@ test "a village grows while trains call, empties without its track, and can fill
 
 test "the seventeenth village isn't mistaken for the first" {
   expect name(0) == "Patience" and name(15) == "Buffer's End"
-  expect name(16) != name(0)
+  expect name(16) == "Patience 2" and name(33) == "Stay-a-While 3"
 }
