@@ -23,28 +23,38 @@ The page plays the game through two calls: `orders.carry_out` for the gang, and 
 - **There are always thirty pieces,** counting those on the ground and those in the shed.
 - **A piece under the train can't be lifted,** and the train never stands on bare ground.
 - **The train never takes an impossible angle.** It moves one piece at a time, forward or backward, and is never bent by more than 60°.
-- **The engine fetches the oldest reachable load.** The load that it heads for or picks up can be reached, and no older one can, by any journey however long. To reach a load is to stand on a piece that ends at its peg. Each move is along a shortest way to that load, or to the mill if it's going home. It never goes home or rests with an empty wagon while there's cane in reach.
+- **Whenever the engine goes for cane, it's the oldest reachable load.** The load that it heads for or picks up can be reached, and no older one can, by any journey however long. To reach a load is to stand on a piece that ends at its peg. Each move is along a shortest way to that load, to the signal, or to the mill if it's going home. It never goes home or rests with an empty wagon while there's cane in reach.
 - **Cane loses sweetness while it waits.** A load is dated the morning that it's cut, and is never redated, lost or doubled. It has 10 points that day, and one fewer after each night, down to none. It's unloaded only at the mill's yard, and makes a sack for each point that it has then.
-- **Track that's left for a season attracts settlers.** A piece is dated the day that it's laid, and keeps that date while it lies. After each night, every piece that has lain for eight days has a village with at least one family within two pegs. No platform is built by a younger piece, and play never leaves two villages with families within two pegs of each other, unless a save was edited to put them that close. A village loses families only on nights when its own piece is off the ground.
+- **Track that's left for a season attracts settlers.** A piece is dated the day that it's laid, and keeps that date while it lies. After each night, every piece that has lain for eight days has a village with at least one family within two pegs. No platform is built by a younger piece, and play never leaves two villages with families within two pegs of each other, unless a save was edited to put them that close. A village whose piece is on the ground loses a family only when none of its passengers got to market, and never its last.
+- **Every passenger sent is waiting, aboard, arrived or missed,** and just one of those. They board only at their own platform, arrive only at the yard, and are never more than eight aboard.
+
+These are the rules for markets.
+
+- A market opens at the mill on the mornings of days 10, 14, 18, 22, 26 and 30, and closes on its third night. As it opens, every village puts one passenger per family on its platform, even if it was founded that morning or its piece is lifted.
+- As a run begins, and after each step, everyone aboard arrives if the train touches the yard. Then those who wait by a piece that it stands on board while there are seats, and arrive at once if it touches the yard. Neither takes a step.
+- Passengers miss the market if they're waiting or aboard when it closes, or waiting on a night when their piece is off the ground. Those aboard ride on, whatever becomes of their village.
+- Between runs, the signal can be raised at any one village where passengers wait, moved or lowered, at no cost. It drops when nobody is waiting there.
+- While it's up, a seat is free and the train can get onto that piece, each step is along a shortest way there, even with full wagons. Only unloading at the yard comes first. Otherwise the engine takes no notice of passengers.
+- When a market closes, a village whose piece is on the ground gains a family, up to six, if all of its passengers arrived. It loses one, but never its last, if none did. It stays as it is if only some did, or it sent none. An empty village instead gains one family then, if it's no ruin and the train can reach both it and the mill.
 
 These are the rules where the brief is silent. They're proved too.
 
-- A day is the engine's steps, each beginning where the last one ended, and then one night. There are sixteen steps, unless it's left with nothing to fetch or unload, and is at home or cut off from there. On day 32 it fetches the oldest load as usual, and cane still aboard at the year's end makes no sugar. After that, nothing changes.
+- A day is the engine's steps, each beginning where the last one ended, and then one night. There are sixteen steps, unless it's left with nothing to fetch or unload and no signal to answer, and is at home or cut off from there. On day 32 it fetches the oldest load as usual, and cane still aboard at the year's end makes no sugar. After that, nothing changes.
 - The gang can lay five pieces a day, and lift five. A change of mind on the same day is free, and a piece that's put back that day keeps its age. After a night in the shed, it starts again.
 - Track can't be laid across water, trees, rocks, the mill or standing cane. A lay or a lift that these rules allow is never refused, and moves no other piece.
 - An order lifts if every marked place has a piece, and otherwise lays. It does all of that which it can, and reports just the pieces that it moved as laid or lifted.
 - The train is two pieces long. It may reverse anywhere, so it can back into a switch that faces away if there's room to get past first.
-- It has three wagons. Of loads cut on the same day, it takes the nearest. If it's touching the yard with cane aboard, its next step is to unload.
+- It has three wagons and a coach. Of loads cut on the same day, it takes the nearest. If it's touching the yard with cane aboard, its next step is to unload.
 - A plot's cane is standing after six nights' growth, and is cut after fifteen. Nothing grows under track.
 - A waiting load is written off on the morning that new cane stands on its plot, or after ten nights if track holds the growth back, and at no other time. An older save's overgrown loads go after its next night.
 - Each night, families come and go first, and then settlers choose. Only a village that has families keeps them away. They take the free piece that's farthest from the mill. A tie goes by where the pieces lie, and never by the order in which they were laid or lifted.
-- A village starts with two families. It gains one on every third night that the train can reach both it and the mill, up to six. While its piece is lifted, one leaves each night.
+- A village starts with two families. While its piece is lifted, one leaves each night, and no more on the night that a market closes.
 - An empty village can fill again, until settlers build within two pegs of it, or on its very piece. It's then a ruin for good, and never has a family, even if its piece is laid again.
 - Villages are named in the order of their founding, and no two share a name. After sixteen, the names come round with a number, as in "Patience 2".
 
 ### Checked as the page runs
 
-A saved game is checked when it's read. It's refused if it breaks one of the first three rules, if its plots aren't its valley's, if anything is dated in the future, if a waiting load is there twice, if a village is on the piece of an older one that isn't a ruin, if a ruin has families, or if the gang's books, the sacks or a village's figures are out of range. The page then says so, and starts a new game. At the first move, the refused text is set aside in the browser's storage, as `game.unread`. A save isn't checked for fair play, so one with track on the river plays on.
+A saved game is checked when it's read. It's refused if it breaks one of the first three rules, if its plots aren't its valley's, if anything is dated in the future, if a waiting load is there twice, if a village is on the piece of an older one that isn't a ruin, if a ruin has families, or if the gang's books, the sacks or a village's figures are out of range. The page then says so, and starts a new game. At the first move, the refused text is set aside in the browser's storage, as `game.unread`. A save isn't checked for fair play, so one with track on the river plays on. A save from before there were markets opens with its families, and has no passengers until the next market opens.
 
 ### Only tested
 
