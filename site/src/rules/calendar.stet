@@ -18,3 +18,25 @@ pub fn season_of(day: Day) -> Season {
 }
 
 expect season_of(8) == :cool and season_of(9) == :dry and season_of(33) == :rainy
+
+pub const first_market_day = 10
+pub const days_between_markets = 4
+pub const days_in_market = 3
+
+// The day on which the open market closes, or else the next one will.
+pub fn market_closing(today: Day) -> Int {
+  first_closing = first_market_day + days_in_market - 1
+  first_closing
+    + max(today - first_closing, 0).ceil_div(days_between_markets) * days_between_markets
+}
+
+// The day on which the open market opened, or else the next one will.
+pub fn market_opening(today: Day) -> Int { market_closing(today) - days_in_market + 1 }
+
+pub fn is_market_open(today: Day) -> Bool { market_opening(today) <= today }
+
+pub proof fn markets_keep_their_dates(today: Day) {
+  claim (market_opening(today) == today) == (today is 10 | 14 | 18 | 22 | 26 | 30)
+  claim (market_closing(today) == today) == (today is 12 | 16 | 20 | 24 | 28 | 32)
+  claim is_market_open(today) == (10 <= today <= 32 and not (today is 13 | 17 | 21 | 25 | 29))
+}

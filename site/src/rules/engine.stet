@@ -8,7 +8,7 @@ pub const steps_a_day = 16
 // What the engine did in one step.
 pub type Job = fetching(Load) | loading(Load) | going_home | unloading(sacks: Int) | resting
 
-// Takes one step. The engine fetches cane while it has an empty wagon, and otherwise goes home.
+// Takes one step, after which passengers get down and board.
 pub fn Game.work(edit self) -> Job {
   claim is_lawful_step(old self, result, self)
   claim @railway.train == old @railway.train
@@ -22,6 +22,15 @@ pub fn Game.work(edit self) -> Job {
     every load in old @waiting { not (old self).can_reach(load) }
   }
 
+  job = @drive()
+  if job != :resting { @market = @market_after_call() }
+  job
+}
+
+// The engine fetches cane while it has an empty wagon, and otherwise goes home.
+fn Game.drive(edit self) -> Job {
+  claim is_lawful_job(old self, result, self) and @market == old @market
+
   if not @aboard.is_empty() and @railway.train.touches(@valley.yard()) { return @unload() }
   if @aboard.size < wagons
       and choose_errand(@railway.track, @railway.train, @waiting) is some(errand) {
@@ -31,8 +40,22 @@ pub fn Game.work(edit self) -> Job {
   @go_home()
 }
 
-// When the engine may do each job, and all that the job changes.
+fn Game.market_after_call(self) -> Market {
+  @market.after_call(@villages, @railway.train, @valley.yard())
+}
+
 pub spec fn is_lawful_step(before: Game, job: Job, after: Game) -> Bool {
+  is_lawful_job(before, job, after) and (job == :resting or has_called(before, after))
+}
+
+// Whether passengers have got down and boarded, at the place where the train now stands.
+spec fn has_called(before: Game, after: Game) -> Bool {
+  (train, yard) = (after.railway.train, after.valley.yard())
+  is_lawful_call(before.market, after.market, after.villages, train, yard)
+}
+
+// When the engine may do each job, and all that the job changes.
+spec fn is_lawful_job(before: Game, job: Job, after: Game) -> Bool {
   has_same_landscape(before, after) and match job {
     :unloading(sacks) => before.can_unload() and mills_all_aboard(before, after, sacks)
     :loading(load) => before.is_next(load) and takes_aboard(before, after, load)

@@ -1,9 +1,10 @@
 // A year in one valley: what the player may do in a turn, and what happens afterward.
 import json { Json }
-import ./calendar { Day, days_in_year }
+import ./calendar { Day, days_in_year, is_market_open, market_closing, market_opening }
 import ./cane { Load, Plot, are_plots_of, has_grown, is_harvest }
 import ./dispatch { Errand, choose_errand }
 import ./hex { Hex }
+import ./market { Market, has_opened, have_missed, is_lawful_call }
 import ./railway { Railway }
 import ./refusal { Refusal }
 import ./route {
@@ -33,6 +34,7 @@ pub type Game {
   pub readonly aboard: List<Load> = [],
   pub readonly receipts: List<Receipt> = [],
   pub readonly villages: List<Village> = [],
+  pub readonly market: Market = Market(),
 }
   claim @aboard.size <= wagons
   claim are_plots_of(@valley, @plots)
@@ -45,6 +47,10 @@ pub type Game {
   }
   claim every village in @villages {
     if village.is_ruin { village.families == 0 }
+  }
+  claim @market.parties.size <= @villages.size
+  claim every party in @market.parties {
+    if party.is_under_way() { is_market_open(@day) }
   }
   // No load waits twice.
   // allow(slow-guard): a whole year has fewer than a hundred loads.
@@ -64,6 +70,7 @@ pub Game is Json
 pub fn Game.new(valley: Valley) -> Game {
   claim result.valley == valley and result.day == 1
   claim result.aboard.is_empty() and result.receipts.is_empty() and result.villages.is_empty()
+  claim result.market.parties.is_empty() and result.market.earlier.is_empty()
   claim every load in result.waiting { load.cut_on == 1 }
   claim every place: Piece { result.railway.date_at(place, 1) == 1 }
 
@@ -105,6 +112,7 @@ pub spec fn Game.has_only_moved_track(self, before: Game) -> Bool {
     and @aboard == before.aboard
     and @receipts == before.receipts
     and @villages == before.villages
+    and @market == before.market
     and @railway.is_same_day_as(before.railway, @day)
 }
 
@@ -250,9 +258,11 @@ pub fn Game.run_day(edit self) -> ignorable List<Step> {
 
   var steps = List<Step>()
   if @is_over() { return steps }
+  @market = @market_after_call()
+  spec ready = self
   for _ in 0..steps_a_day {
-    invariant are_lawful_steps(old self, steps)
-      and identical(self, game_after(old self, steps, steps.size))
+    invariant are_lawful_steps(ready, steps)
+      and identical(self, game_after(ready, steps, steps.size))
 
     before = copy self
     job = @work()
@@ -264,10 +274,13 @@ pub fn Game.run_day(edit self) -> ignorable List<Step> {
   steps
 }
 
-// A day is these steps and then a night. There are sixteen, unless the engine ran out of work.
+// A day is a call for passengers, these steps and then a night. There are sixteen steps, unless the
+// engine ran out of work.
 pub spec fn is_lawful_day(start: Game, steps: [Step], next_morning: Game) -> Bool {
-  evening = game_after(start, steps, steps.size)
-  are_lawful_steps(start, steps)
+  ready = Game { ..start, market: start.market_after_call() }
+  evening = game_after(ready, steps, steps.size)
+  has_called(start, ready)
+    and are_lawful_steps(ready, steps)
     and (steps.size == 16 or (steps.size < 16 and evening.has_nothing_to_do()))
     and is_lawful_night(evening, next_morning)
 }

@@ -1,9 +1,6 @@
 import random
+import ./villagers { lay_through }
 import ./wrecker
-
-fn lay_through(edit game: Game, pegs: [Hex]) {
-  for i in 1..pegs.size { game.lay(Piece(pegs[i - 1], pegs[i])) }
-}
 
 fn run_days(edit game: Game, days: Int) {
   for _ in 0..days { game.run_day() }

@@ -24,6 +24,8 @@ fn Game.pass_night(edit self) {
 
   claim if stand_apart(old @villages) { stand_apart(@villages) }
 
+  is_closing = market_closing(@day) == @day
+  @market.pass_night(@villages, @railway.track, is_closing)
   @day += 1
   @railway.rest_gang()
   cut = if @is_over() { List<Load>() } else { cane.grow(edit @plots, @railway.track, @day) }
@@ -48,6 +50,8 @@ fn Game.pass_night(edit self) {
   newcomers: List<Village> = @villages[known..]
   leave_to_ruin(edit @villages, newcomers)
   prove have_people_settled(old self, self)  // This is the second half.
+
+  if market_opening(@day) == @day { @market.open(@villages) }
 }
 
 fn Game.write_off_sour_cane(edit self) {
@@ -68,7 +72,19 @@ pub spec fn is_lawful_night(evening: Game, morning: Game) -> Bool {
     and has_rested(evening.railway, morning.railway)
     and has_cane_aged(evening, morning)
     and have_people_settled(evening, morning)
+    and has_market_gone_on(evening, morning)
 }
+
+spec fn has_market_gone_on(evening: Game, morning: Game) -> Bool {
+  if morning.day is 10 | 14 | 18 | 22 | 26 | 30 {
+    has_opened(evening.market, morning.market, morning.villages)
+  } else {
+    track = evening.railway.track
+    have_missed(evening.market, morning.market, evening.villages, track, evening.closes_market())
+  }
+}
+
+spec fn Game.closes_market(self) -> Bool { @day is 12 | 16 | 20 | 24 | 28 | 32 }
 
 // Nothing moves, and the gang starts afresh. So a piece that's in the shed loses its age.
 spec fn has_rested(evening: Railway, morning: Railway) -> Bool {

@@ -3,6 +3,7 @@ import json
 import ./game { Game }
 import ./hex { Hex }
 import ./track { Piece }
+import ./villagers { first_line_on, long_line_on }
 
 // Whether the game's save can still be read once some of its text has been replaced.
 fn is_read_with(game: Game, honest: Str, forged: Str) -> Bool {
@@ -68,4 +69,30 @@ test "a save is refused if it has a load or a village twice" {
   expect not is_read_with(game, load, load + load)
   village = `{"platform":` + as_saved(game.villages[0].platform)
   expect not is_read_with(game, village, village + "}," + village)
+}
+
+// The first two villages' passengers as they're saved, with the rest of each six still waiting.
+fn parties_aboard(first: Int, second: Int) -> Text {
+  parties = [first, second].map(
+    aboard => `{"sent":6,"waiting":`
+      + "{6 - aboard},\"aboard\":{aboard}"
+      + `,"arrived":0,"missed":0}`
+  )
+  `"parties":[` + parties.join(",") + "]"
+}
+
+test "a save is refused if its passengers don't add up, or couldn't be where they are" {
+  game = first_line_on(11)
+  party = `{"sent":2,"waiting":2,"aboard":0,"arrived":0,"missed":0}`
+  expect is_read_with(game, `"waiting":2,"aboard":0`, `"waiting":1,"aboard":1`)
+  expect not is_read_with(game, `"waiting":2,"aboard":0`, `"waiting":2,"aboard":1`)
+  expect not is_read_with(game, `"sent":2,"waiting":2`, `"sent":7,"waiting":7`)
+  expect not is_read_with(game, party, "{party},{party}")
+  expect not is_read_with(game, `"earlier":[]`, `"earlier":[` + party + "]")
+  expect is_read_with(game, `"day":11`, `"day":12`)
+  expect not is_read_with(game, `"day":11`, `"day":13`)
+
+  two = `"parties":[` + "{party},{party}]"
+  expect is_read_with(long_line_on(10), two, parties_aboard(5, 3))
+  expect not is_read_with(long_line_on(10), two, parties_aboard(5, 4))
 }
