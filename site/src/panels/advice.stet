@@ -1,11 +1,13 @@
 // What the page says under the map.
 import ../rules/game { Game, Job }
 import ../rules/railway { pieces_a_day }
+import ../rules/village
 
 pub fn commentary(job: Job) -> Text {
   match job {
     :fetching(load) => "Fetching {load.grower.title}'s cane from day {load.cut_on}."
     :loading(load) => "Loading {load.grower.title}'s cane from day {load.cut_on}."
+    :answering(at) => "Answering the signal at {village.name(at)}."
     :going_home => "Steaming home to the mill."
     :unloading(sacks) => "The mill makes {sacks.with_noun("sack", "sacks")} of sugar."
     :resting => "The engine is resting."

@@ -6,7 +6,13 @@ part of game
 pub const steps_a_day = 16
 
 // What the engine did in one step.
-pub type Job = fetching(Load) | loading(Load) | going_home | unloading(sacks: Int) | resting
+pub type Job =
+  | fetching(Load)
+  | loading(Load)
+  | answering(village: Size)
+  | going_home
+  | unloading(sacks: Int)
+  | resting
 
 // Takes one step, after which passengers get down and board.
 pub fn Game.work(edit self) -> Job {
@@ -27,11 +33,16 @@ pub fn Game.work(edit self) -> Job {
   job
 }
 
-// The engine fetches cane while it has an empty wagon, and otherwise goes home.
+// The engine unloads if it can, or else answers the signal, fetches cane or goes home.
 fn Game.drive(edit self) -> Job {
   claim is_lawful_job(old self, result, self) and @market == old @market
 
   if not @aboard.is_empty() and @railway.train.touches(@valley.yard()) { return @unload() }
+  if @market.signal is some(village) and @way_to_signal(village) is some(route) {
+    @railway.roll_to(route.places[1])
+    return :answering(village)
+  }
+
   if @aboard.size < wagons
       and choose_errand(@railway.track, @railway.train, @waiting) is some(errand) {
     return @fetch(errand)
@@ -60,7 +71,10 @@ spec fn is_lawful_job(before: Game, job: Job, after: Game) -> Bool {
     :unloading(sacks) => before.can_unload() and mills_all_aboard(before, after, sacks)
     :loading(load) => before.is_next(load) and takes_aboard(before, after, load)
     :fetching(load) => before.is_next(load) and rolls_toward(before, after, load.hex)
-    :going_home => not before.can_fetch() and rolls_toward(before, after, before.valley.yard())
+    :answering(village) => not before.can_unload() and rolls_to_signal(before, after, village)
+    :going_home => not before.is_summoned()
+      and not before.can_fetch()
+      and rolls_toward(before, after, before.valley.yard())
     :resting => before.has_nothing_to_do() and identical(after, before)
   }
 }
@@ -91,11 +105,31 @@ spec fn takes_aboard(before: Game, after: Game, load: Load) -> Bool {
 }
 
 spec fn rolls_toward(before: Game, after: Game, hex: Hex) -> Bool {
-  is_move(before.railway.track, before.railway.train, after.railway.train)
+  only_rolls(before, after)
     and is_nearer(before.railway.track, before.railway.train, after.railway.train, hex)
+}
+
+spec fn rolls_to_signal(before: Game, after: Game, village: Size) -> Bool {
+  (track, train) = (before.railway.track, before.railway.train)
+  before.market.signal == village
+    and before.is_summoned()
+    and only_rolls(before, after)
+    and is_on_the_way_onto(track, train, after.railway.train, before.villages[village].platform)
+}
+
+spec fn only_rolls(before: Game, after: Game) -> Bool {
+  is_move(before.railway.track, before.railway.train, after.railway.train)
     and after.waiting == before.waiting
     and after.aboard == before.aboard
     and after.receipts == before.receipts
+}
+
+// The signal is up, a seat is free, and the train can get onto that piece but isn't there yet.
+spec fn Game.is_summoned(self) -> Bool {
+  @market.signal is some(village)
+    and @market.seats_taken() < 8
+    and @can_get_onto(@villages[village].platform)
+    and not @railway.train.stands_on(@villages[village].platform)
 }
 
 spec fn Game.can_unload(self) -> Bool {
@@ -108,15 +142,17 @@ spec fn Game.can_fetch(self) -> Bool {
 
 spec fn Game.is_next(self, load: Load) -> Bool {
   not @can_unload()
+    and not @is_summoned()
     and @aboard.size < 3
     and @is_oldest_reachable(load)
     and @is_nearest_of_its_day(load)
 }
 
-// There's nothing to unload or fetch, and the train is either at home or cut off from it.
+// There's nothing to unload, answer or fetch, and the train is either at home or cut off from it.
 pub spec fn Game.has_nothing_to_do(self) -> Bool {
   yard = @valley.yard()
   not @can_unload()
+    and not @is_summoned()
     and not @can_fetch()
     and (@railway.train.touches(yard) or is_out_of_reach(@railway.track, @railway.train, yard))
 }
@@ -146,6 +182,20 @@ pub spec fn Game.is_nearest_of_its_day(self, load: Load) -> Bool {
 
 spec fn Game.can_take(self, way: Route, hex: Hex) -> Bool {
   can_follow(@railway.track, @railway.train, way) and way.leads_to(hex)
+}
+
+// The way that the signal at this village makes the train go, if it does.
+fn Game.way_to_signal(self, village: Size) -> Route? {
+  proved require @market.signal == village
+  claim (result is not none) == @is_summoned()
+  claim if result is some(route) {
+    route.length() > 0
+      and is_shortest_way_onto(@railway.track, @railway.train, route, @villages[village].platform)
+  }
+
+  platform = @villages[village].platform
+  if @market.seats_taken() == seats or @railway.train.stands_on(platform) { return none }
+  routes_from(@railway.track, @railway.train).first_where(route => route.end().stands_on(platform))
 }
 
 fn Game.fetch(edit self, errand: Errand) -> Job {

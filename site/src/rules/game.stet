@@ -4,11 +4,12 @@ import ./calendar { Day, days_in_year, is_market_open, market_closing, market_op
 import ./cane { Load, Plot, are_plots_of, has_grown, is_harvest }
 import ./dispatch { Errand, choose_errand }
 import ./hex { Hex }
-import ./market { Market, has_opened, have_missed, is_lawful_call }
+import ./market { Market, has_opened, have_missed, is_lawful_call, seats }
 import ./railway { Railway }
 import ./refusal { Refusal }
 import ./route {
-  Route, can_follow, first_move_is_nearer, is_nearer, is_out_of_reach, is_shortest_way, routes_from,
+  Route, can_follow, first_move_is_nearer, is_nearer, is_on_the_way_onto, is_out_of_reach,
+  is_shortest_way, is_shortest_way_onto, routes_from,
 }
 import ./track { Piece }
 import ./train { is_move }
@@ -149,6 +150,15 @@ pub fn Game.lift(edit self, piece: Piece) {
 
   if @is_over() { fail Refusal.year_over }
   @railway.lift(piece)
+}
+
+pub fn Game.set_signal(edit self, village: Size?) {
+  claim succeeds == @market.can_signal(village)
+  claim @market.signal == if succeeds { village } else { old @market.signal }
+  claim @market.parties == old @market.parties and @market.earlier == old @market.earlier
+  claim identical(self, Game { ..old self, market: @market })
+
+  @market.set_signal(village)
 }
 
 // The pieces that the train can get onto.

@@ -1,6 +1,7 @@
 // The markets at the mill, and the villagers who ride to them in the coach.
 import json { Json }
 import ./hex { Hex }
+import ./refusal { Refusal }
 import ./track { Track }
 import ./train { Train }
 import ./village { Families, Village }
@@ -19,10 +20,15 @@ pub data Party {
 pub fn Party.is_under_way(self) -> Bool { @waiting > 0 or @aboard > 0 }
 
 // `parties` are the latest market's, one for each village that there was when it opened, in the
-// same order. `earlier` has those of all the markets before it.
-pub type Market { pub readonly parties: List<Party> = [], pub readonly earlier: List<Party> = [] }
+// same order. `earlier` has those of all the markets before it. `signal` is a village's position.
+pub type Market {
+  pub readonly parties: List<Party> = [],
+  pub readonly earlier: List<Party> = [],
+  pub readonly signal: Size? = none,
+}
   claim @parties.sum(party => party.aboard) <= 8
   claim every party in @earlier { not party.is_under_way() }
+  claim if @signal is some(village) { is_anyone_waiting(@parties, village) }
 
 pub Market is Json
 
@@ -37,6 +43,36 @@ pub fn Market.arrived(self) -> Int { (@earlier + @parties).sum(party => party.ar
 
 pub fn Market.missed(self) -> Int { (@earlier + @parties).sum(party => party.missed) }
 
+fn is_anyone_waiting(parties: [Party], village: Int) -> Bool {
+  parties.get(village) is some(party) and party.waiting > 0
+}
+
+// Raises the signal at this village, or lowers it if there's none.
+pub fn Market.set_signal(edit self, village: Size?) {
+  claim succeeds == @can_signal(village)
+  claim @signal == if succeeds { village } else { old @signal }
+  claim @parties == old @parties and @earlier == old @earlier
+
+  if village is some(at) and not is_anyone_waiting(@parties, at) { fail Refusal.nobody_waiting }
+  @signal = village
+}
+
+pub spec fn Market.can_signal(self, village: Size?) -> Bool {
+  if village is some(at) { at < @parties.size and @parties[at].waiting > 0 }
+}
+
+// The signal drops by itself once nobody is waiting there.
+fn Market.with_parties(take self, parties: List<Party>) -> Market {
+  proved require parties.sum(party => party.aboard) <= seats
+
+  is_wanted = @signal is some(village) and is_anyone_waiting(parties, village)
+  Market { ..self, parties, signal: if is_wanted { @signal } else { none } }
+}
+
+spec fn keeps_signal(before: Market, after: Market) -> Bool {
+  after.signal == if after.can_signal(before.signal) { before.signal } else { none }
+}
+
 pub fn Market.open(edit self, villages: [Village]) {
   proved require every party in @parties { not party.is_under_way() }
   claim has_opened(old self, self, villages)
@@ -48,6 +84,7 @@ pub fn Market.open(edit self, villages: [Village]) {
 // Each village has put one passenger per family on its platform.
 pub spec fn has_opened(before: Market, after: Market, villages: [Village]) -> Bool {
   after.earlier == before.earlier + before.parties
+    and after.signal is none
     and after.parties.size == villages.size
     and every i, party in after.parties {
       party.sent == villages[i].families and party.waiting == party.sent
@@ -77,7 +114,7 @@ pub fn Market.after_call(self, villages: [Village], train: Train, yard: Hex) -> 
     }
   }
 
-  Market { ..self, parties }
+  @with_parties(parties)
 }
 
 // Passengers board just at their own platform, where only a full coach leaves any behind. They
@@ -90,6 +127,7 @@ pub spec fn is_lawful_call(
   yard: Hex,
 ) -> Bool {
   after.earlier == before.earlier
+    and keeps_signal(before, after)
     and after.parties.size == before.parties.size
     and before.parties.size <= villages.size
     and every i, was in before.parties {
@@ -118,7 +156,7 @@ pub fn Market.pass_night(edit self, villages: [Village], track: Track, is_closin
     }
   }
 
-  @parties = parties
+  self = @with_parties(parties)
 }
 
 // Passengers miss the market if they're still on their way when it closes, or are waiting by a
@@ -131,6 +169,7 @@ pub spec fn have_missed(
   is_closing: Bool,
 ) -> Bool {
   morning.earlier == evening.earlier
+    and keeps_signal(evening, morning)
     and morning.parties.size == evening.parties.size
     and evening.parties.size <= villages.size
     and every i, was in evening.parties {

@@ -1,4 +1,5 @@
-// The reasons why a piece can't be laid or lifted, as the player is told them.
+// The reasons why a piece can't be laid or lifted, or the signal raised, as the player is told
+// them.
 
 pub table Refusal | message: Str {
   year_over       | "The year is over."
@@ -10,4 +11,5 @@ pub table Refusal | message: Str {
   nothing_there   | "There's no piece there to lift."
   under_train     | "A piece can't be lifted while the train stands on it."
   no_lifts_left   | "The gang has lifted all that it can today."
+  nobody_waiting  | "The signal can be raised only where passengers are waiting."
 }

@@ -61,6 +61,22 @@ pub proof fn first_move_is_nearer(track: Track, start: Train, route: Route, hex:
   prove can_follow(track, route.places[1], rest) and rest.leads_to(hex)
 }
 
+// To call at a platform, the train has to stand on its piece, and not just touch one end.
+pub spec fn is_shortest_way_onto(track: Track, start: Train, route: Route, piece: Piece) -> Bool {
+  can_follow(track, start, route) and route.end().stands_on(piece) and every other: Route {
+    if can_follow(track, start, other) and other.end().stands_on(piece) {
+      route.length() <= other.length()
+    }
+  }
+}
+
+// Whether `next` is one move along a shortest way onto the piece.
+pub spec fn is_on_the_way_onto(track: Track, start: Train, next: Train, piece: Piece) -> Bool {
+  any way: Route {
+    is_shortest_way_onto(track, start, way, piece) and way.length() > 0 and way.places[1] == next
+  }
+}
+
 // A route to each place that the train can reach. The search is breadth first, so the routes are
 // as short as they can be, and the shortest come first.
 pub fn routes_from(track: Track, start: Train) -> List<Route> {

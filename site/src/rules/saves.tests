@@ -96,3 +96,11 @@ test "a save is refused if its passengers don't add up, or couldn't be where the
   expect is_read_with(long_line_on(10), two, parties_aboard(5, 3))
   expect not is_read_with(long_line_on(10), two, parties_aboard(5, 4))
 }
+
+test "a save is refused if its signal is up where nobody waits" {
+  var game = first_line_on(10)
+  game.set_signal(0)
+  expect not is_read_with(game, `"signal":0`, `"signal":1`)
+  expect not is_read_with(game, `"signal":0`, `"signal":-1`)
+  expect not is_read_with(game, `"waiting":2,"aboard":0`, `"waiting":0,"aboard":2`)
+}
