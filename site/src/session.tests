@@ -135,7 +135,7 @@ test "an older save opens, and a night clears its overgrown loads and brings set
   expect tab.count(css(".load")) == 20 and tab.count(css(".tent")) == 1
   run_days(tab, 1)
   expect tab.count(css(".load")) == 12 and saved_game(tab).receipts.size == 12
-  expect tab.texts(css(".villages em")) == ["in ruins", "growing"]
+  expect tab.texts(css(".villages em")) == ["in ruins", "on the line"]
 }
 
 test "a saved game with an extra piece in the shed isn't accepted" {

@@ -10,7 +10,7 @@ import ../rules/calendar { days_in_season }
 import ../rules/cane { fresh_sweetness }
 import ../rules/game { steps_a_day, wagons }
 import ../rules/railway { pieces_a_day }
-import ../rules/village { days_for_new_family, most_families }
+import ../rules/village { most_families }
 
 pub view Help(on.close) {
   <dialog.Dialog aria-label="The rules" on.close={on.close()}>
@@ -46,9 +46,15 @@ pub view Help(on.close) {
     <p>
       <b>"People settle. "</b>
       "A piece that lies for a season of {days_in_season} days gets a platform and cottages, unless people already live nearby. "
-      "While trains can run from there to the mill, a family arrives every {days_for_new_family} days, up to {most_families}, and they count as homes on the line. "
+      "While trains can run from there to the mill, its families count as homes on the line. "
       "Lift their piece, and one leaves each night. "
       "An empty village can fill again, but if settlers build near it first, it's a ruin for good."
+    </p>
+    <p>
+      <b>"Villages live by the market. "</b>
+      "When it closes, a village gains a family, up to {most_families}, if all of its passengers arrived. "
+      "If none did, it loses one, but never its last. "
+      "An empty village gains one then, if trains can run from there to the mill."
     </p>
     <details>
       <summary>"Keys"</summary>

@@ -2,6 +2,7 @@ import test_tabs { css, open_tab, wait }
 import ../player { allowances, open_game, run_days }
 import ../rules/foreman
 import ../rules/hex { Hex }
+import ../rules/signalman
 import ../rules/track { Piece }
 import ../rules/valley { Valley }
 
@@ -24,8 +25,8 @@ test "the report accounts for every load" {
 
 test "the report waits for the last run, can be opened again, and leads to a new game" {
   var game = Game(:sweetwater)
-  foreman.play_days(edit game, 31)
-  foreman.move_track(edit game)
+  signalman.play_days(edit game, 31)
+  signalman.get_ready(edit game)
   tab = open_game(game)
   tab.click("Run the engine")
   expect tab.count(css(".stars")) == 0
@@ -37,7 +38,7 @@ test "the report waits for the last run, can be opened again, and leads to a new
   tab.click("Read the report")
   tab.click("Play again")
   tab.click("Heron Lake")
-  expect tab.texts(css(".figure")) == ["0 / 240 sacks", "0 / 360 sacks", "0 / 24 families"]
+  expect tab.texts(css(".figure")) == ["0 / 240 sacks", "0 / 360 sacks", "0 / 21 families"]
   expect tab.texts(css(".date b")) == ["Day 1"]
 }
 

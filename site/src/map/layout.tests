@@ -1,4 +1,5 @@
 // Measures the drawing in a real browser.
+import json
 import random
 import test_tabs { BoundingBox, BrowserTab, css }
 import ../player { click_between, open_game, tally }
@@ -10,10 +11,20 @@ import ./joints { all_runs }
 
 with test_tabs
 
+// The foreman's villages stay small, so to crowd the map they get a cottage for every third night.
 fn after_days(valley: Valley, days: Int) -> Game {
-  var game = Game(valley)
-  foreman.play_days(edit game, days)
-  game
+  var game = Game(valley), founded_on = List<Int>()
+  for _ in 0..days {
+    foreman.play_days(edit game, 1)
+    while founded_on.size < game.villages.size { founded_on.push(game.day) }
+  }
+
+  grown = List.filled_by(game.villages.size, i => {
+    place = game.villages[i]
+    Village { ..place, cottages: max(place.cottages, min(2 + (game.day - founded_on[i]) / 3, 6)) }
+  })
+
+  json.decode<Game>(json.encode(game).replace(json.encode(game.villages), json.encode(grown)))
 }
 
 fn after_wrecking(valley: Valley, days: Int) -> Game {
@@ -158,7 +169,11 @@ test "on a piece that's settled twice, the tent and then the ruin are in plain s
 
 test "track can be laid through a cottage, which moves out of its way" {
   var game = Game(:sweetwater)
-  for _ in 0..20 { game.run_day() }
+  for _ in 0..24 {
+    if game.market.party_from(0).waiting > 0 { game.set_signal(0) }
+    game.run_day()
+  }
+
   tab = open_still(game)
   before = boxes(tab, ".cottage")
   for end in [Hex(5, 5), Hex(7, 5)] {

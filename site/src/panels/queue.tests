@@ -16,7 +16,7 @@ test "the queue says what each load is worth and whether the engine can reach it
   run_days(tab, 1)
   expect tab.texts(css(".queue li"))
     == ["9 Amara, 1 load 1 out of reach", "10 Baptiste, 2 loads 2 out of reach"]
-  expect tab.texts(css(".figure")) == ["28 / 300 sacks", "28 / 450 sacks", "0 / 14 families"]
+  expect tab.texts(css(".figure")) == ["28 / 300 sacks", "28 / 450 sacks", "0 / 18 families"]
   expect tab.attribute(css(".goal:first-child .bar i"), "style")?.contains("width: 9%") == true
 }
 
@@ -25,7 +25,7 @@ test "a long queue shows the oldest, and counts the rest" {
   run_days(tab, 8)
   expect tab.texts(css(".sweetness")) == ["5", "6", "7", "8", "9"]
   expect tab.is_visible("and 2 more loads")
-  expect tab.texts(css(".figure")).last() == "2 / 14 families"
+  expect tab.texts(css(".figure")).last() == "2 / 18 families"
 }
 
 test "loads leave the list, the map and the count on the morning that new cane stands round them" {

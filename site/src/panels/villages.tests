@@ -1,3 +1,4 @@
+import json
 import test_tabs { BrowserTab, css, open_tab }
 import ../player { click_between, drag_through, run_days, saved_game }
 import ../rules/hex { Hex }
@@ -17,9 +18,15 @@ test "settlers camp for two days, and then build a village that grows" {
   run_days(tab, 2)
   expect tab.count(css(".tent")) == 0 and tab.count(css(".platform")) == 1
   expect tab.is_visible("Settlers are building Patience. They'd like their track to stay forever.")
-  expect tab.texts(css(".villages li")) == ["Patience, 2 families growing"]
+  expect tab.texts(css(".villages li")) == ["Patience, 2 families on the line"]
 
-  run_days(tab, 12)
+  var game = saved_game(tab)
+  while game.day < 25 {
+    if game.market.party_from(0).waiting > 0 { game.set_signal(0) }
+    game.run_day()
+  }
+
+  tab.store(:local, "game", json.encode(game))
   expect tab.texts(css(".villages li")) == ["Patience, 6 families thriving"]
   expect tab.count(css(".cottage")) == 6 and tab.count(css(".deserted")) == 0
 }
@@ -31,9 +38,9 @@ test "residents protest when their piece is lifted, and then leave their cottage
   click_between(tab, Hex(19, 5), Hex(21, 5))
   expect tab.texts(css(".plea")) == ["Put our track back!"]
   run_days(tab, 1)
-  expect listed(tab) == ["Patience, 1 family leaving", "Stay-a-While, 2 families growing"]
+  expect listed(tab) == ["Patience, 1 family leaving", "Stay-a-While, 2 families on the line"]
   run_days(tab, 1)
-  expect listed(tab) == ["Patience, 0 families deserted", "Stay-a-While, 2 families growing"]
+  expect listed(tab) == ["Patience, 0 families deserted", "Stay-a-While, 2 families on the line"]
   expect tab.count(css(".cottage.deserted")) == 2 and tab.count(css(".plea")) == 0
 }
 
@@ -45,14 +52,14 @@ test "settlers build on the night that the last family leaves, and its village n
   run_days(tab, 1)
   expect listed(tab) == ["Patience, 1 family leaving"]
   run_days(tab, 1)
-  expect listed(tab) == ["Patience, 0 families in ruins", "Stay-a-While, 2 families growing"]
+  expect listed(tab) == ["Patience, 0 families in ruins", "Stay-a-While, 2 families on the line"]
   expect saved_game(tab).villages[1].platform == Piece(Hex(4, 4), Hex(6, 4))
 
   click_between(tab, Hex(6, 4), Hex(8, 4))
   run_days(tab, 9)
   expect tab.texts(css(".date b")) == ["Day 20"]
-  expect listed(tab) == ["Patience, 0 families in ruins", "Stay-a-While, 5 families growing"]
-  expect tab.texts(css(".figure")).last() == "5 / 14 families"
+  expect listed(tab) == ["Patience, 0 families in ruins", "Stay-a-While, 3 families on the line"]
+  expect tab.texts(css(".figure")).last() == "3 / 18 families"
 }
 
 test "a deserted village that nobody has built near can fill again" {
@@ -72,7 +79,7 @@ test "a deserted village that nobody has built near can fill again" {
   tab.pointer_up()
   run_days(tab, 3)
   expect tab.texts(css(".date b")) == ["Day 14"]
-  expect listed(tab) == ["Patience, 1 family growing", "Stay-a-While, 3 families growing"]
+  expect listed(tab) == ["Patience, 1 family on the line", "Stay-a-While, 1 family on the line"]
 }
 
 test "a new village can have a ruin's very piece, and both are there after a reload" {
@@ -84,7 +91,7 @@ test "a new village can have a ruin's very piece, and both are there after a rel
 
   expected: List<Text> = [
     "Patience, 0 families in ruins",
-    "Stay-a-While, 5 families growing",
+    "Stay-a-While, 1 family on the line",
     "Good Intent, 2 families no trains",
   ]
   expect listed(tab) == expected

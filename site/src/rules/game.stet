@@ -4,7 +4,7 @@ import ./calendar { Day, days_in_year, is_market_open, market_closing, market_op
 import ./cane { Load, Plot, are_plots_of, has_grown, is_harvest }
 import ./dispatch { Errand, choose_errand }
 import ./hex { Hex }
-import ./market { Market, has_opened, have_missed, is_lawful_call, seats }
+import ./market { Market, Party, has_opened, have_missed, is_lawful_call, seats }
 import ./railway { Railway }
 import ./refusal { Refusal }
 import ./route {
@@ -43,9 +43,7 @@ pub type Game {
   claim every load in @waiting { load.cut_on <= @day }
   claim every load in @aboard { load.cut_on <= @day }
   claim every receipt in @receipts { receipt.load.cut_on <= @day and 0 <= receipt.sacks <= 10 }
-  claim every village in @villages {
-    village.days_served <= @day and village.families <= village.cottages
-  }
+  claim every village in @villages { village.families <= village.cottages }
   claim every village in @villages {
     if village.is_ruin { village.families == 0 }
   }
@@ -223,14 +221,19 @@ pub fn Game.run_day(edit self) -> ignorable List<Step> {
     @day == old @day + 1 and is_lawful_day(old self, result, self)
   }
 
-  // A day never touches the track, loses or redates a load, or drives out people who have a piece.
+  // A day never touches the track, or loses or redates a load.
   claim identical(@railway.track, old @railway.track)
   claim every load: Load {
     if load.cut_on <= old @day { @copies_of(load) == (old self).copies_of(load) }
   }
 
+  // A village that has its piece shrinks only if nobody got to market, and is never emptied.
   claim @villages.size >= old @villages.size and every i, village in old @villages {
-    if @railway.track.has(village.platform) { @villages[i].families >= village.families }
+    if @railway.track.has(village.platform) and @villages[i].families < village.families {
+      (old self).closes_market()
+        and @market.party_from(i).arrived == 0
+        and @villages[i].families > 0
+    }
   }
 
   // No load is left waiting on a plot that wouldn't take track.

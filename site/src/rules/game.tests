@@ -103,9 +103,11 @@ test "the first line has a village by the start of the second season" {
 test "a stray piece attracts a village too, but one that isn't served and doesn't grow" {
   var game = Game(:sweetwater)
   game.lay(Piece(Hex(18, 2), Hex(20, 2)))
-  run_days(edit game, 11)
+  run_days(edit game, 9)
+  game.set_signal(1)
+  run_days(edit game, 3)
   expect game.villages.map(village => (game.service_at(village), Int(village.families)))
-    == [(:cut_off, 2), (:served, 3)]
+    == [(:cut_off, 1), (:served, 3)]
   expect game.families_served() == 3
 }
 
@@ -168,12 +170,14 @@ test "a family that returns on the night that settlers are due saves its village
   line = [Hex(8, 4), Hex(9, 5), Hex(11, 5), Hex(13, 5), Hex(15, 5)]
   var game = Game(:sweetwater)
   lay_through(edit game, line)
-  run_days(edit game, 5)
+  run_days(edit game, 4)
   game.lay(rival)
-  run_days(edit game, 3)
+  run_days(edit game, 4)
   game.lift(platform)
+
+  // The market closes on the night of day 12.
   is_late = each(false, true)
-  run_days(edit game, if is_late { 3 } else { 2 })
+  run_days(edit game, if is_late { 4 } else { 3 })
   game.lay(platform)
   run_days(edit game, 14 - game.day)
   expect game.villages[0].is_ruin == is_late

@@ -14,8 +14,8 @@ pub table target(goal: Goal, valley: Valley) -> Int {
   :bumper_crop | :sweetwater   => 450
   :bumper_crop | :heron_lake   => 360
   :bumper_crop | :dragons_back => 310
-  :homes       | :sweetwater   => 14
-  :homes       | _             => 24
+  :homes       | :sweetwater   => 18
+  :homes       | _             => 21
 }
 
 pub fn Goal.progress(self, game: Game) -> Int {

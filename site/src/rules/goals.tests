@@ -1,9 +1,16 @@
 import ./foreman
+import ./signalman
 
 test "all three stars can be earned in each valley" {
   var game = Game(Valley.all[each(0..3)])
-  foreman.play_days(edit game, 32)
+  signalman.play_days(edit game, 32)
   expect stars(game) == 3
+}
+
+test "a player who never signals wins both stars for sugar, but not the one for homes" {
+  var game = Game(Valley.all[each(0..3)])
+  foreman.play_days(edit game, 32)
+  expect stars(game) == 2 and not Goal.homes.is_met(game)
 }
 
 test "leaving the track alone earns none" {
@@ -13,14 +20,13 @@ test "leaving the track alone earns none" {
 }
 
 test "a goal is met on reaching its target, and not before" {
-  var game = Game(:sweetwater)
+  var game = Game(:dragons_back)
   var met_at = List<Int>(), missed_at = List<Int>()
   while not game.is_over() {
-    foreman.play_days(edit game, 1)
+    signalman.play_days(edit game, 1)
     families = game.families_served()
     if Goal.homes.is_met(game) { met_at.push(families) } else { missed_at.push(families) }
   }
 
-  // No morning of this year has just 13 families.
-  expect met_at.min() == 14 and missed_at.max() == 12
+  expect met_at.min() == 21 and missed_at.max() == 20
 }

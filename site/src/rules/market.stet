@@ -4,7 +4,7 @@ import ./hex { Hex }
 import ./refusal { Refusal }
 import ./track { Track }
 import ./train { Train }
-import ./village { Families, Village }
+import ./village { Families, Turnout, Village }
 
 pub const seats = 8
 
@@ -18,6 +18,11 @@ pub data Party {
 } where Int(waiting) + aboard + arrived + missed == sent
 
 pub fn Party.is_under_way(self) -> Bool { @waiting > 0 or @aboard > 0 }
+
+pub fn Party.turnout(self) -> Turnout {
+  if @sent == 0 { return :mixed }
+  if @arrived == @sent { :full } else if @arrived == 0 { :empty } else { :mixed }
+}
 
 // `parties` are the latest market's, one for each village that there was when it opened, in the
 // same order. `earlier` has those of all the markets before it. `signal` is a village's position.

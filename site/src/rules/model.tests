@@ -117,7 +117,7 @@ fn check_step(step: Step) {
   }
 }
 
-fn check_passengers(start: Game, steps: [Step], morning: Game) {
+fn check_people(start: Game, steps: [Step], morning: Game) {
   var parties = copy start.market.parties
   call(edit parties, start)
   for step in steps {
@@ -132,6 +132,23 @@ fn check_passengers(start: Game, steps: [Step], morning: Game) {
     waiting = if is_closing or is_stranded { 0 } else { was.waiting }
     aboard = if is_closing { 0 } else { was.aboard }
     parties[i] = Party { ..was, waiting, aboard, missed: was.sent - was.arrived - waiting - aboard }
+  }
+
+  for i, place in start.villages {
+    party = parties.get(i) else Party {}
+    var families = Int(place.families)
+    if not start.railway.track.has(place.platform) {
+      if families > 0 { families -= 1 }
+    } else if is_closing and families == 0 {
+      is_served =
+        moves_onto(start, place.platform) is not none and distances(start).has(start.valley.yard())
+      if is_served and not place.is_ruin { families = 1 }
+    } else if is_closing and party.sent > 0 {
+      if party.missed == 0 and families < 6 { families += 1 }
+      if party.missed == party.sent and families > 1 { families -= 1 }
+    }
+
+    expect morning.villages[i].families == families
   }
 
   if [10, 14, 18, 22, 26, 30].has(morning.day) {
@@ -178,7 +195,7 @@ test "the engine agrees with the model, and no load is lost or counted twice" {
     start = copy game
     steps = game.run_day()
     for step in steps { check_step(step) }
-    check_passengers(start, steps, game)
+    check_people(start, steps, game)
 
     loads = game.waiting + game.aboard + game.receipts.map(receipt => receipt.load)
     expect Set.of(loads).size == loads.size and loads.count(load => load.cut_on < game.day) == cut

@@ -17,9 +17,13 @@ fn Game.pass_night(edit self) {
     if load.sweetness(@day) > 0 and @is_clear(load.hex) { @waiting.has(load) }
   }
 
-  // Nobody leaves a village whose piece is on the ground.
+  // A village that has its piece shrinks only if nobody got to market, and is never emptied.
   claim every i, village in old @villages {
-    if @railway.track.has(village.platform) { @villages[i].families >= village.families }
+    if @railway.track.has(village.platform) and @villages[i].families < village.families {
+      (old self).closes_market()
+        and @market.party_from(i).arrived == 0
+        and @villages[i].families > 0
+    }
   }
 
   claim if stand_apart(old @villages) { stand_apart(@villages) }
@@ -38,11 +42,12 @@ fn Game.pass_night(edit self) {
   services = @villages.map(village => @service_at(village))
   for i, service in services {
     invariant @villages.size == old @villages.size
-    invariant every done in 0..i { has_fared(old self, (old @villages)[done], @villages[done]) }
+    invariant every done in 0..i { has_fared(old self, done, @villages[done]) }
     invariant every done in 0..i { @villages[done].is_ruin == (old @villages)[done].is_ruin }
     invariant every next in i..@villages.size { @villages[next] == (old @villages)[next] }
 
-    @villages[i].pass_night(service)
+    turnout = if is_closing { @market.party_from(i).turnout() } else { none }
+    @villages[i].pass_night(service, turnout)
   }
 
   known = @villages.size
@@ -121,7 +126,7 @@ spec fn has_cane_aged(evening: Game, morning: Game) -> Bool {
 spec fn have_people_settled(evening: Game, morning: Game) -> Bool {
   (track, known) = (morning.railway.track, evening.villages.size)
   morning.villages.size >= known
-    and (every i in 0..known { has_fared(evening, evening.villages[i], morning.villages[i]) })
+    and (every i in 0..known { has_fared(evening, i, morning.villages[i]) })
     and (every i in 0..known {
       morning.villages[i].is_ruin == is_left_to_ruin(evening, morning, i)
     })
@@ -143,19 +148,30 @@ spec fn is_left_to_ruin(evening: Game, morning: Game, index: Int) -> Bool {
     })
 }
 
-// A village loses a family if its piece is gone, and gains one on every third day that it's served.
-spec fn has_fared(evening: Game, before: Village, after: Village) -> Bool {
-  is_served = evening.serves(before.platform) and not before.is_ruin
-  families = if not evening.railway.track.has(before.platform) {
-    max(before.families - 1, 0)
-  } else if is_served and after.days_served % 3 == 0 {
-    min(before.families + 1, 6)
+// Families come and go when a market closes. On other nights, one leaves if the piece is gone.
+spec fn has_fared(evening: Game, index: Int, after: Village) -> Bool {
+  before = evening.villages.get(index) else return false
+  families = if evening.closes_market() or not evening.railway.track.has(before.platform) {
+    evening.families_after_market(before, evening.market.party_from(index))
   } else {
     before.families
   }
 
   after.platform == before.platform
     and after.families == families
-    and after.days_served == before.days_served + (if is_served { 1 } else { 0 })
-    and after.cottages == if is_served { max(before.cottages, families) } else { before.cottages }
+    and after.cottages == max(before.cottages, families)
+}
+
+spec fn Game.families_after_market(self, village: Village, party: Party) -> Int {
+  if not @railway.track.has(village.platform) {
+    max(village.families - 1, 0)
+  } else if village.families == 0 {
+    if not village.is_ruin and @serves(village.platform) { 1 } else { 0 }
+  } else if party.sent > 0 and party.arrived == party.sent {
+    min(village.families + 1, 6)
+  } else if party.sent > 0 and party.arrived == 0 {
+    max(village.families - 1, 1)
+  } else {
+    village.families
+  }
 }

@@ -3,7 +3,7 @@ import json
 import ./game { Game }
 import ./hex { Hex }
 import ./track { Piece }
-import ./villagers { first_line_on, long_line_on }
+import ./villagers { families, first_line_on, long_line_on, passengers }
 
 // Whether the game's save can still be read once some of its text has been replaced.
 fn is_read_with(game: Game, honest: Str, forged: Str) -> Bool {
@@ -57,9 +57,8 @@ test "a save is refused if its loads, books or villages couldn't have come about
   expect not is_read_with(game, `"is_ruin":false`, `"is_ruin":true`)
   expect not is_read_with(game, `"sacks":0`, `"sacks":-1`)
 
-  // Each of these once made the page panic.
+  // This once made the page panic.
   expect not is_read_with(game, `"sacks":0`, `"sacks":9000000000000000000`)
-  expect not is_read_with(game, `"days_served":2`, `"days_served":72057594037927936`)
 }
 
 test "a save is refused if it has a load or a village twice" {
@@ -103,4 +102,18 @@ test "a save is refused if its signal is up where nobody waits" {
   expect not is_read_with(game, `"signal":0`, `"signal":1`)
   expect not is_read_with(game, `"signal":0`, `"signal":-1`)
   expect not is_read_with(game, `"waiting":2,"aboard":0`, `"waiting":0,"aboard":2`)
+}
+
+// Day 11 at Sweetwater Flats after ten idle days, as it was saved before there were markets.
+const save_before_markets: Str = embed "../save_before_markets.json"
+
+test "an older save keeps its families, and has no passengers until the next market opens" {
+  var game = json.decode<Game>(save_before_markets)
+  expect game.day == 11
+  while game.day < 14 {
+    expect families(game) == [2] and passengers(game) == [(0, 0, 0, 0)]
+    game.run_day()
+  }
+
+  expect passengers(game) == [(2, 0, 0, 0)]
 }

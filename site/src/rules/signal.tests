@@ -1,8 +1,10 @@
-import ./game { Job }
+import ./game { Game, Job }
 import ./hex { Hex }
 import ./refusal { Refusal }
 import ./track { Piece }
-import ./villagers { first_line_on, lay_through, long_line_on, passengers, patience, stay_a_while }
+import ./villagers {
+  families, first_line_on, lay_through, long_line_on, passengers, patience, run_until, stay_a_while,
+}
 
 const to_faridas_field = [Hex(8, 4), Hex(9, 3), Hex(8, 2), Hex(9, 1)]
 
@@ -34,6 +36,7 @@ test "the signal comes before cane, and passengers can spend a night aboard" {
   expect passengers(game) == [(0, 2, 0, 0), (0, 2, 0, 0)] and game.market.signal is none
   game.run_day()
   expect game.sacks() == 18 and passengers(game) == [(0, 0, 2, 0), (0, 0, 2, 0)]
+  expect families(game) == [3, 3]
 }
 
 test "those who are aboard when the market closes have missed it" {
@@ -42,6 +45,7 @@ test "those who are aboard when the market closes have missed it" {
   game.set_signal(patience)
   expect game.run_day().last()?.after.market.seats_taken() == 4
   expect passengers(game) == [(0, 0, 0, 2), (0, 0, 0, 2)] and game.market.seats_taken() == 0
+  expect families(game) == [1, 1]
 }
 
 test "a signal beyond a gap stays up, and is answered once the gap is closed" {
@@ -74,4 +78,39 @@ test "the engine answers with full wagons, and only unloading at the yard comes 
   var jobs = List<Job>()
   while game.market.signal is not none { jobs.push(game.work()) }
   expect jobs == List.filled(4, Job.answering(patience)) + [:unloading(17), :answering(patience)]
+}
+
+fn signal_each_market(edit game: Game, until: Int) {
+  while game.day < until {
+    game.run_day()
+    if [10, 14, 18, 22, 26, 30].has(game.day) { game.set_signal(patience) }
+  }
+}
+
+test "a village that's signaled at each market gains a family as each one closes" {
+  var game = first_line_on(9)
+  for (day, expected) in [(12, 2), (13, 3), (24, 5), (25, 6), (33, 6)] {
+    signal_each_market(edit game, day)
+    expect families(game) == [expected]
+  }
+
+  expect game.market.arrived() == 26 and game.market.missed() == 0
+}
+
+test "a full coach goes home, and comes back for the rest while the signal is up" {
+  var game = long_line_on(9)
+  signal_each_market(edit game, 22)
+  expect passengers(game) == [(5, 0, 0, 0), (5, 0, 0, 0)]
+  steps = game.run_day()
+  expect passengers(steps[10].after) == [(2, 3, 0, 0), (0, 5, 0, 0)]
+  expect passengers(steps[11].after) == [(2, 0, 3, 0), (0, 0, 5, 0)]
+  train = game.railway.train
+  expect [train.head, train.middle, train.tail] == [Hex(9, 5), Hex(11, 5), Hex(13, 5)]
+  expect game.market.signal == patience
+
+  is_lowered = each(false, true)
+  if is_lowered { game.set_signal(none) }
+  run_until(edit game, 25)
+  expect families(game) == if is_lowered { [5, 6] } else { [6, 6] }
+  expect game.market.missed() == if is_lowered { 2 } else { 0 }
 }

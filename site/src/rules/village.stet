@@ -1,11 +1,11 @@
 // The villages that grow up beside track that has been left in place.
+import json { Json }
 import ./calendar { Day, days_in_season }
 import ./hex { Hex }
 import ./track { Piece, Track }
 
 pub const first_families = 2
 pub const most_families = 6
-pub const days_for_new_family = 3
 
 // Nobody settles within this many pegs of a village that has families.
 pub const walking_distance = 2
@@ -17,27 +17,45 @@ pub data Village {
   platform: Piece,
   families: Families = first_families,
   cottages: Families = first_families,
-  days_served: Size = 0,
   is_ruin: Bool = false,
 }
+
+// Older saves counted the nights that a village had been served, by which it used to grow.
+pub Village is Json { removed = ["days_served"] }
 
 // Whether trains can call at a platform, and if not, why.
 pub type Service = served | cut_off | lifted
 
-pub fn Village.pass_night(edit self, service: Service) {
-  claim @platform == old @platform and @cottages >= old @cottages
-  claim (@families < old @families) == (service == :lifted and old @families > 0)
+// Whether all of a village's passengers got to a market, or none did. It's mixed if only some did,
+// or if the village sent none.
+pub type Turnout = full | empty | mixed
 
-  match service {
-    :served if @is_ruin => {}
-    :served => {
-      @days_served += 1
-      if @days_served % days_for_new_family == 0 and @families < most_families { @families += 1 }
-      @cottages = max(@cottages, @families)
-    }
-    :cut_off => {}
-    :lifted => if @families > 0 { @families -= 1 }
+// `turnout` is none unless a market closes tonight.
+pub fn Village.families_by_morning(self, service: Service, turnout: Turnout?) -> Families {
+  if service == :lifted { return max(@families - 1, 0) }
+  if turnout is none or @is_ruin { return @families }
+  if @families == 0 {
+    return if service == :served { 1 } else { 0 }
   }
+
+  match turnout {
+    some(:full) => min(@families + 1, most_families)
+    some(:empty) => max(@families - 1, 1)
+    else => @families
+  }
+}
+
+pub fn Village.pass_night(edit self, service: Service, turnout: Turnout?) {
+  claim @platform == old @platform and @cottages >= old @cottages
+  claim (@families < old @families)
+    == if service == :lifted {
+      old @families > 0
+    } else {
+      turnout == :empty and old @families > 1 and not @is_ruin
+    }
+
+  @families = @families_by_morning(service, turnout)
+  @cottages = max(@cottages, @families)
 }
 
 pub fn has_families_near(villages: [Village], piece: Piece) -> Bool {
@@ -124,7 +142,6 @@ pub spec fn is_well_founded(
   village = villages.get(index) else return false
   village.families == 2
     and village.cottages == 2
-    and village.days_served == 0
     and not village.is_ruin
     and is_free_site(village.platform, villages, index, track, today)
     and every rival: Piece {

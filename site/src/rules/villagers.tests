@@ -37,3 +37,5 @@ pub fn passengers(game: Game) -> List<(Int, Int, Int, Int)> {
     (Int(party.waiting), Int(party.aboard), Int(party.arrived), Int(party.missed))
   })
 }
+
+pub fn families(game: Game) -> List<Int> { game.villages.map(village => Int(village.families)) }
