@@ -19,7 +19,7 @@ import ./rules/game { Game }
 import ./rules/orders
 import ./session
 
-// No control goes round the two calls whose rules are proved.
+// No control goes round the calls whose rules are proved.
 claim never uses Game.work except [Game.run_day]
 claim never uses Game.lay except [orders.carry_out]
 claim never uses Game.lift except [orders.carry_out]
@@ -44,6 +44,7 @@ fn press(event: KeyEvent) {
   action = @listener.press(event, keys.commands) else return
   match action {
     :run => session.run_or_skip()
+    :signal => session.move_signal_on()
     :undo => session.take_back()
     :help => @dialog = :help
     :call_off => board.call_off()
@@ -71,8 +72,8 @@ view Page() {
     <aside>
       <Shed game={session.shown}/>
       <section><h2>"By the year's end"</h2><Progress game={session.shown}/></section>
-      <Queue game={session.shown}/>
       <Villages game={session.shown}/>
+      <Queue game={session.shown}/>
     </aside>
     if @dialog is some(dialog) { <OpenDialog which={dialog}/> }
     <News/>

@@ -53,6 +53,26 @@ pub fn give_order(places: [Piece]) {
   advance_to(next)
 }
 
+// Raises the signal at this village, or lowers it if there's none.
+pub fn set_signal(village: Size?) {
+  if playback.is_playing { return }
+  var next = copy @game
+  next.set_signal(village) catch refusal {
+    @refusal = refusal
+    return
+  }
+
+  @refusal = none
+  advance_to(next)
+}
+
+// Moves the signal on to the next village where passengers wait, and lowers it after the last.
+pub fn move_signal_on() {
+  market = @game.market
+  from = market.signal.map(village => village + 1) else 0
+  set_signal(market.parties[from..].find_where(party => party.waiting > 0).map(at => from + at))
+}
+
 pub fn run_or_skip() {
   if playback.is_playing { return playback.stop() }
   var next = copy @game

@@ -8,6 +8,7 @@ import ./player {
 }
 import ./rules/foreman
 import ./rules/hex { Hex }
+import ./rules/villagers { long_line_on }
 
 with test_tabs
 
@@ -82,6 +83,18 @@ test "a tab that slept through twenty days of play doesn't write over them" {
   expect tab.texts(css(".date b")) == ["Day 21"]
 }
 
+test "a tab that's out of date can't raise the signal, and neither can one that's showing a run" {
+  tab = open_game(long_line_on(10))
+  tab.store(:local, "game", json.encode(long_line_on(11)), is_heard: false)
+  tab.click("Signal Patience")
+  expect saved_game(tab) == long_line_on(11) and tab.has_text(css(".toasts"), "another tab")
+
+  tab.click("Signal Stay-a-While")
+  tab.click("Run the engine")
+  tab.press("s")
+  expect tab.is_disabled("Signal Patience") and saved_game(tab).market.signal is none
+}
+
 type Move = lay | lift | run | undo | new_game
 
 fn make_move(tab: BrowserTab, move: Move) {
@@ -131,7 +144,7 @@ test "a game from the middle of the year reads back as it was saved" {
 
 test "an older save opens, and a night clears its overgrown loads and brings settlers" {
   tab = open_save(older_save)
-  expect tab.texts(css(".villages li")) == ["Patience, 0 families deserted"]
+  expect tab.texts(css(".standing")) == ["Patience, 0 families deserted"]
   expect tab.count(css(".load")) == 20 and tab.count(css(".tent")) == 1
   run_days(tab, 1)
   expect tab.count(css(".load")) == 12 and saved_game(tab).receipts.size == 12

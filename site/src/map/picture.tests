@@ -87,7 +87,7 @@ test "a platform stands by its own piece, and its people ask for a train if none
   tab = open_game(game)
   expect tab.attribute(css(".platform"), "transform")?.starts_with("translate(390.0,431.0)") == true
   expect tab.texts(css(".plea")) == ["Where's our train?"]
-  expect tab.texts(css(".villages li")) == ["Patience, 2 families no trains"]
+  expect tab.texts(css(".standing")) == ["Patience, 2 families no trains"]
 }
 
 test "a load that has been picked up shows on a wagon, and not in the field" {

@@ -1,6 +1,10 @@
-// How each village is getting on.
+// How each village is getting on, and its passengers with it.
+import ../playback
+import ../rules/calendar { is_market_open, market_closing, market_opening }
 import ../rules/game { Game }
+import ../rules/market { seats }
 import ../rules/village { Service, Village, most_families }
+import ../session
 
 fn mood(place: Village, service: Service) -> Str {
   if place.is_ruin { return "in ruins" }
@@ -11,9 +15,27 @@ fn mood(place: Village, service: Service) -> Str {
   }
 }
 
+fn market_news(game: Game) -> Text {
+  (opening, closing) = (market_opening(game.day), market_closing(game.day))
+  if game.is_over() { return "The last market has closed." }
+  if game.day < opening { return "The market opens on day {opening}." }
+  if game.day < closing { return "The market closes on day {closing}, at night." }
+  "The market closes tonight."
+}
+
+table outlook(change: Int) -> Str {
+  1    => "gains a family"
+  0    => "no change"
+  else => "loses a family"
+}
+
 pub view Villages(game: Game) {
   <section>
     <h2>"Villages"</h2>
+    <p class="market" class.open={is_market_open(game.day)}>
+      <b>{market_news(game)}</b>
+      <span>" {game.market.seats_taken()} of {seats} seats taken."</span>
+    </p>
     if game.villages.is_empty() {
       <p class="aside-note">
         "None yet. Track that lies for a whole season of eight days attracts settlers."
@@ -23,10 +45,48 @@ pub view Villages(game: Game) {
       for i, place in game.villages key i {
         service = game.service_at(place)
         <li>
-          <span><b>{village.name(i)}</b>", {place.families.with_noun("family", "families")} "</span>
-          <em class.trouble={service != :served or place.is_ruin}>{mood(place, service)}</em>
+          <p class="standing">
+            <span>
+              <b>{village.name(i)}</b>", {place.families.with_noun("family", "families")} "
+            </span>
+            <em class.trouble={service != :served or place.is_ruin}>{mood(place, service)}</em>
+          </p>
+          if not place.is_ruin or game.market.party_from(i).sent > 0 {
+            <Passengers game={game} index={i}/>
+          }
         </li>
       }
     </ul>
   </section>
+}
+
+// Between markets, the figures are the last one's.
+view Passengers(game: Game, index: Size) {
+  party = game.market.party_from(index)
+
+  <p class="party aside-note">
+    "{party.waiting} waiting, {party.aboard} aboard, {party.arrived} arrived, {party.missed} missed"
+  </p>
+  if is_market_open(game.day) {
+    change = game.change_at_closing(index)
+    <p class="outlook aside-note">
+      "If it closed now: "
+      <span class.gain={change > 0} class.loss={change < 0}>{outlook(change)}</span>
+    </p>
+  }
+  if party.waiting > 0 {
+    <SignalButton index={index} is_up={game.market.signal == index}/>
+  }
+}
+
+view SignalButton(index: Size, is_up: Bool) {
+  <button
+    class="small"
+    class.primary={is_up}
+    aria-label="{if is_up { "Lower the signal at" } else { "Signal" }} {village.name(index)}"
+    disabled={playback.is_playing}
+    on.click={session.set_signal(if is_up { none } else { index })}
+  >
+    if is_up { "Lower" } else { "Signal" }
+  </button>
 }

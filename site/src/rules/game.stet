@@ -197,6 +197,17 @@ pub fn Game.families_served(self) -> Int {
   @villages.filter(village => @service_at(village) == :served).sum(village => village.families)
 }
 
+// How many families this village would gain if the market closed now. A loss is -1.
+pub fn Game.change_at_closing(self, index: Size) -> Int {
+  require index < @villages.size
+  claim @villages[index].families + result
+    == @families_after_market(@villages[index], @market.party_from(index))
+
+  village = @villages[index]
+  turnout = @market.party_from(index).turnout()
+  Int(village.families_by_morning(@service_at(village), turnout)) - village.families
+}
+
 // Where villages will be founded in the next two days, if the track stays as it is. That depends on
 // who comes and goes meanwhile.
 pub fn Game.campsites(self) -> List<Piece> {
