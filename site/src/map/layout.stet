@@ -5,11 +5,11 @@ import ../rules/track { Piece, Track }
 import ../rules/valley { Grower, Valley }
 import ../rules/village { Service, Village }
 import ./clutter { Kind, Patch, Thing, best_spot, landscape, rails_along }
-import ./geometry { Curve, Point, middle_of, peg_of }
+import ./geometry { Curve, Point, peg_of }
+import ./station { Station, shelter_shape }
 
 // The outlines of the drawings in settlements.stet.
 const cottage_shape = Patch(0.0, -3.5, 20.0, 18.5)
-const shelter_shape = Patch(0.0, -10.5, 15.0, 11.5)
 const tent_shape = Patch(0.0, -8.5, 16.0, 16.5)
 
 // A name or a cottage that's no farther than this from a platform plainly belongs to it.
@@ -18,8 +18,6 @@ const cottage_reach = 160.0
 
 // A village, with the words that go by it.
 pub data Place { village: Village, name: Text, plea: Text? }
-
-fn Place.heart(self) -> Point { shelter_of(@village.platform) }
 
 table plea_for(service: Service) -> Text? {
   :lifted  => "Put our track back!"
@@ -35,7 +33,7 @@ pub fn places_in(game: Game) -> List<Place> {
   })
 }
 
-pub data Lot { place: Place, name_at: Point, cottages: List<Point> }
+pub data Lot { place: Place, station: Station, name_at: Point, cottages: List<Point> }
 
 pub data Layout {
   tents: Map<Piece, Point>,
@@ -47,7 +45,10 @@ pub data Layout {
 // Each thing keeps clear of those that were placed before it, so ruins get what's left.
 pub fn Layout.new(valley: Valley, track: Track, places: [Place], campsites: [Piece]) -> Layout {
   standing = places.filter(place => not place.village.is_ruin)
-  var room = Room { valley, things: landscape(valley, track) }
+  land = landscape(valley, track)
+  sites = places.map(place => place.village.platform) + campsites
+  stations = Map.of(sites, piece => (piece, Station(piece, land)))
+  var room = Room { valley, stations, things: land }
   for place in standing { room.add_platform(place.village.platform) }
 
   tents = Map.of(campsites, piece => (piece, room.add_tent(piece)))
@@ -56,11 +57,6 @@ pub fn Layout.new(valley: Valley, track: Track, places: [Place], campsites: [Pie
   ruins = places.filter(place => place.village.is_ruin).map(place => room.add_ruin(place))
   Layout { tents, signposts, villages, ruins }
 }
-
-// The direction from a piece to its platform, which is on the far side so that it hides no train.
-fn platform_side(piece: Piece) -> Point { (peg_of(piece.west) - peg_of(piece.east)).normal() }
-
-pub fn shelter_of(piece: Piece) -> Point { middle_of(piece) + platform_side(piece) * 20.0 }
 
 // A line of text, with its baseline at the origin. Fonts differ, so this errs on the wide side.
 fn text_shape(text: Str, font_size: F64) -> Patch {
@@ -78,7 +74,11 @@ fn Place.label_shape(self) -> Patch {
   Patch(0.0, name.center.y + 8.0, max(name.half.x, plea.half.x), name.half.y + 8.0)
 }
 
-type Room { valley: Valley, things: List<Thing> }
+type Room { valley: Valley, stations: Map<Piece, Station>, things: List<Thing> }
+
+fn Room.station_of(self, place: Place) -> Station { @stations[place.village.platform] }
+
+fn Room.heart_of(self, place: Place) -> Point { @station_of(place).shelter() }
 
 fn Room.add(edit self, kind: Kind, shape: Patch, at: Point) {
   @things.push(Thing { kind, patch: shape.moved_by(at) })
@@ -92,14 +92,14 @@ fn Room.is_built_on(self, patch: Patch) -> Bool {
 fn Room.add_platform(edit self, piece: Piece) {
   is_level = piece.west.row == piece.east.row
   slab = if is_level { Patch(0.0, 0.0, 24.0, 7.0) } else { Patch(0.0, 0.0, 18.0, 24.0) }
-  @add(:building, slab, middle_of(piece) + platform_side(piece) * 18.0)
-  @add(:building, shelter_shape, shelter_of(piece))
+  @add(:building, slab, @stations[piece].point_at(0.0))
+  @add(:building, shelter_shape, @stations[piece].shelter())
   @things.append(rails_along(Curve.straight(peg_of(piece.west), peg_of(piece.east))))
 }
 
 // A tent stands where the platform will, or across the track if a deserted one is in the way.
 fn Room.add_tent(edit self, piece: Piece) -> Point {
-  (middle, offset) = (middle_of(piece), platform_side(piece) * 24.0)
+  (middle, offset) = (@stations[piece].rails, @stations[piece].side * 24.0)
   is_taken = @is_built_on(tent_shape.moved_by(middle + offset))
   at = if is_taken { middle - offset } else { middle + offset }
   @add(:building, tent_shape, at)
@@ -140,7 +140,8 @@ fn straying(name: Patch, offset: Point) -> F64 {
 fn Room.add_villages(edit self, places: [Place]) -> List<Lot> {
   var lots = places.map(place => {
     cottages = if @is_cramped(place) { @add_cottages(place) } else { List<Point>() }
-    Lot { place, cottages, name_at: @add_name(:label, place, place.heart()) }
+    name_at = @add_name(:label, place, @heart_of(place))
+    Lot { place, station: @station_of(place), cottages, name_at }
   })
 
   for edit lot in lots {
@@ -153,21 +154,22 @@ fn Room.add_villages(edit self, places: [Place]) -> List<Lot> {
 // Whether putting the name in first would drive a cottage away from the village.
 fn Room.is_cramped(self, place: Place) -> Bool {
   var trial = copy self
-  _ = trial.add_name(:label, place, place.heart())
-  trial.add_cottages(place).any(site => (site - place.heart()).length() > cottage_reach)
+  _ = trial.add_name(:label, place, @heart_of(place))
+  trial.add_cottages(place).any(site => (site - @heart_of(place)).length() > cottage_reach)
 }
 
 fn Room.add_cottages(edit self, place: Place) -> List<Point> {
-  List.filled_by(place.village.cottages, _ => @add_cottage(:building, place.heart()))
+  heart = @heart_of(place)
+  List.filled_by(place.village.cottages, _ => @add_cottage(:building, heart))
 }
 
 // A new village may have the ruin's very piece, so the ruin gathers round its own first cottage.
 fn Room.add_ruin(edit self, place: Place) -> Lot {
-  var heart = place.heart(), cottages = List<Point>()
+  var heart = @heart_of(place), cottages = List<Point>()
   for _ in 0..place.village.cottages {
     cottages.push(@add_cottage(:ruin, heart))
     heart = cottages[0]
   }
 
-  Lot { place, name_at: @add_name(:ruin, place, heart), cottages }
+  Lot { place, station: @station_of(place), name_at: @add_name(:ruin, place, heart), cottages }
 }

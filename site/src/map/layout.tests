@@ -5,9 +5,11 @@ import test_tabs { BoundingBox, BrowserTab, css }
 import ../player { click_between, open_game, tally }
 import ../rules/foreman
 import ../rules/hex { Hex }
+import ../rules/villagers { long_line_on }
 import ../rules/wrecker
-import ./geometry { map_width }
+import ./geometry { map_width, middle_of }
 import ./joints { all_runs }
+import ./scenery { water_curves }
 
 with test_tabs
 
@@ -184,4 +186,43 @@ test "track can be laid through a cottage, which moves out of its way" {
   after = boxes(tab, ".cottage")
   expect tally(tab) == "25 in the shed, 5 on the ground" and after.size == 6
   expect on_rails(before, game) != [] and on_rails(after, game) == []
+}
+
+test "a platform at a ford stands on the bank, with its shelter" {
+  tab = open_still(long_line_on(10))
+  expect in_water(boxes(tab, ".platform, .platform + g"), tab) == []
+}
+
+// Points all over a platform and its shelter, as settlements.stet draws them.
+fn points_on(station: Station) -> List<Point> {
+  var points = List<Point>()
+  for i in 0..=10 {
+    fraction = F64(i) / 5.0 - 1.0
+    for out in [12.0, 24.0] {
+      points.push(station.rails + station.along * (23.0 * fraction) + station.side * out)
+    }
+
+    for up in [1.0, -22.0] { points.push(station.shelter() + Point(15.0 * fraction, up)) }
+  }
+
+  points
+}
+
+test "wherever a piece can lie, its platform is beside it and out of the water" {
+  set_time_limit(120s)
+  valley = Valley.all[each(0..3)]
+  water =
+    water_curves(valley).flat_map(curve => List.filled_by(21, i => curve.point_at(F64(i) / 20.0)))
+  pegs = valley.hexes_where(ground => ground.can_bear_track())
+  land = landscape(valley, Track())
+  for peg in pegs {
+    for piece in peg.neighbors()
+        .filter(other => pegs.has(other) and other.column > peg.column)
+        .map(other => Piece(peg, other)) {
+      station = Station(piece, land)
+      expect (station.rails - middle_of(piece)).length() < 42.0
+      near = water.filter(wet => (wet - station.rails).length() < 120.0)
+      expect points_on(station).all(point => near.all(wet => (point - wet).length() > 69.0 / 2.0))
+    }
+  }
 }

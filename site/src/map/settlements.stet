@@ -1,22 +1,20 @@
 // Platforms, cottages, ruins, and the tents of people who are waiting to build.
-import ./geometry { Point, middle_of, peg_of }
-import ./layout { Lot, shelter_of }
+import ./geometry { Point }
+import ./layout { Lot }
 
 pub view Settlement(lot: Lot) {
-  live piece = lot.place.village.platform
-
-  heading = (peg_of(@piece.east) - peg_of(@piece.west)).degrees()
+  live station = lot.station
 
   <rect
     class="platform"
-    transform="{middle_of(@piece).translation()} rotate({heading})"
+    transform="{@station.rails.translation()} rotate({@station.side.normal().degrees()})"
     x="-23"
     y="-24"
     width="46"
     height="12"
     rx="2"
   />
-  <g transform={shelter_of(@piece).translation()}>
+  <g transform={@station.shelter().translation()}>
     <g class="built">
       <path class="posts" d="M-10 1v-14M10 1v-14M-6-3h12"/>
       <path fill="#fff6df" d="M-15-11l3-11h24l3 11z"/>

@@ -1,0 +1,43 @@
+// Where a platform stands beside its piece.
+import ../rules/track { Piece }
+import ./clutter { Kind, Patch, Thing }
+import ./geometry { Point, middle_of, peg_of }
+
+// The outline of the drawing in settlements.stet.
+pub const shelter_shape = Patch(0.0, -10.5, 15.0, 11.5)
+
+// `rails` is the point on the track that the platform is level with. `along` is the direction of
+// the track, and `side` is that of the platform from it.
+pub data Station { rails: Point, along: Point, side: Point }
+
+// A platform is at its piece's middle, on the far side so that it hides no train. If that's in the
+// water, it crosses the track or moves along it, to the nearest dry spot that blocks the least.
+pub fn Station.new(piece: Piece, things: [Thing]) -> Station {
+  (middle, length) = (middle_of(piece), peg_of(piece.east) - peg_of(piece.west))
+  along = length / length.length()
+  usual = Station { rails: middle, along, side: along.normal() * -1.0 }
+  if usual.overlap(things, :water) == 0 { return usual }
+
+  nearby = things.filter(thing => (thing.patch.center - middle).length() < 150.0)
+  var choices = List<Station>()
+  for shift in [0.0, 10.0, -10.0, 20.0, -20.0, 30.0, -30.0, 40.0, -40.0] {
+    for side in [usual.side, usual.side * -1.0] {
+      choices.push(Station { rails: middle + along * shift, along, side })
+    }
+  }
+
+  choices.min_by(choice => (choice.overlap(nearby, :water), choice.overlap(nearby, :rails))) else usual
+}
+
+// A point on the platform, this far along it from its middle.
+pub fn Station.point_at(self, distance: F64) -> Point { @rails + @side * 18.0 + @along * distance }
+
+// On the near side, the shelter stands back so that its roof is clear of the rails.
+pub fn Station.shelter(self) -> Point { @rails + @side * if @side.y < 0.0 { 20.0 } else { 36.0 } }
+
+// How much the platform's edges and its shelter touch things of this kind.
+fn Station.overlap(self, things: [Thing], kind: Kind) -> Int {
+  edges = [-23.0, 0.0, 23.0].flat_map(at => [@point_at(at) + @side * 6.0, @point_at(at) - @side * 6.0])
+  parts = edges.map(point => Patch(point.x, point.y, 0.0, 0.0)) + [shelter_shape.moved_by(@shelter())]
+  things.sum(thing => if thing.kind == kind { parts.count(part => thing.touches(part)) } else { 0 })
+}
