@@ -16,8 +16,8 @@ const tent_shape = Patch(0.0, -8.5, 16.0, 16.5)
 const name_reach = 60.0
 const cottage_reach = 160.0
 
-// A village, with the words that go by it.
-pub data Place { village: Village, name: Text, plea: Text? }
+// A village, with its position among the game's and the words that go by it.
+pub data Place { index: Size, village: Village, name: Text, plea: Text? }
 
 table plea_for(service: Service) -> Text? {
   :lifted  => "Put our track back!"
@@ -29,7 +29,7 @@ pub fn places_in(game: Game) -> List<Place> {
   List.filled_by(game.villages.size, i => {
     place = game.villages[i]
     plea = if place.families > 0 { plea_for(game.service_at(place)) } else { none }
-    Place { village: place, name: village.name(i), plea }
+    Place { index: i, village: place, name: village.name(i), plea }
   })
 }
 
@@ -88,12 +88,17 @@ fn Room.is_built_on(self, patch: Patch) -> Bool {
   @things.any(thing => thing.kind == :building and thing.touches(patch))
 }
 
-// The village's own piece is kept clear even while it's lifted.
+// The village's own piece is kept clear even while it's lifted, and so is the place for its signal.
 fn Room.add_platform(edit self, piece: Piece) {
   is_level = piece.west.row == piece.east.row
   slab = if is_level { Patch(0.0, 0.0, 24.0, 7.0) } else { Patch(0.0, 0.0, 18.0, 24.0) }
   @add(:building, slab, @stations[piece].point_at(0.0))
   @add(:building, shelter_shape, @stations[piece].shelter())
+  @add(
+    :building,
+    Patch(7.0 * @stations[piece].outward(), -18.0, 11.0, 19.0),
+    @stations[piece].signal(),
+  )
   @things.append(rails_along(Curve.straight(peg_of(piece.west), peg_of(piece.east))))
 }
 

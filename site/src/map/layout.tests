@@ -114,10 +114,11 @@ fn crowded(things: [BoundingBox]) -> List<BoundingBox> {
 test "in any valley, well or badly run, each cottage and name has a clear spot by its platform" {
   set_time_limit(120s)
   (valley, days) = (Valley.all[each(0..3)], each(15, 23, 31))
-  game = if each(false, true) { after_wrecking(valley, days) } else { after_days(valley, days) }
+  var game = if each(false, true) { after_wrecking(valley, days) } else { after_days(valley, days) }
   standing = game.villages.filter(place => not place.is_ruin)
+  if game.market.parties.find_where(party => party.waiting > 0) is some(at) { game.set_signal(at) }
   tab = open_still(game)
-  stations = boxes(tab, ".platform, .platform + g, .tent")
+  stations = boxes(tab, ".platform, .platform + g, .tent, .signal")
 
   cottages = boxes(tab, ".cottage")
   expect cottages.size == standing.sum(place => place.cottages) and crowded(cottages) == []
@@ -195,7 +196,7 @@ test "a platform at a ford stands on the bank, with its shelter" {
 
 // Points all over a platform and its shelter, as settlements.stet draws them.
 fn points_on(station: Station) -> List<Point> {
-  var points = List<Point>()
+  var points: List<Point> = [station.signal()]
   for i in 0..=10 {
     fraction = F64(i) / 5.0 - 1.0
     for out in [12.0, 24.0] {

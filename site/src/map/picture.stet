@@ -9,7 +9,7 @@ import ./layout { Layout, places_in }
 import ./rails { Pegs, Rails }
 import ./rolling_stock { RollingStock }
 import ./scenery { Landmarks, Lowland }
-import ./settlements { Nameboard, Rubble, Settlement, Tent }
+import ./settlements { Nameboard, Rubble, Settlement, Signal, Tent, Travelers }
 
 pub view Picture(game: Game) {
   // None of these changes as the engine works, so the layout is kept through all of its steps.
@@ -41,7 +41,13 @@ pub view Picture(game: Game) {
     if can_be_built_to and game.route_to(load.hex) is none { <Beacon hex={load.hex}/> }
     <Stack hex={load.hex} sweetness={load.sweetness(game.day)}/>
   }
+  for lot in @plan.villages key lot.place.name {
+    <Travelers station={lot.station} waiting={game.market.party_from(lot.place.index).waiting}/>
+  }
   <MovingTrain game={game}/>
+  for lot in @plan.villages key lot.place.name {
+    if game.market.signal == lot.place.index { <Signal station={lot.station}/> }
+  }
   if playback.step?.job is some(:unloading(sacks)) {
     <g transform={peg_of(@valley.yard()).translation()}>
       <text class="takings" y="-44">"+{sacks}"</text>
@@ -64,5 +70,10 @@ view MovingTrain(game: Game) {
   live next = playback.step?.after.railway.train else game.railway.train
   live stretch = Stretch(game.railway.track, game.railway.train, @next, playback.progress)
 
-  <RollingStock stretch={@stretch} loads={game.aboard.size} is_working={playback.is_playing}/>
+  <RollingStock
+    stretch={@stretch}
+    loads={game.aboard.size}
+    riders={game.market.seats_taken()}
+    is_working={playback.is_playing}
+  />
 }

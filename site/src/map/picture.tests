@@ -1,12 +1,13 @@
 // Reads the drawing back. A peg is at x = 54 + 42 × column, and y = 66 + 73 × row.
 import random
-import test_tabs { css, open_tab }
+import test_tabs { BrowserTab, css, open_tab, wait }
 import ../player { older_save, open_game, open_save, run_days }
 import ../rules/foreman
 import ../rules/hex { Hex }
 import ../rules/orders
 import ../rules/track { Piece }
 import ../rules/valley { Valley }
+import ../rules/villagers { first_line_on, long_line_on, patience }
 import ./geometry { middle_of }
 import ./joints { all_runs }
 
@@ -144,4 +145,39 @@ test "all year, each countdown comes true, and a peg glows if track can be laid 
         == [(load.cut_on - game.day).with_noun("day", "days")]
     }
   }
+}
+
+test "passengers stand on their own platform, and the signal is by the village that has it" {
+  var game = first_line_on(10)
+  game.set_signal(patience)
+  tab = open_game(game)
+  for x in ["344.0", "352.0"] {
+    expect tab.count(css(".traveler[transform='translate({x},340.0)']")) == 1
+  }
+
+  expect tab.attribute(css(".signal"), "transform")?.starts_with("translate(368.0,338.0)") == true
+  tab.click("Lower the signal at Patience")
+  expect tab.count(css(".signal")) == 0 and tab.count(css(".traveler")) == 2
+}
+
+// How many passengers are drawn waiting and riding, and how many signals.
+fn drawn(tab: BrowserTab) -> List<Int> {
+  [tab.count(css(".traveler")), tab.count(css(".coach .rider")), tab.count(css(".signal"))]
+}
+
+test "passengers board and get down, and the signal drops, as the playback gets there" {
+  set_time_limit(120s)
+  var game = long_line_on(10)
+  game.set_signal(patience)
+  tab = open_game(game)
+  var story = List<(List<Int>, Text)>()
+  tab.click("Run the engine")
+  while tab.is_visible("Skip to morning") {
+    wait(120ms)
+    scene = (drawn(tab), tab.texts(css(".market span"))[0])
+    if story.last() != scene { story.push(scene) }
+  }
+
+  expect story.map(scene => scene.0) == [[4, 0, 1], [2, 2, 1], [0, 4, 0], [0, 0, 0]]
+  expect story.map(scene => scene.1) == [0, 2, 4, 0].map(taken => "{taken} of 8 seats taken.")
 }

@@ -5,6 +5,11 @@
 .canes { stroke: #f0d964; stroke-width: 3 }
 .cargo { animation: heave 0.3s ease-out }
 
+.saloon { fill: #f6ead0; stroke: #4a7cc4; stroke-width: 2 }
+.benches { stroke: #cdb184; stroke-width: 4 }
+.coat { fill: #b32a78 }
+.head { fill: #7a4b2b; stroke: #fffaea }
+
 .brass { stroke: #ecc04f; stroke-width: 1.2 }
 .cab { fill: #cfeaf0; stroke: #14604f; stroke-width: 1.5; stroke-dasharray: 2 9 4 12 2 0 }
 .funnel { fill: #151313; stroke: #d98e43; stroke-width: 1.6 }

@@ -17,6 +17,13 @@
 .resident path { stroke: var(--roof); stroke-width: 5 }
 .resident circle { fill: #7a4b2b }
 
+.traveler path { stroke: #3446a8; stroke-width: 6.5 }
+.traveler:nth-child(even) path { stroke: #b32a78 }
+.traveler circle { fill: #7a4b2b; stroke: #fffaea }
+.signal { stroke: #2a2726; stroke-width: 1.2 }
+.mast { fill: #fffaea }
+.lamp { fill: #ffd23f }
+
 .stones { fill: #a9a79a; stroke: #5f5e54 }
 .cracks { fill: none; stroke: #5f5e54; stroke-width: 0.8 }
 .weeds { fill: none; stroke: #3f6b34; stroke-width: 1.6 }

@@ -1,6 +1,7 @@
-// Platforms, cottages, ruins, and the tents of people who are waiting to build.
+// Platforms and those who wait there, cottages, ruins, and the tents of people who are waiting to build.
 import ./geometry { Point }
 import ./layout { Lot }
+import ./station { Station }
 
 pub view Settlement(lot: Lot) {
   live station = lot.station
@@ -24,6 +25,29 @@ pub view Settlement(lot: Lot) {
   for i, site in lot.cottages key i {
     <Cottage at={site} number={i} is_lived_in={i < lot.place.village.families}/>
   }
+}
+
+// The passengers stand in a row along the platform.
+pub view Travelers(station: Station, waiting: Int) {
+  for i in 0..waiting {
+    <g class="traveler" transform={station.point_at(8.0 * F64(i) - 4.0 * F64(waiting - 1)).translation()}>
+      <path d="M0-4v5"/>
+      <circle cy="-10" r="3.4"/>
+    </g>
+  }
+}
+
+pub view Signal(station: Station) {
+  <g class="signal" transform="{station.signal().translation()} scale({station.outward()} 1)">
+    <path class="mast" d="M-1.5 0v-30h3v30z"/>
+    <g transform="translate(0 -25)">
+      <g class="arm" transform="rotate(-35)">
+        <path fill="#d8291a" d="M-3-3.5h21v7h-21z"/>
+        <path fill="#fff" stroke="none" d="M10-3h4v6h-4z"/>
+      </g>
+    </g>
+    <circle class="lamp" cy="-25" r="3.6"/>
+  </g>
 }
 
 view Cottage(at: Point, number: Int, is_lived_in: Bool) {

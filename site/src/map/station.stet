@@ -33,11 +33,18 @@ pub fn Station.new(piece: Piece, things: [Thing]) -> Station {
 pub fn Station.point_at(self, distance: F64) -> Point { @rails + @side * 18.0 + @along * distance }
 
 // On the near side, the shelter stands back so that its roof is clear of the rails.
-pub fn Station.shelter(self) -> Point { @rails + @side * if @side.y < 0.0 { 20.0 } else { 36.0 } }
+pub fn Station.shelter(self) -> Point {
+  @rails + if @side.y < 0.0 { @side * 20.0 } else { @side * 28.0 + Point(0.0, 22.0) }
+}
 
-// How much the platform's edges and its shelter touch things of this kind.
+// The signal stands by the shelter, with its arm away from the track. This is 1 if that's east.
+pub fn Station.outward(self) -> F64 { if @side.x < -0.1 { -1.0 } else { 1.0 } }
+
+pub fn Station.signal(self) -> Point { @shelter() + Point(20.0 * @outward(), 0.0) }
+
+// How much the platform's edges, its shelter and its signal touch things of this kind.
 fn Station.overlap(self, things: [Thing], kind: Kind) -> Int {
   edges = [-23.0, 0.0, 23.0].flat_map(at => [@point_at(at) + @side * 6.0, @point_at(at) - @side * 6.0])
-  parts = edges.map(point => Patch(point.x, point.y, 0.0, 0.0)) + [shelter_shape.moved_by(@shelter())]
+  parts = (edges + [@signal()]).map(point => Patch(point.x, point.y, 0.0, 0.0)) + [shelter_shape.moved_by(@shelter())]
   things.sum(thing => if thing.kind == kind { parts.count(part => thing.touches(part)) } else { 0 })
 }
