@@ -3,6 +3,7 @@ import storage
 import extra/undo
 import widgets/toasts
 import ./playback
+import ./rules/forecast { Forecast }
 import ./rules/game { Game }
 import ./rules/orders
 import ./rules/refusal { Refusal }
@@ -16,6 +17,7 @@ var history = undo.History<Game>.new()
 pub var refusal: Refusal? = none
 
 pub live game: Game = @saved.value
+pub live todays_run = Forecast(@game)
 pub live can_undo = @history.can_undo()
 
 // While a day is being shown, the page is a little behind the game.

@@ -51,7 +51,8 @@ test "keys can't lift a piece from under the train, or move track while it runs"
   tab = open_tab("/")
   tab.focus(css(".valley"))
   tab.press("a")
-  expect status(tab) == "A piece can't be lifted while the train stands on it."
+  expect status(tab)
+    == "A piece can't be lifted while the train stands on it. The engine has nothing to fetch."
   for key in ["right", "d", "r"] { tab.press(key) }
   wait(600ms)
   tab.press("a")

@@ -1,7 +1,9 @@
 // The whole valley, drawn from the back to the front.
 import ../playback
 import ../rules/calendar { days_in_year }
+import ../rules/forecast { Forecast }
 import ../rules/game { Game }
+import ./course { Course, StopSign }
 import ./crops { Beacon, CanePlot, Countdown, Fences, Signpost, Stack }
 import ./geometry { peg_of }
 import ./joints { Stretch }
@@ -11,7 +13,7 @@ import ./rolling_stock { RollingStock }
 import ./scenery { Landmarks, Lowland }
 import ./settlements { Nameboard, Rubble, Settlement, Signal, Tent, Travelers }
 
-pub view Picture(game: Game) {
+pub view Picture(game: Game, forecast: Forecast?) {
   // None of these changes as the engine works, so the layout is kept through all of its steps.
   live valley = game.valley
   live track = game.railway.track
@@ -20,6 +22,7 @@ pub view Picture(game: Game) {
   live plan = Layout(@valley, @track, @places, @campsites)
 
   <Farmland game={game}/>
+  if forecast is some(run) { <Course track={@track} forecast={run}/> }
   <Pegs game={game}/>
   <Rails track={game.railway.track} usable={game.usable_track()}/>
   <Landmarks valley={@valley}/>
@@ -45,6 +48,7 @@ pub view Picture(game: Game) {
     <Travelers station={lot.station} waiting={game.market.party_from(lot.place.index).waiting}/>
   }
   <MovingTrain game={game}/>
+  if forecast is some(run) { <StopSign track={@track} train={run.stop()}/> }
   for lot in @plan.villages key lot.place.name {
     if game.market.signal == lot.place.index { <Signal station={lot.station}/> }
   }

@@ -1,4 +1,6 @@
 // What the page says under the map.
+import ../rules/calendar { is_market_open }
+import ../rules/forecast { Forecast }
 import ../rules/game { Game, Job }
 import ../rules/railway { pieces_a_day }
 import ../rules/village
@@ -14,7 +16,7 @@ pub fn commentary(job: Job) -> Text {
   }
 }
 
-pub fn advice(game: Game) -> Text {
+pub fn advice(game: Game, run: Forecast) -> Text {
   if game.is_over() { return "The year is over, and the engine has earned a rest." }
   if game.route_to(game.valley.yard()) is none {
     return "The train is cut off from the mill. Close the gap so that it can get home."
@@ -25,7 +27,7 @@ pub fn advice(game: Game) -> Text {
     return "Cane has been cut! Click the nearer glowing peg to extend the line, then run the engine."
   }
 
-  var sentences: List<Text> = [forecast(game)]
+  var sentences: List<Text> = [promise(game, run)]
   if stranded > 0 {
     sentences.push("{stranded.with_noun("load is", "loads are")} out of reach.")
   }
@@ -49,17 +51,20 @@ fn tip(game: Game) -> Text? {
   if has_idle_plot { "Cleared plots won't regrow until their track is lifted." } else { none }
 }
 
-fn forecast(game: Game) -> Text {
-  var tomorrow = copy game
-  steps = tomorrow.run_day()
-  sacks = tomorrow.sacks() - game.sacks()
-  if sacks > 0 {
-    return "Today's run will make {sacks.with_noun("sack", "sacks")}."
+// While a market is open, this says so if no passengers will get there.
+pub fn promise(game: Game, run: Forecast) -> Text {
+  sugar = "make {run.sacks.with_noun("sack", "sacks")}"
+  people = "bring {run.passengers.with_noun("passenger", "passengers")} to market"
+  if run.passengers > 0 {
+    if run.sacks > 0 { return "Today's run will {sugar} and {people}." }
+    return "Today's run will {people}, but make no sugar."
   }
 
-  if steps.is_empty() {
-    "The engine has nothing to fetch."
+  ending = if is_market_open(game.day) { ", and no passengers will arrive." } else { "." }
+  if run.steps() == 0 { return "The engine has nothing to fetch{ending}" }
+  if run.sacks > 0 {
+    "Today's run will {sugar}{ending}"
   } else {
-    "Today's run won't make any sugar yet."
+    "Today's run won't make any sugar yet{ending}"
   }
 }

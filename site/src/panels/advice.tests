@@ -4,23 +4,26 @@ import ../rules/foreman
 import ../rules/hex { Hex }
 import ../rules/track { Piece }
 import ../rules/valley { Valley }
+import ../rules/villagers { first_line_on, lay_through, long_line_on, patience, run_until }
+
+fn advice_for(game: Game) -> Text { advice(game, Forecast(game)) }
 
 test "in each valley, a click on the nearer glowing peg is enough to bring in a load" {
   var game = Game(Valley.all[each(0..3)])
-  expect advice(game).contains("Click the nearer glowing peg")
+  expect advice_for(game).contains("Click the nearer glowing peg")
   nearer = game.waiting.map(load => load.hex).sorted_by(hex => hex.column)[0]
   game.lay(place_near(peg_of(nearer), game.railway.track, game.railway.train))
-  expect advice(game) == "Today's run will make 10 sacks. 1 load is out of reach."
+  expect advice_for(game) == "Today's run will make 10 sacks. 1 load is out of reach."
 }
 
 test "the advice points out track that's in the cane's way, or that the train can't get to" {
   var game = Game(:sweetwater)
   game.lay(Piece(Hex(8, 4), Hex(10, 4)))
   game.run_day()
-  expect advice(game)
+  expect advice_for(game)
     .ends_with("3 loads are out of reach. Cleared plots won't regrow until their track is lifted.")
   game.lift(Piece(Hex(6, 4), Hex(8, 4)))
-  expect advice(game).ends_with("Gray track is beyond a gap or too sharp a turn.")
+  expect advice_for(game).ends_with("Gray track is beyond a gap or too sharp a turn.")
 }
 
 test "the forecast counts only today's sugar" {
@@ -28,7 +31,7 @@ test "the forecast counts only today's sugar" {
   game.lay(Piece(Hex(8, 4), Hex(10, 4)))
   game.run_day()
   game.lay(Piece(Hex(10, 4), Hex(11, 3)))
-  expect advice(game).starts_with("Today's run will make 9 sacks.")
+  expect advice_for(game).starts_with("Today's run will make 9 sacks.")
 }
 
 test "the advice says when the train can't get home" {
@@ -36,12 +39,26 @@ test "the advice says when the train can't get home" {
   game.lay(Piece(Hex(8, 4), Hex(10, 4)))
   _ = game.work()
   game.lift(Piece(Hex(2, 4), Hex(4, 4)))
-  expect advice(game).starts_with("The train is cut off from the mill.")
+  expect advice_for(game).starts_with("The train is cut off from the mill.")
 }
 
 test "the advice warns when the shed has less than a day's work in it" {
   var game = Game(:dragons_back)
   foreman.play_days(edit game, 6)
   expect game.railway.track.in_shed == 4
-  expect advice(game).ends_with("The shed is running low, so click old track to lift it.")
+  expect advice_for(game).ends_with("The shed is running low, so click old track to lift it.")
+}
+
+test "the forecast counts passengers who arrive with no step, and not those who are left aboard" {
+  var parked = first_line_on(9)
+  parked.lift(Piece(Hex(6, 4), Hex(8, 4)))
+  run_until(edit parked, 14)
+  expect advice_for(parked)
+    .starts_with("Today's run will bring 2 passengers to market, but make no")
+
+  var late = long_line_on(12)
+  lay_through(edit late, [Hex(8, 4), Hex(9, 3), Hex(8, 2), Hex(9, 1)])
+  late.set_signal(patience)
+  expect advice_for(late)
+    .starts_with("Today's run won't make any sugar yet, and no passengers will arrive.")
 }

@@ -1,6 +1,7 @@
 .controls { display: flex; flex-wrap: wrap; gap: 8px 10px; align-items: center; justify-content: end; margin-top: 12px }
 .advice { flex: 1 1 300px; display: grid; align-items: center; min-height: 2.6em; font: 1.08rem / 1.3 var(--font-heading) }
 .advice.problem { color: var(--roof-red); font-weight: 700 }
+.forecast { font-weight: 400; color: var(--ink) }
 button { height: 46px }
 .run { min-width: 180px; font-size: 1rem; font-weight: 700 }
 

@@ -2,7 +2,7 @@
 import icons { Icon }
 import ../playback
 import ../session
-import ./advice { advice, commentary }
+import ./advice { advice, commentary, promise }
 
 pub view Controls(on.read_report) {
   <div class="controls">
@@ -10,9 +10,13 @@ pub view Controls(on.read_report) {
       if playback.step is some(step) {
         {commentary(step.job)}
       } else if session.refusal is some(refusal) {
-        {refusal.message}
+        <span>{refusal.message}</span>
+        // An order may have been carried out in part, which changes the run.
+        if not session.game.is_over() {
+          " " <span class="forecast">{promise(session.game, session.todays_run)}</span>
+        }
       } else {
-        {advice(session.game)}
+        {advice(session.game, session.todays_run)}
       }
     </p>
     <button disabled={not session.can_undo} on.click={session.take_back()}>

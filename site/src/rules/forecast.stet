@@ -1,0 +1,20 @@
+// What today's run will do, which is found by running it on a copy of the game.
+import ./game { Game }
+import ./train { Train }
+
+// `places` has each place where the train will stand, from where it is now to where it will stop.
+pub data Forecast { sacks: Int, passengers: Int, places: List<Train> } where places.size > 0
+
+pub fn Forecast.new(game: Game) -> Forecast {
+  var tomorrow = copy game
+  steps = tomorrow.run_day()
+  Forecast {
+    sacks: tomorrow.sacks() - game.sacks(),
+    passengers: tomorrow.market.arrived() - game.market.arrived(),
+    places: [game.railway.train] + steps.map(step => step.after.railway.train),
+  }
+}
+
+pub fn Forecast.steps(self) -> Int { @places.size - 1 }
+
+pub fn Forecast.stop(self) -> Train { @places[@places.size - 1] }
