@@ -8,6 +8,7 @@ import ./player {
 }
 import ./rules/foreman
 import ./rules/hex { Hex }
+import ./rules/saves { save_before_markets }
 import ./rules/villagers { long_line_on }
 
 with test_tabs
@@ -149,6 +150,15 @@ test "an older save opens, and a night clears its overgrown loads and brings set
   run_days(tab, 1)
   expect tab.count(css(".load")) == 12 and saved_game(tab).receipts.size == 12
   expect tab.texts(css(".villages em")) == ["in ruins", "on the line"]
+}
+
+test "a save from before there were markets opens, and has passengers once the next one does" {
+  tab = open_save(save_before_markets)
+  expect tab.texts(css(".date b, .standing, .party"))
+    == ["Day 11", "Patience, 2 families on the line", "0 waiting, 0 aboard, 0 arrived, 0 missed"]
+  run_days(tab, 3)
+  expect tab.texts(css(".date b, .standing, .party"))
+    == ["Day 14", "Patience, 2 families on the line", "2 waiting, 0 aboard, 0 arrived, 0 missed"]
 }
 
 test "a saved game with an extra piece in the shed isn't accepted" {

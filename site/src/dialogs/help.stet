@@ -6,9 +6,10 @@ import ../map/cursor
 import ../map/rails { Rails }
 import ../rules/hex { Hex }
 import ../rules/track { Piece, Track }
-import ../rules/calendar { days_in_season }
+import ../rules/calendar { days_between_markets, days_in_season, first_market_day }
 import ../rules/cane { fresh_sweetness }
 import ../rules/game { steps_a_day, wagons }
+import ../rules/market { seats }
 import ../rules/railway { pieces_a_day }
 import ../rules/village { most_families }
 
@@ -35,6 +36,7 @@ pub view Help(on.close) {
       <b>"The engine drives itself. "</b>
       "It goes for the oldest load that it can reach, and heads for the mill when its {wagons} wagons are full or there's no more. "
       "It has {steps_a_day} steps a day, and takes one to roll a piece, load a wagon or unload. "
+      "Before a run, blue marks the track that it will cover, and STOP where it will end up. "
       "It doesn't come home early on the last day, and cane still aboard at the year's end makes no sugar."
     </p>
     <p>
@@ -47,13 +49,26 @@ pub view Help(on.close) {
       <b>"People settle. "</b>
       "A piece that lies for a season of {days_in_season} days gets a platform and cottages, unless people already live nearby. "
       "While trains can run from there to the mill, its families count as homes on the line. "
-      "Lift their piece, and one leaves each night. "
+      "Lift their piece, and one family leaves each night. "
       "An empty village can fill again, but if settlers build near it first, it's a ruin for good."
+    </p>
+    <p>
+      <b>"Carry them to market. "</b>
+      "One opens at the mill on day {first_market_day}, and every {days_between_markets} days after that, and closes on its third night. "
+      "As it opens, each family puts a passenger on its platform. "
+      "They board the coach's {seats} seats whenever the train is on their piece, and arrive when it touches the yard, and neither takes a step. "
+      "They miss the market if they're waiting or aboard when it closes, or waiting on a night when their piece is lifted."
+    </p>
+    <p>
+      <b>"Raise the signal. "</b>
+      "The engine goes out of its way for passengers only if you press Signal in the list of villages, or the S key. "
+      "There's one signal, which is free to move or lower between runs, and drops when nobody is waiting there. "
+      "While a seat is free and the train can get there, it comes before everything but unloading at the mill."
     </p>
     <p>
       <b>"Villages live by the market. "</b>
       "When it closes, a village gains a family, up to {most_families}, if all of its passengers arrived. "
-      "If none did, it loses one, but never its last. "
+      "If none did, it loses one, but never its last. If only some did, or it sent none, it stays as it is. "
       "An empty village gains one then, if trains can run from there to the mill."
     </p>
     <details>

@@ -38,6 +38,12 @@ pub view Report(game: Game, on.close, on.play_again) {
     </p>
     <h2 tabindex="-1" autofocus>{verdict(@earned)}</h2>
     <Progress game={game}/>
+    <p class="passengers">
+      <b>{game.market.arrived().with_noun("passenger", "passengers")}</b>
+      " arrived at market, and "
+      <b>"{game.market.missed()}"</b>
+      " missed it."
+    </p>
     <Accounts accounts={Grower.all.map(grower => account_of(game, grower))}/>
     <footer>
       <button on.click={on.close()}>"Look at the valley"</button>

@@ -5,6 +5,7 @@ import ../rules/hex { Hex }
 import ../rules/signalman
 import ../rules/track { Piece }
 import ../rules/valley { Valley }
+import ../rules/villagers { first_line_on, patience }
 
 with test_tabs
 
@@ -92,4 +93,20 @@ test "nothing on the page speaks of today once the year is over, however it got 
   for tab in tabs {
     expect tab.screen().contains("today") and tab.count(css(".unspent")) == 10
   }
+}
+
+test "the report totals the passengers of all six markets" {
+  (signals, expected) = each(
+    (0, "0 passengers arrived at market, and 7 missed it."),
+    (2, "5 passengers arrived at market, and 10 missed it."),
+    (6, "26 passengers arrived at market, and 0 missed it."),
+  )
+  var game = first_line_on(10)
+  while not game.is_over() {
+    if game.day % 4 == 2 and game.day < 10 + 4 * signals { game.set_signal(patience) }
+    game.run_day()
+  }
+
+  expect open_game(game).texts(css(".passengers, .market b"))
+    == ["The last market has closed.", expected]
 }

@@ -105,7 +105,7 @@ test "a save is refused if its signal is up where nobody waits" {
 }
 
 // Day 11 at Sweetwater Flats after ten idle days, as it was saved before there were markets.
-const save_before_markets: Str = embed "../save_before_markets.json"
+pub const save_before_markets: Str = embed "../save_before_markets.json"
 
 test "an older save keeps its families, and has no passengers until the next market opens" {
   var game = json.decode<Game>(save_before_markets)
