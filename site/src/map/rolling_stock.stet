@@ -1,5 +1,5 @@
-// The engine, its coach and its wagons. Each is a stack of flat slices that turn together, so that it looks
-// solid whichever way it's heading.
+// The engine, its coach and its wagons. Each is a stack of flat slices that turn together, so that
+// it looks solid whichever way it's heading.
 import ./joints { Stretch }
 
 // How many pieces ahead of the train's middle each vehicle is.
@@ -68,8 +68,12 @@ view Coach(heading: F64, riders: Int) {
   for i in 0..riders {
     (along, across) = (13.5 - 9.0 * F64(i / 2), if i % 2 == 0 { -4.5 } else { 4.5 })
     <g class="rider">
-      <Solid heading={heading} bottom={11} top={13}><circle class="coat" cx={along} cy={across} r="3.8"/></Solid>
-      <Solid heading={heading} bottom={17} top={17}><circle class="head" cx={along} cy={across} r="3.2"/></Solid>
+      <Solid heading={heading} bottom={11} top={13}>
+        <circle class="coat" cx={along} cy={across} r="3.8"/>
+      </Solid>
+      <Solid heading={heading} bottom={17} top={17}>
+        <circle class="head" cx={along} cy={across} r="3.2"/>
+      </Solid>
     </g>
   }
 }

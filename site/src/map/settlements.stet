@@ -1,4 +1,5 @@
-// Platforms and those who wait there, cottages, ruins, and the tents of people who are waiting to build.
+// Platforms and those who wait there, cottages, ruins, and the tents of people who are waiting to
+// build.
 import ./geometry { Point }
 import ./layout { Lot }
 import ./station { Station }
@@ -30,7 +31,10 @@ pub view Settlement(lot: Lot) {
 // The passengers stand in a row along the platform.
 pub view Travelers(station: Station, waiting: Int) {
   for i in 0..waiting {
-    <g class="traveler" transform={station.point_at(8.0 * F64(i) - 4.0 * F64(waiting - 1)).translation()}>
+    <g
+      class="traveler"
+      transform={station.point_at(8.0 * F64(i) - 4.0 * F64(waiting - 1)).translation()}
+    >
       <path d="M0-4v5"/>
       <circle cy="-10" r="3.4"/>
     </g>

@@ -26,7 +26,8 @@ pub fn Station.new(piece: Piece, things: [Thing]) -> Station {
     }
   }
 
-  choices.min_by(choice => (choice.overlap(nearby, :water), choice.overlap(nearby, :rails))) else usual
+  choices.min_by(choice => (choice.overlap(nearby, :water), choice.overlap(nearby, :rails)))
+    else usual
 }
 
 // A point on the platform, this far along it from its middle.
@@ -38,13 +39,17 @@ pub fn Station.shelter(self) -> Point {
 }
 
 // The signal stands by the shelter, with its arm away from the track. This is 1 if that's east.
-pub fn Station.outward(self) -> F64 { if @side.x < -0.1 { -1.0 } else { 1.0 } }
+pub fn Station.outward(self) -> F64 {
+  if @side.x < -0.1 { -1.0 } else { 1.0 }
+}
 
 pub fn Station.signal(self) -> Point { @shelter() + Point(20.0 * @outward(), 0.0) }
 
 // How much the platform's edges, its shelter and its signal touch things of this kind.
 fn Station.overlap(self, things: [Thing], kind: Kind) -> Int {
-  edges = [-23.0, 0.0, 23.0].flat_map(at => [@point_at(at) + @side * 6.0, @point_at(at) - @side * 6.0])
-  parts = (edges + [@signal()]).map(point => Patch(point.x, point.y, 0.0, 0.0)) + [shelter_shape.moved_by(@shelter())]
+  edges =
+    [-23.0, 0.0, 23.0].flat_map(at => [@point_at(at) + @side * 6.0, @point_at(at) - @side * 6.0])
+  parts = (edges + [@signal()]).map(point => Patch(point.x, point.y, 0.0, 0.0))
+    + [shelter_shape.moved_by(@shelter())]
   things.sum(thing => if thing.kind == kind { parts.count(part => thing.touches(part)) } else { 0 })
 }
