@@ -28,6 +28,10 @@ pub fn Game.work(edit self) -> Job {
     every load in old @waiting { not (old self).can_reach(load) }
   }
 
+  claim if (old self).has_picked_up_at_signal() {
+    heeds_signal(old self, result) and @has_picked_up_at_signal()
+  }
+
   job = @drive()
   if job != :resting { @market = @market_after_call() }
   job
@@ -49,6 +53,20 @@ fn Game.drive(edit self) -> Job {
   }
 
   @go_home()
+}
+
+fn after_driving(take game: Game) -> (Job, Game) {
+  job = game.drive()
+  (job, game)
+}
+
+// With no signal, the engine does just what it would if there were no passengers at all.
+pub proof fn passengers_never_steer(game: Game) {
+  require game.market.signal is none
+
+  spec busy = after_driving(game)
+  spec plain = after_driving(Game { ..game, market: Market() })
+  claim busy.0 == plain.0 and identical(busy.1, Game { ..plain.1, market: game.market })
 }
 
 fn Game.market_after_call(self) -> Market {
@@ -130,6 +148,22 @@ spec fn Game.is_summoned(self) -> Bool {
     and @market.seats_taken() < 8
     and @can_get_onto(@villages[village].platform)
     and not @railway.train.stands_on(@villages[village].platform)
+}
+
+// While the signal is up, a seat is free and the train can get there, only unloading comes first.
+spec fn heeds_signal(before: Game, job: Job) -> Bool {
+  if before.market.signal is some(village)
+      and before.market.seats_taken() < 8
+      and before.can_get_onto(before.villages[village].platform) {
+    job == :answering(village) or job is :unloading(_)
+  }
+}
+
+// If the train is on the signal's piece, then the signal is still up only for want of a seat.
+spec fn Game.has_picked_up_at_signal(self) -> Bool {
+  if @market.signal is some(village) and @railway.train.stands_on(@villages[village].platform) {
+    @market.seats_taken() == 8
+  }
 }
 
 spec fn Game.can_unload(self) -> Bool {

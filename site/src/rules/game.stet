@@ -151,6 +151,8 @@ pub fn Game.lift(edit self, piece: Piece) {
 }
 
 pub fn Game.set_signal(edit self, village: Size?) {
+  claim never panics
+  claim terminates
   claim succeeds == @market.can_signal(village)
   claim @market.signal == if succeeds { village } else { old @market.signal }
   claim @market.parties == old @market.parties and @market.earlier == old @market.earlier
@@ -247,6 +249,14 @@ pub fn Game.run_day(edit self) -> ignorable List<Step> {
     }
   }
 
+  // Only a signal takes the engine out of its way, and a signal that it can answer is never
+  // ignored.
+  claim every step in result {
+    if old @market.signal is none { step.job is not :answering(_) }
+  }
+
+  claim every step in result { heeds_signal(step.before, step.job) }
+
   // No load is left waiting on a plot that wouldn't take track.
   claim every load in @waiting {
     if old @day <= 32 and @plots.has(load.hex) { @is_clear(load.hex) }
@@ -287,6 +297,12 @@ pub fn Game.run_day(edit self) -> ignorable List<Step> {
   for _ in 0..steps_a_day {
     invariant are_lawful_steps(ready, steps)
       and identical(self, game_after(ready, steps, steps.size))
+    invariant if old @market.signal is none {
+      @market.signal is none and every step in steps { step.job is not :answering(_) }
+    }
+
+    invariant @has_picked_up_at_signal()
+      and every step in steps { heeds_signal(step.before, step.job) }
 
     before = copy self
     job = @work()

@@ -39,9 +39,18 @@ pub Market is Json
 
 pub fn Market.new() -> Market { Market {} }
 
-pub fn Market.party_from(self, village: Int) -> Party { @parties.get(village) else Party {} }
+// The claims share these two with the code, so each says what it has to mean.
+pub fn Market.party_from(self, village: Size) -> Party {
+  claim if village < @parties.size { result == @parties[village] } else { result.sent == 0 }
 
-pub fn Market.seats_taken(self) -> Int { @parties.sum(party => party.aboard) }
+  @parties.get(village) else Party {}
+}
+
+pub fn Market.seats_taken(self) -> Int {
+  claim result == @parties.map(party => Int(party.aboard)).sum()
+
+  @parties.sum(party => party.aboard)
+}
 
 // These two count the whole year so far.
 pub fn Market.arrived(self) -> Int { (@earlier + @parties).sum(party => party.arrived) }
@@ -103,6 +112,20 @@ pub fn Market.after_call(self, villages: [Village], train: Train, yard: Hex) -> 
 
   var parties = copy @parties, free = seats - @seats_taken()
   for i, party in @parties {
+    invariant parties.size == @parties.size
+    invariant every next in i..parties.size { parties[next] == @parties[next] }
+    invariant free >= 0
+      and if train.touches(yard) {
+        parties.sum(other => other.aboard) <= seats
+      } else {
+        parties.sum(other => other.aboard) + free == seats
+      }
+
+    invariant every done in 0..i {
+      is_here = train.stands_on(villages[done].platform)
+      has_moved_on(@parties[done], parties[done], is_here, train.touches(yard), free == 0)
+    }
+
     hopeful = if train.stands_on(villages[i].platform) { party.waiting } else { 0 }
     if train.touches(yard) {
       arrived = party.arrived + party.aboard + hopeful
@@ -122,8 +145,6 @@ pub fn Market.after_call(self, villages: [Village], train: Train, yard: Hex) -> 
   @with_parties(parties)
 }
 
-// Passengers board just at their own platform, where only a full coach leaves any behind. They
-// arrive just at the yard, where nobody stays aboard.
 pub spec fn is_lawful_call(
   before: Market,
   after: Market,
@@ -136,16 +157,28 @@ pub spec fn is_lawful_call(
     and after.parties.size == before.parties.size
     and before.parties.size <= villages.size
     and every i, was in before.parties {
-      now = after.parties[i]
-      now.sent == was.sent
-        and now.missed == was.missed
-        and (if train.stands_on(villages[i].platform) {
-          now.waiting == 0 or (now.waiting <= was.waiting and after.seats_taken() == 8)
-        } else {
-          now.waiting == was.waiting
-        })
-        and if train.touches(yard) { now.aboard == 0 } else { now.arrived == was.arrived }
+      is_here = train.stands_on(villages[i].platform)
+      has_moved_on(was, after.parties[i], is_here, train.touches(yard), after.seats_taken() == 8)
     }
+}
+
+// Passengers board just at their own platform, where only a full coach leaves any behind. They
+// arrive just at the yard, where nobody stays aboard.
+spec fn has_moved_on(
+  was: Party,
+  now: Party,
+  is_at_platform: Bool,
+  is_at_yard: Bool,
+  is_full: Bool,
+) -> Bool {
+  now.sent == was.sent
+    and now.missed == was.missed
+    and (if is_at_platform {
+      now.waiting == 0 or (now.waiting <= was.waiting and is_full and not is_at_yard)
+    } else {
+      now.waiting == was.waiting
+    })
+    and if is_at_yard { now.aboard == 0 } else { now.arrived == was.arrived }
 }
 
 pub fn Market.pass_night(edit self, villages: [Village], track: Track, is_closing: Bool) {
