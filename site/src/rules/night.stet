@@ -38,6 +38,9 @@ fn Game.pass_night(edit self) {
 
   // The night's proof is steadier when it's taken in two halves, the cane and then the people.
   prove has_cane_aged(old self, self)
+  prove every load: Load {
+    if load.cut_on != @day { @copies_of(load) == (old self).copies_of(load) }
+  }
 
   services = @villages.map(village => @service_at(village))
   for i, service in services {
@@ -55,6 +58,7 @@ fn Game.pass_night(edit self) {
   newcomers: List<Village> = @villages[known..]
   leave_to_ruin(edit @villages, newcomers)
   prove have_people_settled(old self, self)  // This is the second half.
+  prove if stand_apart(old @villages) { stand_apart(@villages) }
 
   if market_opening(@day) == @day { @market.open(@villages) }
 }
