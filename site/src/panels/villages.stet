@@ -9,6 +9,7 @@ import ../session
 fn mood(place: Village, service: Service) -> Str {
   if place.is_ruin { return "in ruins" }
   match service {
+    :served if place.families == 0 => "filling again"
     :served => if place.families == most_families { "thriving" } else { "on the line" }
     :cut_off => "no trains"
     :lifted => if place.families == 0 { "deserted" } else { "leaving" }

@@ -76,6 +76,8 @@ test "a deserted village that nobody has built near can fill again" {
 
   drag_through(tab, line)
   tab.pointer_up()
+  expect listed(tab)[0] == "Patience, 0 families filling again"
+  expect tab.texts(css(".outlook"))[0] == "If it closed now: gains a family"
   run_days(tab, 3)
   expect tab.texts(css(".date b")) == ["Day 14"]
   expect listed(tab) == ["Patience, 1 family on the line", "Stay-a-While, 1 family on the line"]
