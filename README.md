@@ -1,6 +1,6 @@
 # The Portable Cane Railway
 
-A small turn-based game. Eight sugarcane growers share a mill, a little engine and thirty pieces of track. Their fields ripen one after another, so the track has to keep moving. But any piece that lies for a whole season attracts a village, and the villagers would like it to stay.
+A small turn-based game. Eight sugarcane growers share a mill, a little engine and thirty pieces of track. Their fields ripen one after another, so the track has to keep moving. But any piece that lies for a whole season attracts a village, and the villagers would like it to stay, and to be taken to market.
 
 It's written in Stet, whose pages are experimental. It has only been tried in Chromium.
 
@@ -12,13 +12,15 @@ It's written in Stet, whose pages are experimental. It has only been tried in Ch
 
 Click between two pegs to lay a piece, or on a piece to lift it. With a mouse, drag to do several. Then press **Run the engine** to end the day. A double click on it may spend two. A year has four seasons of eight days. In each of the three valleys there are two stars for sugar, and one for families who live on the line. **How to play** has the rest, and the keys. The game is saved in the browser, and Undo goes back as far as the last reload. Tabs share one game. If one has slept through another's play, its next move only brings it up to date.
 
+From day 10 there are markets, and villages grow only if their passengers get there. The engine goes out of its way for them only if you press **Signal** in the list of villages. The S key moves the signal on to the next village where anyone waits, and lowers it after the last. The list has each village's passengers at the open market, or else at the last one. Before a run, blue marks the track that the train will cover, and STOP where it will end up. The star for homes takes 18 families at Sweetwater Flats, and 21 in the other valleys.
+
 A new village is announced when its morning is shown. The notice goes early if the village empties, or if Undo, a new game or another tab's play takes it away.
 
-Wherever there's room, cottages keep off water, rocks, trees, rails and pegs, and names keep off platforms and cottages, with each village's beside it. Cottages never block track, and move aside when it's laid, so in a tight spot one may end up three pegs from its platform. A ruin is gray rubble with a faded name and no platform, and gets only the room that's left. A fence runs between neighboring growers' fields.
+Wherever there's room, cottages keep off water, rocks, trees, rails and pegs, and names keep off platforms and cottages, with each village's beside it. Cottages never block track, and move aside when it's laid, so in a tight spot one may end up three pegs from its platform. A platform that would be in the water crosses the track or moves along it, onto the bank. A ruin is gray rubble with a faded name and no platform, and gets only the room that's left. A fence runs between neighboring growers' fields.
 
 ## The rules, and what's proved
 
-The page plays the game through two calls: `orders.carry_out` for the gang, and `Game.run_day` for the engine and the night. The compiler checks that it lays, lifts and drives in no other way, and that just one function saves. The rules below are proved for every game, including any saved one that can be read, and neither call can panic or run forever.
+The page plays the game through three calls: `orders.carry_out` for the gang, `Game.set_signal` for the signal, and `Game.run_day` for the engine and the night. The compiler checks that it lays, lifts and drives in no other way, and that just one function saves. The rules below are proved for every game, including any saved one that can be read, and none of those calls can panic or run forever.
 
 - **There are always thirty pieces,** counting those on the ground and those in the shed.
 - **A piece under the train can't be lifted,** and the train never stands on bare ground.
@@ -28,13 +30,13 @@ The page plays the game through two calls: `orders.carry_out` for the gang, and 
 - **Track that's left for a season attracts settlers.** A piece is dated the day that it's laid, and keeps that date while it lies. After each night, every piece that has lain for eight days has a village with at least one family within two pegs. No platform is built by a younger piece, and play never leaves two villages with families within two pegs of each other, unless a save was edited to put them that close. A village whose piece is on the ground loses a family only when none of its passengers got to market, and never its last.
 - **Every passenger sent is waiting, aboard, arrived or missed,** and just one of those. They board only at their own platform, arrive only at the yard, and are never more than eight aboard.
 
-These are the rules for markets.
+These are the rules for markets, which are proved too.
 
 - A market opens at the mill on the mornings of days 10, 14, 18, 22, 26 and 30, and closes on its third night. As it opens, every village puts one passenger per family on its platform, even if it was founded that morning or its piece is lifted.
 - As a run begins, and after each step, everyone aboard arrives if the train touches the yard. Then those who wait by a piece that it stands on board while there are seats, and arrive at once if it touches the yard. Neither takes a step.
 - Passengers miss the market if they're waiting or aboard when it closes, or waiting on a night when their piece is off the ground. Those aboard ride on, whatever becomes of their village.
 - Between runs, the signal can be raised at any one village where passengers wait, moved or lowered, at no cost. It drops when nobody is waiting there.
-- While it's up, a seat is free and the train can get onto that piece, each step is along a shortest way there, even with full wagons. Only unloading at the yard comes first. Otherwise the engine takes no notice of passengers.
+- While it's up, a seat is free and the train can get onto that piece, each step is along a shortest way there, even with full wagons. Only unloading at the yard comes first. Otherwise it works by the rules for cane. With no signal, each step is just what it would be if there were no passengers.
 - When a market closes, a village whose piece is on the ground gains a family, up to six, if all of its passengers arrived. It loses one, but never its last, if none did. It stays as it is if only some did, or it sent none. An empty village instead gains one family then, if it's no ruin and the train can reach both it and the mill.
 
 These are the rules where the brief is silent. They're proved too.
@@ -54,27 +56,29 @@ These are the rules where the brief is silent. They're proved too.
 
 ### Checked as the page runs
 
-A saved game is checked when it's read. It's refused if it breaks one of the first three rules, if its plots aren't its valley's, if anything is dated in the future, if a waiting load is there twice, if a village is on the piece of an older one that isn't a ruin, if a ruin has families, or if the gang's books, the sacks or a village's figures are out of range. The page then says so, and starts a new game. At the first move, the refused text is set aside in the browser's storage, as `game.unread`. A save isn't checked for fair play, so one with track on the river plays on. A save from before there were markets opens with its families, and has no passengers until the next market opens.
+A saved game is checked when it's read. It's refused if it breaks one of the first three rules, if its plots aren't its valley's, if anything is dated in the future, if a waiting load is there twice, if a village is on the piece of an older one that isn't a ruin, if a ruin has families, if its passengers don't add up, overfill the coach or are on their way with no market open, if the signal is up where nobody waits, or if the gang's books, the sacks or a village's figures are out of range. The page then says so, and starts a new game. At the first move, the refused text is set aside in the browser's storage, as `game.unread`. A save isn't checked for fair play, so one with track on the river plays on. A save from before there were markets opens with its families, and has no passengers until the next market opens.
 
 ### Only tested
 
-- All that the page draws and says, including its notices and where cottages and names go.
+- All that the page draws and says, including its notices, the forecast, and where platforms, cottages and names go.
 - Which places a click or a key means, that the page plays back and saves the day that was run, Undo, and playing in two tabs.
 - The three maps, where their yards and first lines are, and the order in which the fields first ripen.
+- That with no signal the engine takes the very steps that it took before there were passengers, even between ways that are equally good. A recorded year in each valley checks it.
+- That older saves open.
 - Which reason is given for a refusal, and which pieces are moved when an order is too long for the day.
-- The totals of sacks and of served families, the stars, the report, where tents appear, and which name each village gets.
+- The totals of sacks, of served families and of the year's passengers, the stars, the report, where tents appear, and which name each village gets.
 
-The tests also compare the engine with a plain model over years of random play, play on from damaged saves, and have a simple player win three stars in each valley.
+The tests also compare the engine, the passengers and the villages' growth with a plain model over years of random play, and play on from damaged saves. In each valley a simple player who never signals wins just the two stars for sugar, and wins all three with a few signals.
 
 ## The code
 
 | In site/src | What it has |
 |-|-|
-| rules/ | The game and its claims, with no vars or views. Start at game.stet, whose `is_lawful_day` leads to the rules in engine.stet and night.stet |
+| rules/ | The game and its claims, with no vars or views. Start at game.stet, whose `is_lawful_day` leads to the rules in engine.stet, market.stet and night.stet |
 | session.stet, playback.stet | The game that's being played, and the showing of the engine's day |
-| map/ | The SVG valley, and the pointer and keys that work on it. layout.stet finds room for cottages and names |
+| map/ | The SVG valley, and the pointer and keys that work on it. layout.stet finds room for cottages and names, and station.stet for platforms |
 | panels/, dialogs/ | Everything round the map |
 
 The claims spell out most of the game's numbers, so that a slip in a constant fails a proof. To change one on purpose, change both. Saves are checked against the maps, so moving a field would lose the games that are saved in that valley.
 
-The page uses Stet's look, icons, dialog, toasts, shortcuts, extra/data_table and extra/undo. It leaves out extra/zoomable, because that takes drags, double clicks and the arrow keys, which are needed here for laying track. In a narrow window the map scrolls sideways instead, and follows the keyboard's cursor.
+The page uses Stet's look, icons, dialog, toasts, shortcuts, extra/data_table and extra/undo. It leaves out extra/zoomable, because that takes drags, double clicks and the arrow keys, which are needed here for laying track. In a narrow window the map scrolls sideways instead, and follows the keyboard's cursor. The villages are a list and not a data_table, since six columns and a button wouldn't fit beside the map.
