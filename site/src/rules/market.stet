@@ -112,8 +112,6 @@ pub fn Market.after_call(self, villages: [Village], train: Train, yard: Hex) -> 
 
   var parties = copy @parties, free = seats - @seats_taken()
   for i, party in @parties {
-    invariant parties.size == @parties.size
-    invariant every next in i..parties.size { parties[next] == @parties[next] }
     invariant free >= 0
       and if train.touches(yard) {
         parties.sum(other => other.aboard) <= seats
