@@ -39,6 +39,13 @@ These are the rules for markets, which are proved too.
 - While it's up, a seat is free and the train can get onto that piece, each step is along a shortest way there, even with full wagons. Only unloading at the yard comes first. Otherwise it works by the rules for cane. With no signal, each step is just what it would be if there were no passengers.
 - When a market closes, a village whose piece is on the ground gains a family, up to six, if all of its passengers arrived. It loses one, but never its last, if none did. It stays as it is if only some did, or it sent none. An empty village instead gains one family then, if it's no ruin and the train can reach both it and the mill.
 
+These are the rules for the flood.
+
+- It comes on the night of day 27, in every valley, after the engine's last step and before anything else that night. It washes out the pieces that end at a ford's peg, however many there are, and they go back to the shed. It takes no other piece, and none on any other night.
+- **It spares a piece that the train is standing on,** since the train is never left on bare ground. That piece keeps its age, and isn't taken later.
+- From then on, those that it took count as lifted, for villages, passengers, settlers and cane. The gang still has five lays and five lifts on day 28, and a piece that it lays at a ford starts its season afresh.
+- The pieces that are marked before day 27's run are just those that are washed out.
+
 These are the rules where the brief is silent. They're proved too.
 
 - A day is the engine's steps, each beginning where the last one ended, and then one night. There are sixteen steps, unless it's left with nothing to fetch or unload and no signal to answer, and is at home or cut off from there. On day 32 it fetches the oldest load as usual, and cane still aboard at the year's end makes no sugar. After that, nothing changes.
@@ -56,7 +63,7 @@ These are the rules where the brief is silent. They're proved too.
 
 ### Checked as the page runs
 
-A saved game is checked when it's read. It's refused if it breaks one of the first three rules, if its plots aren't its valley's, if anything is dated in the future, if a waiting load is there twice, if a village is on the piece of an older one that isn't a ruin, if a ruin has families, if its passengers don't add up, overfill the coach or are on their way with no market open, if the signal is up where nobody waits, or if the gang's books, the sacks or a village's figures are out of range. The page then says so, and starts a new game. At the first move, the refused text is set aside in the browser's storage, as `game.unread`. A save isn't checked for fair play, so one with track on the river plays on. A save from before there were markets opens with its families, and has no passengers until the next market opens.
+A saved game is checked when it's read. It's refused if it breaks one of the first three rules, if its plots aren't its valley's, if anything is dated in the future, if a waiting load is there twice, if a village is on the piece of an older one that isn't a ruin, if a ruin has families, if its passengers don't add up, overfill the coach or are on their way with no market open, if the signal is up where nobody waits, or if the gang's books, the sacks or a village's figures are out of range. The page then says so, and starts a new game. At the first move, the refused text is set aside in the browser's storage, as `game.unread`. A save isn't checked for fair play, so one with track on the river plays on. A save from before there were markets opens with its families, and has no passengers until the next market opens. One from before there were floods has none if it's past day 27.
 
 ### Only tested
 
