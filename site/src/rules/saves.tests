@@ -117,3 +117,13 @@ test "an older save keeps its families, and has no passengers until the next mar
 
   expect passengers(game) == [(2, 0, 0, 0)]
 }
+
+// The long line on days 27 and 28, as it was saved before there were floods.
+pub const save_on_day_27: Str = embed "../save_on_day_27.json"
+pub const save_on_day_28: Str = embed "../save_on_day_28.json"
+
+test "saves from before there were floods open, with their piece at the ford" {
+  (save, day) = each((save_on_day_27, 27), (save_on_day_28, 28))
+  game = json.decode<Game>(save)
+  expect game.day == day and game.railway.track.has(Piece(Hex(15, 5), Hex(16, 6)))
+}

@@ -1,8 +1,12 @@
-// With no signal, the engine has to work just as it did before there were passengers. These figures
-// were recorded from that program.
+// The game has to play just as it did before there were passengers or floods, wherever those make
+// no difference. These figures were recorded from the older programs.
+import crc
+import json
+import random
 import ./foreman
 import ./game { Game, Step }
 import ./valley { Valley }
+import ./wrecker
 
 // Where the step leaves the train, and what it's carrying and has milled.
 fn figures_of(step: Step) -> List<Int> {
@@ -27,4 +31,29 @@ test "a year with no signal has the same steps and sugar as before" {
   }
 
   expect (steps, game.sacks(), checksum) == recorded
+}
+
+// The game as it's saved, up to the end of the market, which was then the last thing in a save.
+fn with_state(checksum: u32, game: Game) -> u32 {
+  market = json.encode(game.market)
+  crc.crc32(checksum, json.encode(game).cut_text(`"market":`).0 + market)
+}
+
+test "up to the last step of day 27, a game with signals and ruins is just what it was" {
+  set_time_limit(120s)
+  (valley, recorded) = each(
+    (Valley.sweetwater, 73246503),
+    (Valley.heron_lake, 1086241840),
+    (Valley.dragons_back, 4086670954),
+  )
+  var game = Game(valley), rng = random.new(27), checksum: u32 = 0
+  while game.day <= 27 {
+    foreman.move_track(edit game)
+    if game.day % 4 == 0 { wrecker.move_track(edit game, edit rng) }
+    game.set_signal(game.market.parties.find_last_where(party => party.waiting > 0))
+    checksum = with_state(checksum, game)
+    if game.run_day().last() is some(step) { checksum = with_state(checksum, step.after) }
+  }
+
+  expect checksum == recorded and game.villages.any(village => village.is_ruin)
 }
