@@ -99,11 +99,13 @@ test "after 28 days at Dragon's Back, no cottage is on a rock or under a name, a
   expect in_water(boxes(tab, ".village-name"), tab) == []
 }
 
-test "after a year at Heron Lake, no cottage is in the water or against the rails" {
-  game = after_days(:heron_lake, 32)
+test "late in the year at Heron Lake, no cottage is in the water or against the rails" {
+  // The flood makes a ruin of the village at the ford, and a smaller one is built nearby.
+  (days, expected) = each((26, 23), (32, 21))
+  game = after_days(:heron_lake, days)
   tab = open_still(game)
   cottages = boxes(tab, ".cottage")
-  expect cottages.size == 24
+  expect cottages.size == expected
   expect in_water(cottages, tab) == [] and on_rails(cottages, game) == []
 }
 

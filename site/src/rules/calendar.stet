@@ -19,6 +19,9 @@ pub fn season_of(day: Day) -> Season {
 
 expect season_of(8) == :cool and season_of(9) == :dry and season_of(33) == :rainy
 
+// The river floods on this day's night.
+pub const flood_day = 27
+
 pub const first_market_day = 10
 pub const days_between_markets = 4
 pub const days_in_market = 3

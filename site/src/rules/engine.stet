@@ -101,6 +101,7 @@ spec fn has_same_landscape(before: Game, after: Game) -> Bool {
   after.valley == before.valley
     and after.day == before.day
     and after.villages == before.villages
+    and after.washed_out == before.washed_out
     and identical(after.plots, before.plots)
     and identical(after.railway.track, before.railway.track)
 }

@@ -1,6 +1,6 @@
 // A year in one valley: what the player may do in a turn, and what happens afterward.
 import json { Json }
-import ./calendar { Day, days_in_year, is_market_open, market_closing, market_opening }
+import ./calendar { Day, days_in_year, flood_day, is_market_open, market_closing, market_opening }
 import ./cane { Load, Plot, are_plots_of, has_grown, is_harvest }
 import ./dispatch { Errand, choose_errand }
 import ./hex { Hex }
@@ -11,20 +11,21 @@ import ./route {
   Route, can_follow, first_move_is_nearer, is_nearer, is_on_the_way_onto, is_out_of_reach,
   is_shortest_way, is_shortest_way_onto, routes_from,
 }
-import ./track { Piece }
+import ./track { Piece, PieceCount }
 import ./train { is_move }
 import ./valley { Valley }
 import ./village {
   Service, Village, has_families_near, is_well_founded, leave_to_ruin, settle, stand_apart,
 }
 
-part engine, night
+part engine, flood, night
 
 pub const wagons = 3
 
 // A load that has been milled. One that went sour made no sacks.
 pub data Receipt { load: Load, sacks: Int }
 
+// `washed_out` is the number of pieces that this year's flood took, once it has come.
 // A saved game that breaks one of these claims is refused when it's read.
 pub type Game {
   pub readonly valley: Valley,
@@ -36,6 +37,7 @@ pub type Game {
   pub readonly receipts: List<Receipt> = [],
   pub readonly villages: List<Village> = [],
   pub readonly market: Market = Market(),
+  pub readonly washed_out: PieceCount = 0,
 }
   claim @aboard.size <= wagons
   claim are_plots_of(@valley, @plots)
@@ -70,6 +72,7 @@ pub fn Game.new(valley: Valley) -> Game {
   claim result.valley == valley and result.day == 1
   claim result.aboard.is_empty() and result.receipts.is_empty() and result.villages.is_empty()
   claim result.market.parties.is_empty() and result.market.earlier.is_empty()
+  claim result.washed_out == 0
   claim every load in result.waiting { load.cut_on == 1 }
   claim every place: Piece { result.railway.date_at(place, 1) == 1 }
 
@@ -112,6 +115,7 @@ pub spec fn Game.has_only_moved_track(self, before: Game) -> Bool {
     and @receipts == before.receipts
     and @villages == before.villages
     and @market == before.market
+    and @washed_out == before.washed_out
     and @railway.is_same_day_as(before.railway, @day)
 }
 
@@ -234,8 +238,15 @@ pub fn Game.run_day(edit self) -> ignorable List<Step> {
     @day == old @day + 1 and is_lawful_day(old self, result, self)
   }
 
-  // A day never touches the track, or loses or redates a load.
-  claim identical(@railway.track, old @railway.track)
+  // Only the flood touches the track. It takes nothing away from the fords, and adds nothing.
+  claim if old @day != 27 { identical(@railway.track, old @railway.track) }
+  claim every piece: Piece {
+    @railway.track.laid.get(piece) == (old @railway).track.laid.get(piece)
+      or (not @railway.track.has(piece)
+        and (@valley.ground_at(piece.west) == :ford or @valley.ground_at(piece.east) == :ford))
+  }
+
+  // A day never loses or redates a load.
   claim every load: Load {
     if load.cut_on <= old @day { @copies_of(load) == (old self).copies_of(load) }
   }
@@ -310,19 +321,22 @@ pub fn Game.run_day(edit self) -> ignorable List<Step> {
     steps.push(Step { before, job, after: self })
   }
 
+  @flood_fords()
   @pass_night()
   steps
 }
 
-// A day is a call for passengers, these steps and then a night. There are sixteen steps, unless the
-// engine ran out of work.
+// A day is a call for passengers, these steps, the flood if it's due, and then a night. There are
+// sixteen steps, unless the engine ran out of work.
 pub spec fn is_lawful_day(start: Game, steps: [Step], next_morning: Game) -> Bool {
   ready = Game { ..start, market: start.market_after_call() }
   evening = game_after(ready, steps, steps.size)
   has_called(start, ready)
     and are_lawful_steps(ready, steps)
     and (steps.size == 16 or (steps.size < 16 and evening.has_nothing_to_do()))
-    and is_lawful_night(evening, next_morning)
+    and any nightfall: Game {
+      is_lawful_flood(evening, nightfall) and is_lawful_night(nightfall, next_morning)
+    }
 }
 
 // Each step begins just where the last one ended, so nothing happens that isn't shown.

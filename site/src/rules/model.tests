@@ -117,6 +117,29 @@ fn check_step(step: Step) {
   }
 }
 
+const fords = [
+  (Valley.sweetwater, Hex(16, 2)),
+  (Valley.sweetwater, Hex(16, 6)),
+  (Valley.heron_lake, Hex(18, 4)),
+  (Valley.dragons_back, Hex(3, 3)),
+  (Valley.dragons_back, Hex(7, 1)),
+]
+
+fn is_washed_out(evening: Game, piece: Piece) -> Bool {
+  evening.day == 27
+    and [piece.west, piece.east].any(peg => fords.has((evening.valley, peg)))
+    and moves_onto(evening, piece) != 0
+}
+
+fn check_track(start: Game, steps: [Step], morning: Game) {
+  evening = steps.last()?.after else start
+  var left = copy start.railway.track.laid
+  left.retain((piece, _) => not is_washed_out(evening, piece))
+  expect morning.railway.track.laid == left
+  expect morning.washed_out == start.washed_out + start.railway.track.laid.size - left.size
+}
+
+// Nothing moves overnight, so the morning's track and train are those that the night's people had.
 fn check_people(start: Game, steps: [Step], morning: Game) {
   var parties = copy start.market.parties
   call(edit parties, start)
@@ -128,7 +151,7 @@ fn check_people(start: Game, steps: [Step], morning: Game) {
 
   is_closing = [12, 16, 20, 24, 28, 32].has(start.day)
   for i, was in copy parties {
-    is_stranded = not start.railway.track.has(start.villages[i].platform)
+    is_stranded = not morning.railway.track.has(start.villages[i].platform)
     waiting = if is_closing or is_stranded { 0 } else { was.waiting }
     aboard = if is_closing { 0 } else { was.aboard }
     parties[i] = Party { ..was, waiting, aboard, missed: was.sent - was.arrived - waiting - aboard }
@@ -137,11 +160,11 @@ fn check_people(start: Game, steps: [Step], morning: Game) {
   for i, place in start.villages {
     party = parties.get(i) else Party {}
     var families = Int(place.families)
-    if not start.railway.track.has(place.platform) {
+    if not morning.railway.track.has(place.platform) {
       if families > 0 { families -= 1 }
     } else if is_closing and families == 0 {
-      is_served =
-        moves_onto(start, place.platform) is not none and distances(start).has(start.valley.yard())
+      is_served = moves_onto(morning, place.platform) is not none
+        and distances(morning).has(start.valley.yard())
       if is_served and not place.is_ruin { families = 1 }
     } else if is_closing and party.sent > 0 {
       if party.missed == 0 and families < 6 { families += 1 }
@@ -195,6 +218,7 @@ test "the engine agrees with the model, and no load is lost or counted twice" {
     start = copy game
     steps = game.run_day()
     for step in steps { check_step(step) }
+    check_track(start, steps, game)
     check_people(start, steps, game)
 
     loads = game.waiting + game.aboard + game.receipts.map(receipt => receipt.load)

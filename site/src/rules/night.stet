@@ -1,6 +1,6 @@
 part of game
 
-// What happens between the engine's last step and the next morning.
+// What happens between the engine's last step and the next morning, apart from the flood.
 
 fn Game.pass_night(edit self) {
   proved require not @is_over()
@@ -78,6 +78,7 @@ fn Game.write_off_sour_cane(edit self) {
 pub spec fn is_lawful_night(evening: Game, morning: Game) -> Bool {
   morning.day == evening.day + 1
     and morning.valley == evening.valley
+    and morning.washed_out == evening.washed_out
     and has_rested(evening.railway, morning.railway)
     and has_cane_aged(evening, morning)
     and have_people_settled(evening, morning)

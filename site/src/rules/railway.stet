@@ -5,6 +5,7 @@ import ./hex { Hex }
 import ./refusal { Refusal }
 import ./track { Piece, Track }
 import ./train { Train, is_move }
+import ./valley { Valley }
 
 // The gang can lay this many pieces in a day, and lift as many.
 pub const pieces_a_day = 5
@@ -128,6 +129,17 @@ pub fn Railway.lift(edit self, piece: Piece) {
   } else {
     if @lifts_left() <= 0 { fail Refusal.no_lifts_left }
     @lifted_today[piece] = @track.lift(piece)
+  }
+}
+
+// Sends the pieces at the fords back to the shed, but for those under the train. It's not the gang
+// that lifts them, so there may be any number, and they can't be put back as they were.
+pub fn Railway.wash_out(edit self, valley: Valley) {
+  for piece in @track.laid.keys() {
+    if valley.is_at_ford(piece) and not @train.stands_on(piece) {
+      _ = @track.lift(piece)
+      @laid_today.swap_remove(piece)
+    }
   }
 }
 

@@ -3,7 +3,7 @@ import json
 import ./game { Game }
 import ./hex { Hex }
 import ./track { Piece }
-import ./villagers { families, first_line_on, long_line_on, passengers }
+import ./villagers { at_the_ford, families, first_line_on, long_line_on, passengers }
 
 // Whether the game's save can still be read once some of its text has been replaced.
 fn is_read_with(game: Game, honest: Str, forged: Str) -> Bool {
@@ -122,8 +122,20 @@ test "an older save keeps its families, and has no passengers until the next mar
 pub const save_on_day_27: Str = embed "../save_on_day_27.json"
 pub const save_on_day_28: Str = embed "../save_on_day_28.json"
 
-test "saves from before there were floods open, with their piece at the ford" {
+test "an older save loses its piece at the ford, unless it's past day 27" {
   (save, day) = each((save_on_day_27, 27), (save_on_day_28, 28))
-  game = json.decode<Game>(save)
-  expect game.day == day and game.railway.track.has(Piece(Hex(15, 5), Hex(16, 6)))
+  var game = json.decode<Game>(save)
+  expect game.day == day and game.railway.track.has(at_the_ford)
+  while not game.is_over() {
+    game.run_day()
+    expect game.railway.track.has(at_the_ford) == (day == 28)
+    expect game.washed_out == if day == 28 { 0 } else { 1 }
+  }
+}
+
+test "a save is refused if the flood took more pieces than there are" {
+  game = long_line_on(28)
+  expect is_read_with(game, `"washed_out":1`, `"washed_out":30`)
+  expect not is_read_with(game, `"washed_out":1`, `"washed_out":31`)
+  expect not is_read_with(game, `"washed_out":1`, `"washed_out":-1`)
 }

@@ -15,14 +15,14 @@ fn figures_of(step: Step) -> List<Int> {
   pegs.flat_map(peg => [Int(peg.column), Int(peg.row)]) + [Int(game.day), game.sacks()]
 }
 
-test "a year with no signal has the same steps and sugar as before" {
+test "until the flood, a year with no signal has the same steps and sugar as before" {
   (valley, recorded) = each(
-    (Valley.sweetwater, (482, 469, 362945994)),
-    (Valley.heron_lake, (501, 452, 606684333)),
-    (Valley.dragons_back, (500, 311, 634117525)),
+    (Valley.sweetwater, (402, 423, 182163344)),
+    (Valley.heron_lake, (421, 403, 58611571)),
+    (Valley.dragons_back, (420, 275, 90329974)),
   )
   var game = Game(valley), steps = 0, checksum = 0
-  while not game.is_over() {
+  while game.day <= 27 {
     foreman.move_track(edit game)
     for step in game.run_day() {
       steps += 1

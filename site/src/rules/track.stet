@@ -5,6 +5,8 @@ import ./hex { Hex }
 
 pub const pieces_owned = 30
 
+pub type PieceCount = Int where 0 <= it <= pieces_owned
+
 // The place for a piece, from one peg to the next. Its ends are in order, so that each place has
 // only one name.
 pub data Piece { west: Hex, east: Hex } where west.is_beside(east) and west.column < east.column

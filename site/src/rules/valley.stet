@@ -1,5 +1,6 @@
 // The valleys that can be played, and the parts of them that never change.
 import ./hex { Hex }
+import ./track { Piece }
 
 pub table Grower | title: Str {
   amara          | "Amara"
@@ -97,6 +98,10 @@ const lands: List<Map<Hex, Ground>> = [
 ]
 
 pub fn Valley.ground_at(self, hex: Hex) -> Ground? { lands[Int(self)].get(hex) }
+
+pub fn Valley.is_at_ford(self, piece: Piece) -> Bool {
+  @ground_at(piece.west) == :ford or @ground_at(piece.east) == :ford
+}
 
 // The hexagons whose ground passes the test, in reading order.
 pub fn Valley.hexes_where(self, is_wanted: fn(Ground) -> Bool) -> List<Hex> {

@@ -30,6 +30,33 @@ pub fn long_line_on(day: Int) -> Game {
   game
 }
 
+// The long line's last piece, which has Patience's platform.
+pub const at_the_ford = Piece(Hex(15, 5), Hex(16, 6))
+
+// The long line on day 27, when both villages have grown by four markets and six wait at each.
+pub fn thriving_line() -> Game {
+  var game = long_line_on(10)
+  for day in [14, 18, 22, 27] {
+    game.set_signal(patience)
+    run_until(edit game, day)
+  }
+
+  game
+}
+
+// Day 27, with the train cut off from the mill and on its way to answer Patience's signal. It will
+// stop at the ford, unless the signal is lowered.
+pub fn heading_for_the_ford() -> Game {
+  var game = long_line_on(10)
+  for day in [14, 18, 22, 26, 27] {
+    game.set_signal(patience)
+    run_until(edit game, day)
+  }
+
+  game.lift(Piece(Hex(6, 4), Hex(8, 4)))
+  game
+}
+
 // How many from each village are waiting, aboard, arrived and missed.
 pub fn passengers(game: Game) -> List<(Int, Int, Int, Int)> {
   List.filled_by(game.villages.size, i => {
