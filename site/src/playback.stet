@@ -1,8 +1,11 @@
 // Shows the engine's day, a step at a time. The day has already happened, so stopping the show
 // early loses nothing.
-import ./rules/game { Job, Step }
+import ./rules/game { Game, Job, Step }
 
 pub var step: Step? = none
+
+// The game from which the latest run set out.
+pub var start: Game? = none
 
 // How far through that step the show is, from 0 to 1.
 pub var progress = 0.0
@@ -15,10 +18,11 @@ table milliseconds_for(job: Job) -> F64 {
   else          => 250.0
 }
 
-pub action play(steps: List<Step>) {
+pub action play(morning: Game, steps: List<Step>) {
   restart if running
 
   if Window.matches_media("(prefers-reduced-motion: reduce)") { return }
+  @start = morning
   @progress = 0.0
   @step = steps.first()
   var last_frame = await Window.next_frame()

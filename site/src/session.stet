@@ -23,6 +23,13 @@ pub live can_undo = @history.can_undo()
 // While a day is being shown, the page is a little behind the game.
 pub live shown: Game = playback.step?.before else @game
 
+// What's foreseen from the morning stays put while its run is shown.
+pub live morning: Game = if playback.is_playing and playback.start is some(start) {
+  start
+} else {
+  @game
+}
+
 // Another game may have a village of the same name, so this says where it is too.
 pub data Founding { valley: Valley, index: Size, platform: Piece }
 
@@ -77,13 +84,13 @@ pub fn move_signal_on() {
 
 pub fn run_or_skip() {
   if playback.is_playing { return playback.stop() }
-  var next = copy @game
-  known = next.villages.size
+  before = copy @game
+  var next = copy before
   steps = next.run_day()
   @refusal = none
   if not advance_to(next) { return }
-  playback.play(steps)
-  for i in known..next.villages.size {
+  playback.play(before, steps)
+  for i in before.villages.size..next.villages.size {
     @foundings.add(Founding { valley: next.valley, index: i, platform: next.villages[i].platform })
   }
 }

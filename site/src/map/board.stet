@@ -70,7 +70,7 @@ pub view Board() {
       on.pointerleave={@hover = none}
     >
       <g pointer-events="none">
-        <Picture game={session.shown} forecast={@forecast}/>
+        <Picture game={session.shown} morning={session.morning} forecast={@forecast}/>
         for outcome in @outcomes key outcome.piece { <Ghost outcome={outcome}/> }
         <Cursor/>
       </g>

@@ -13,12 +13,13 @@ import ./rolling_stock { RollingStock }
 import ./scenery { Landmarks, Lowland }
 import ./settlements { Nameboard, Rubble, Settlement, Signal, Tent, Travelers }
 
-pub view Picture(game: Game, forecast: Forecast?) {
+// `morning` is the game as it stood before the engine set out.
+pub view Picture(game: Game, morning: Game, forecast: Forecast?) {
   // None of these changes as the engine works, so the layout is kept through all of its steps.
   live valley = game.valley
   live track = game.railway.track
   live places = places_in(game)
-  live campsites = game.campsites()
+  live campsites = morning.campsites()
   live plan = Layout(@valley, @track, @places, @campsites)
 
   <Farmland game={game}/>

@@ -1,4 +1,5 @@
 // Reads the drawing back. A peg is at x = 54 + 42 × column, and y = 66 + 73 × row.
+import json
 import random
 import test_tabs { BrowserTab, css, open_tab, wait }
 import ../player { older_save, open_game, open_save, run_days }
@@ -7,7 +8,8 @@ import ../rules/hex { Hex }
 import ../rules/orders
 import ../rules/track { Piece }
 import ../rules/valley { Valley }
-import ../rules/villagers { first_line_on, long_line_on, patience }
+import ../rules/village { Village }
+import ../rules/villagers { first_line_on, long_line_on, patience, run_until }
 import ./geometry { middle_of }
 import ./joints { all_runs }
 
@@ -180,4 +182,30 @@ test "passengers board and get down, and the signal drops, as the playback gets 
 
   expect story.map(scene => scene.0) == [[4, 0, 1], [2, 2, 1], [0, 4, 0], [0, 0, 0]]
   expect story.map(scene => scene.1) == [0, 2, 4, 0].map(taken => "{taken} of 8 seats taken.")
+}
+
+test "no tent comes or goes while the run before the flood is shown" {
+  set_time_limit(120s)
+  var played = long_line_on(10)
+  played.lay(Piece(Hex(18, 6), Hex(20, 6)))
+  for day in [14, 18, 22, 27] {
+    played.set_signal(patience)
+    run_until(edit played, day)
+  }
+
+  // The train will stop two steps short of the ford, too soon to save the last family there.
+  played.set_signal(patience)
+  grown = played.villages[patience]
+  dwindled = json.encode(Village { ..grown, families: 1 })
+  var game = json.decode<Game>(json.encode(played).replace(json.encode(grown), dwindled))
+  tab = open_game(game)
+  expect game.run_day()[2].before.campsites() == []
+
+  tab.click("Run the engine")
+  while tab.is_visible("Skip to morning") {
+    expect tab.count(css(".tent")) == 1
+    wait(240ms)
+  }
+
+  expect tab.count(css(".tent")) == 0 and tab.count(css(".rubble")) == 6
 }

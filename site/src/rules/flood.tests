@@ -105,3 +105,29 @@ test "a train that stands across a ford keeps both of its pieces" {
   expect pegs_under(game) == [Hex(14, 6), Hex(16, 6), Hex(18, 6)]
   expect game.railway.track == before and game.washed_out == 0
 }
+
+test "nobody camps by a piece that the flood will take before its season is out" {
+  (laid_on, day, tents) = each((19, 25, 1), (19, 26, 1), (20, 26, 0), (20, 27, 0), (21, 27, 0))
+  var game = first_line_on(laid_on)
+  game.lay(at_the_ford)
+  run_until(edit game, day)
+  expect game.campsites().size == tents
+}
+
+test "settlers camp by a village that the flood will empty, unless the train will save its piece" {
+  rival = Piece(Hex(18, 6), Hex(20, 6))
+  var game = long_line_on(9)
+  game.lay(rival)
+  run_until(edit game, 26)
+  expect game.campsites() == [rival]
+  game.run_day()
+  expect game.campsites() == [rival]
+
+  // Once the train is cut off from the mill, it will stay where the signal calls it.
+  game.set_signal(patience)
+  _ = game.work()
+  game.lift(Piece(Hex(2, 4), Hex(4, 4)))
+  expect game.campsites() == []
+  run_until(edit game, 29)
+  expect game.villages.size == 2
+}

@@ -215,11 +215,14 @@ pub fn Game.change_at_closing(self, index: Size) -> Int {
 }
 
 // Where villages will be founded in the next two days, if the track stays as it is. That depends on
-// who comes and goes meanwhile.
+// who comes and goes meanwhile. It's asked before the day's run.
 pub fn Game.campsites(self) -> List<Piece> {
+  // The engine has a say only if the flood is due, since that spares the pieces where it stops.
+  is_flood_due = @day <= flood_day < @day + 2
   var foreseen = copy self
   for _ in 0..2 {
-    if not foreseen.is_over() { foreseen.pass_night() }
+    if foreseen.is_over() { break }
+    if is_flood_due { foreseen.run_day() } else { foreseen.pass_night() }
   }
 
   foreseen.villages[@villages.size..].map(village => village.platform)
