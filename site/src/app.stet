@@ -8,6 +8,7 @@ import ./dialogs/report { Report }
 import ./dialogs/valleys { Valleys }
 import ./map/board { Board }
 import ./panels/controls { Controls }
+import ./panels/flood_news { FloodNews }
 import ./panels/news { News }
 import ./panels/progress { Progress }
 import ./panels/queue { Queue }
@@ -70,6 +71,7 @@ view Page() {
       <Controls on.read_report={@dialog = :report}/>
     </main>
     <aside>
+      <FloodNews game={session.morning} run={session.todays_run}/>
       <Shed game={session.shown}/>
       <section><h2>"By the year's end"</h2><Progress game={session.shown}/></section>
       <Villages game={session.shown}/>

@@ -17,7 +17,7 @@ var history = undo.History<Game>.new()
 pub var refusal: Refusal? = none
 
 pub live game: Game = @saved.value
-pub live todays_run = Forecast(@game)
+pub live todays_run = Forecast(@morning)
 pub live can_undo = @history.can_undo()
 
 // While a day is being shown, the page is a little behind the game.

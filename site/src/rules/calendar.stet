@@ -21,6 +21,14 @@ expect season_of(8) == :cool and season_of(9) == :dry and season_of(33) == :rain
 
 // The river floods on this day's night.
 pub const flood_day = 27
+pub const days_of_warning = 3
+
+// For how many days the river has been rising, counting today. It's down again after the flood.
+pub fn river_rise(today: Day) -> Int {
+  if today > flood_day { 0 } else { max(today - flood_day + days_of_warning, 0) }
+}
+
+expect [24, 25, 26, 27, 28].map(day => river_rise(day)) == [0, 1, 2, 3, 0]
 
 pub const first_market_day = 10
 pub const days_between_markets = 4

@@ -1,0 +1,2 @@
+.flood { padding: 6px 10px; border-radius: 8px; background: #1d5f78; color: #fff }
+.flood span { display: block }
