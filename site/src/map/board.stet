@@ -14,12 +14,6 @@ var stroke: Stroke? = none
 live marked: List<Piece> = marked_places()
 live outcomes = orders.preview(session.game, @marked)
 
-live forecast = if playback.is_playing or session.game.is_over() {
-  none
-} else {
-  session.todays_run
-}
-
 fn marked_places() -> List<Piece> {
   if playback.is_playing { return [] }
   (track, train) = (session.game.railway.track, session.game.railway.train)
@@ -70,7 +64,7 @@ pub view Board() {
       on.pointerleave={@hover = none}
     >
       <g pointer-events="none">
-        <Picture game={session.shown} morning={session.morning} forecast={@forecast}/>
+        <Picture game={session.shown} morning={session.morning} run={session.todays_run}/>
         for outcome in @outcomes key outcome.piece { <Ghost outcome={outcome}/> }
         <Cursor/>
       </g>

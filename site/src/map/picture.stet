@@ -1,11 +1,12 @@
 // The whole valley, drawn from the back to the front.
 import ../playback
-import ../rules/calendar { days_in_year }
+import ../rules/calendar { days_in_year, river_rise }
 import ../rules/forecast { Forecast }
 import ../rules/game { Game }
 import ./course { Course, StopSign }
 import ./crops { Beacon, CanePlot, Countdown, Fences, Signpost, Stack }
 import ./geometry { peg_of }
+import ./high_water { HighWater, WashoutMark }
 import ./joints { Stretch }
 import ./layout { Layout, places_in }
 import ./rails { Pegs, Rails }
@@ -13,8 +14,8 @@ import ./rolling_stock { RollingStock }
 import ./scenery { Landmarks, Lowland }
 import ./settlements { Nameboard, Rubble, Settlement, Signal, Tent, Travelers }
 
-// `morning` is the game as it stood before the engine set out.
-pub view Picture(game: Game, morning: Game, forecast: Forecast?) {
+// `morning` is the game as it stood before the engine set out, and `run` is its forecast.
+pub view Picture(game: Game, morning: Game, run: Forecast) {
   // None of these changes as the engine works, so the layout is kept through all of its steps.
   live valley = game.valley
   live track = game.railway.track
@@ -22,10 +23,14 @@ pub view Picture(game: Game, morning: Game, forecast: Forecast?) {
   live campsites = morning.campsites()
   live plan = Layout(@valley, @track, @places, @campsites)
 
+  live is_run_ahead = not playback.is_playing and not game.is_over()
+
   <Farmland game={game}/>
-  if forecast is some(run) { <Course track={@track} forecast={run}/> }
+  if river_rise(game.day) > 0 { <HighWater valley={@valley} rise={river_rise(game.day)}/> }
+  if @is_run_ahead { <Course track={@track} forecast={run}/> }
   <Pegs game={game}/>
   <Rails track={game.railway.track} usable={game.usable_track()}/>
+  for piece in run.washed_out key piece { <WashoutMark piece={piece}/> }
   <Landmarks valley={@valley}/>
   for lot in @plan.ruins key lot.place.name {
     for i, site in lot.cottages key i { <Rubble at={site}/> }
@@ -49,7 +54,7 @@ pub view Picture(game: Game, morning: Game, forecast: Forecast?) {
     <Travelers station={lot.station} waiting={game.market.party_from(lot.place.index).waiting}/>
   }
   <MovingTrain game={game}/>
-  if forecast is some(run) { <StopSign track={@track} train={run.stop()}/> }
+  if @is_run_ahead { <StopSign track={@track} train={run.stop()}/> }
   for lot in @plan.villages key lot.place.name {
     if game.market.signal == lot.place.index { <Signal station={lot.station}/> }
   }
