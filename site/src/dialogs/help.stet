@@ -6,7 +6,9 @@ import ../map/cursor
 import ../map/rails { Rails }
 import ../rules/hex { Hex }
 import ../rules/track { Piece, Track }
-import ../rules/calendar { days_between_markets, days_in_season, first_market_day }
+import ../rules/calendar {
+  days_between_markets, days_in_season, days_of_warning, first_market_day, flood_day,
+}
 import ../rules/cane { fresh_sweetness }
 import ../rules/game { steps_a_day, wagons }
 import ../rules/market { seats }
@@ -70,6 +72,13 @@ pub view Help(on.close) {
       "When it closes, a village gains a family, up to {most_families}, if all of its passengers arrived. "
       "If none did, it loses one, but never its last. If only some did, or it sent none, it stays as it is. "
       "An empty village gains one then, if trains can run from there to the mill."
+    </p>
+    <p>
+      <b>"The river floods. "</b>
+      "On the night of day {flood_day}, after the engine's last step, it washes out every piece that ends at a ford's peg, unless the train is standing on it. "
+      "The water rises for {days_of_warning} days first, and on the last of them the pieces that will go are marked in red. "
+      "They go back to the shed and count as lifted, even that night, but cost the gang no lifts. "
+      "Track can be laid at the fords again in the morning, and starts its season afresh."
     </p>
     <details>
       <summary>"Keys"</summary>

@@ -17,3 +17,10 @@ test "How to play explains markets, the signal and growth" {
   expect tab.has_text(css("dialog"), "it comes before everything but unloading at the mill")
   expect tab.has_text(css("dialog"), "gains a family, up to 6, if all of its passengers arrived")
 }
+
+test "How to play gives the rule for the flood" {
+  tab = open_tab("/")
+  tab.click("How to play")
+  expect tab.has_text(css("dialog"), "On the night of day 27, after the engine's last step")
+  expect tab.has_text(css("dialog"), "ends at a ford's peg, unless the train is standing on it")
+}
