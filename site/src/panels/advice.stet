@@ -42,7 +42,7 @@ fn tip(game: Game) -> Text? {
     return "Gray track is beyond a gap or too sharp a turn."
   }
 
-  if track.in_shed < pieces_a_day {
+  if track.in_shed < pieces_a_day and game.railway.lifts_left() > 0 {
     return "The shed is running low, so click old track to lift it."
   }
 

@@ -49,6 +49,16 @@ test "the advice warns when the shed has less than a day's work in it" {
   expect advice_for(game).ends_with("The shed is running low, so click old track to lift it.")
 }
 
+test "the advice to lift old track is given for the day's last lift, and not after it" {
+  (day, lifts_left) = each((11, 1), (9, 0))
+  var game = Game(:dragons_back)
+  foreman.play_days(edit game, day - 1)
+  foreman.move_track(edit game)
+  expect game.railway.track.in_shed < 5 and game.usable_track().size == game.railway.track.laid.size
+  expect game.railway.lifts_left() == lifts_left
+  expect advice_for(game).contains("click old track to lift it") == (lifts_left > 0)
+}
+
 test "the forecast counts passengers who arrive with no step, and not those who are left aboard" {
   var parked = first_line_on(9)
   parked.lift(Piece(Hex(6, 4), Hex(8, 4)))
