@@ -4,8 +4,9 @@ import random
 import test_tabs { BoundingBox, BrowserTab, css }
 import ../player { click_between, open_game, tally }
 import ../rules/foreman
-import ../rules/hex { Hex }
-import ../rules/villagers { long_line_on }
+import ../rules/hex { Hex, is_gentle }
+import ../rules/layouts { lay_through }
+import ../rules/villagers { at_the_ford, long_line_on }
 import ../rules/wrecker
 import ./geometry { map_width, middle_of }
 import ./joints { all_runs }
@@ -196,15 +197,17 @@ test "a platform at a ford stands on the bank, with its shelter" {
   expect in_water(boxes(tab, ".platform, .platform + g"), tab) == []
 }
 
-// Points all over a platform and its shelter, as settlements.stet draws them.
+// Points along both edges of a platform, as settlements.stet draws it.
+fn edges_of(station: Station) -> List<Point> {
+  line = List.filled_by(11, i => station.rails + station.along * (23.0 * (F64(i) / 5.0 - 1.0)))
+  line.flat_map(point => [point + station.side * 12.0, point + station.side * 24.0])
+}
+
+// Those, and points all over its shelter and its signal.
 fn points_on(station: Station) -> List<Point> {
-  var points: List<Point> = [station.signal()]
+  var points = edges_of(station) + [station.signal()]
   for i in 0..=10 {
     fraction = F64(i) / 5.0 - 1.0
-    for out in [12.0, 24.0] {
-      points.push(station.rails + station.along * (23.0 * fraction) + station.side * out)
-    }
-
     for up in [1.0, -22.0] { points.push(station.shelter() + Point(15.0 * fraction, up)) }
   }
 
@@ -214,8 +217,7 @@ fn points_on(station: Station) -> List<Point> {
 test "wherever a piece can lie, its platform is beside it and out of the water" {
   set_time_limit(120s)
   valley = Valley.all[each(0..3)]
-  water =
-    water_curves(valley).flat_map(curve => List.filled_by(21, i => curve.point_at(F64(i) / 20.0)))
+  water = water_in(valley)
   pegs = valley.hexes_where(ground => ground.can_bear_track())
   land = landscape(valley, Track())
   for peg in pegs {
@@ -224,8 +226,64 @@ test "wherever a piece can lie, its platform is beside it and out of the water" 
         .map(other => Piece(peg, other)) {
       station = Station(piece, land)
       expect (station.rails - middle_of(piece)).length() < 42.0
-      near = water.filter(wet => (wet - station.rails).length() < 120.0)
-      expect points_on(station).all(point => near.all(wet => (point - wet).length() > 69.0 / 2.0))
+      expect is_dry(station, water)
     }
+  }
+}
+
+// The rails are 10 apart, on sleepers that are 18 long.
+fn is_clear_of_rails(station: Station, track: Track) -> Bool {
+  rails =
+    all_runs(track).flat_map(run => List.filled_by(21, i => run.curve.point_at(F64(i) / 20.0)))
+  edges_of(station).all(point => rails.all(rail => (point - rail).length() > 8.0))
+}
+
+fn is_dry(station: Station, water: [Point]) -> Bool {
+  near = water.filter(wet => (wet - station.rails).length() < 120.0)
+  points_on(station).all(point => near.all(wet => (point - wet).length() > 69.0 / 2.0))
+}
+
+fn water_in(valley: Valley) -> List<Point> {
+  water_curves(valley).flat_map(curve => List.filled_by(21, i => curve.point_at(F64(i) / 20.0)))
+}
+
+test "on the long line, Patience's platform is beside the rails and dry, before and after the flood" {
+  game = long_line_on(each(10, 27, 28))
+  station = Station(at_the_ford, landscape(game.valley, game.railway.track))
+  expect is_clear_of_rails(station, game.railway.track) and is_dry(station, water_in(game.valley))
+  drawn = open_game(game).count(css(".platform[transform^='{station.rails.translation()}']"))
+  expect drawn == 1
+}
+
+// Each track that has a piece at a ford, and one more by which a train can come to it.
+fn ways_to_fords(valley: Valley) -> List<(Piece, Track)> {
+  pegs = valley.hexes_where(ground => ground.can_bear_track())
+  var ways = List<(Piece, Track)>()
+  for ford in valley.hexes_where(ground => ground == :ford) {
+    for bank in ford.neighbors().filter(peg => pegs.has(peg)) {
+      for inland in pegs.filter(peg => is_gentle(ford, bank, peg)) {
+        var track = Track()
+        lay_through(edit track, [ford, bank, inland])
+        ways.push((Piece(ford, bank), track))
+      }
+    }
+  }
+
+  ways
+}
+
+test "however the line comes to a ford, the platform there is dry, and off the rails if there's room" {
+  set_time_limit(120s)
+  valley = Valley.all[each(0..3)]
+  water = water_in(valley)
+  for (piece, track) in ways_to_fords(valley) {
+    station = Station(piece, landscape(valley, track))
+    expect (station.rails - middle_of(piece)).length() < 45.0
+    expect is_dry(station, water)
+
+    // Here the river leaves no dry spot but on the inside of the curve, and keeping dry comes
+    // first.
+    is_hemmed_in = valley == :sweetwater and track.has(Piece(Hex(13, 1), Hex(14, 2)))
+    expect is_clear_of_rails(station, track) == not is_hemmed_in
   }
 }
