@@ -23,10 +23,13 @@ pub view Picture(game: Game, morning: Game, run: Forecast) {
   live campsites = morning.campsites()
   live plan = Layout(@valley, @track, @places, @campsites)
 
+  // The run's course is put away while it's shown, but the flood's marks stay.
   live is_run_ahead = not playback.is_playing and not game.is_over()
 
   <Farmland game={game}/>
-  if river_rise(game.day) > 0 { <HighWater valley={@valley} rise={river_rise(game.day)}/> }
+  if river_rise(game.day) > 0 {
+    <HighWater valley={@valley} rise={river_rise(game.day)}/>
+  }
   if @is_run_ahead { <Course track={@track} forecast={run}/> }
   <Pegs game={game}/>
   <Rails track={game.railway.track} usable={game.usable_track()}/>

@@ -5,7 +5,8 @@ import ./train { Train }
 
 // `places` has each place where the train will stand, from where it is now to where it will stop.
 // `washed_out` has the pieces that a flood will take once it has stopped.
-pub data Forecast { sacks: Int, passengers: Int, places: List<Train>, washed_out: List<Piece> } where places.size > 0
+pub data Forecast { sacks: Int, passengers: Int, places: List<Train>, washed_out: List<Piece> }
+  where places.size > 0
 
 pub fn Forecast.new(game: Game) -> Forecast {
   var tomorrow = copy game
@@ -14,7 +15,8 @@ pub fn Forecast.new(game: Game) -> Forecast {
     sacks: tomorrow.sacks() - game.sacks(),
     passengers: tomorrow.market.arrived() - game.market.arrived(),
     places: [game.railway.train] + steps.map(step => step.after.railway.train),
-    washed_out: game.railway.track.laid.keys().filter(piece => not tomorrow.railway.track.has(piece)),
+    washed_out: game.railway.track.laid.keys()
+      .filter(piece => not tomorrow.railway.track.has(piece)),
   }
 }
 
