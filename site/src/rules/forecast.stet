@@ -9,6 +9,12 @@ pub data Forecast { sacks: Int, passengers: Int, places: List<Train>, washed_out
   where places.size > 0
 
 pub fn Forecast.new(game: Game) -> Forecast {
+  // The pieces to be marked are just those that the day will take.
+  claim every piece: Piece {
+    result.washed_out.has(piece)
+      == (game.railway.track.has(piece) and not after_running(game).railway.track.has(piece))
+  }
+
   var tomorrow = copy game
   steps = tomorrow.run_day()
   Forecast {
@@ -23,3 +29,8 @@ pub fn Forecast.new(game: Game) -> Forecast {
 pub fn Forecast.steps(self) -> Int { @places.size - 1 }
 
 pub fn Forecast.stop(self) -> Train { @places[@places.size - 1] }
+
+fn after_running(take game: Game) -> Game {
+  game.run_day()
+  game
+}

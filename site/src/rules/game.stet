@@ -249,6 +249,11 @@ pub fn Game.run_day(edit self) -> ignorable List<Step> {
         and (@valley.ground_at(piece.west) == :ford or @valley.ground_at(piece.east) == :ford))
   }
 
+  // Nothing is left at a ford after the flood but what the train is standing on.
+  claim every piece, _ in @railway.track.laid {
+    if old @day == 27 and @valley.is_at_ford(piece) { @railway.train.stands_on(piece) }
+  }
+
   // A day never loses or redates a load.
   claim every load: Load {
     if load.cut_on <= old @day { @copies_of(load) == (old self).copies_of(load) }

@@ -135,7 +135,24 @@ pub fn Railway.lift(edit self, piece: Piece) {
 // Sends the pieces at the fords back to the shed, but for those under the train. It's not the gang
 // that lifts them, so there may be any number, and they can't be put back as they were.
 pub fn Railway.wash_out(edit self, valley: Valley) {
-  for piece in @track.laid.keys() {
+  claim every piece: Piece {
+    is_taken = valley.is_at_ford(piece) and not @train.stands_on(piece)
+    @track.laid.get(piece) == if is_taken { none } else { (old @track).laid.get(piece) }
+  }
+
+  claim @train == old @train and @track.in_shed >= old @track.in_shed
+  claim every today: Day {
+    if (old self).is_up_to_date(today) { @is_up_to_date(today) }
+  }
+
+  pieces = @track.laid.keys()
+  for at, piece in pieces {
+    invariant every other: Piece {
+      is_taken =
+        pieces[..at].has(other) and valley.is_at_ford(other) and not @train.stands_on(other)
+      @track.laid.get(other) == if is_taken { none } else { (old @track).laid.get(other) }
+    }
+
     if valley.is_at_ford(piece) and not @train.stands_on(piece) {
       _ = @track.lift(piece)
       @laid_today.swap_remove(piece)
