@@ -31,3 +31,42 @@ All of it was on the built page in Chromium, by mouse, key and touch events.
 - All thirty pieces in one knot. No move took over 0.2 s.
 - Two tabs, one of them frozen or showing a run. Full storage, and saves that were empty, cut short, doubled or out of range. The player was told of each failure, and a later unreadable save didn't replace the one set aside.
 - Drags that were called off or let go outside the map, keys behind a dialog, a held key, and taps, swipes and pinches on a scrolled map.
+
+## 2027-01-08, second review, at ccf7b62
+
+Four bugs, all in the page, and none in the rules or the saves. Only the first changes the game, and Undo takes it back. The program is the one that was reviewed above, so those findings stand too. Each input starts a new game at Sweetwater Flats.
+
+### Bugs
+
+1. **On a phone, a touch that stops the map from gliding lays or lifts a piece.**
+   - Input: at 390 × 664, lay the long line and run nine days. Flick the map to the left, as the hint under it invites. While it's still gliding, put a finger on the line to stop it, and take the finger off.
+   - Right answer: the map stops, and nothing else happens. The browser doesn't count that touch as a tap, and sends no click for it.
+   - What it did: it lifted (9, 5)–(11, 5), which was passing under the finger, and so cut Patience off from the mill. In another game, five such touches out of five laid a piece. This was Chromium's touch emulation, and not a real phone.
+2. **With the shed empty, a refusal says to lift a piece when that's refused too, or can't help.**
+   - Input: lay two pieces on day 1 and five on each of days 2 to 6, which empties the shed. (a) Still on day 6, click (12, 6)–(14, 6), or any other free place. (b) Or on day 7, lift five pieces, lay five elsewhere, and then click a free place.
+   - Right answer: "The gang has laid all that it can today." TICKET.md wants no advice to lift once the day's lifts are spent.
+   - What it did: both times it said "The shed is empty. Lift a piece from somewhere else first." In (a) the player lifts one, and the lay is refused again. In (b) the page shows "0 to lift today", and the lift is refused. Ordinary play gets here: the tests' three-star years have an empty shed and no lays left on five days, such as day 20 at Heron Lake.
+3. **The advice says to close a gap when there's none.**
+   - Input: on day 1, lay (8, 4), (9, 5), (11, 5) and (8, 4), (7, 3), (6, 2), (4, 2). On day 6, lay (4, 2), (3, 1), (4, 0), (6, 0). On day 7, lift (9, 5)–(11, 5).
+   - Right answer: the train needs room to reverse at the switch, which is a second piece beyond it.
+   - What it did: it said "The train is cut off from the mill. Close the gap so that it can get home." All ten pieces are joined, from the train to the yard, and no turn is marked as too sharp.
+4. **Undo stops after 1,000 moves.** That's a few years of play in one tab, so it matters little.
+   - Input: lay the long line, run nine days, press S 1,010 times, and then Undo for as long as it will.
+   - Right answer: day 1, since README.md says that "Undo goes back as far as the last reload".
+   - What it did: Undo was disabled on day 10.
+
+### For the owner to decide
+
+1. **A tap squarely between two pegs can lay a different piece.** On day 1, tap the line from (7, 3) to (9, 3). Its middle lays that piece, but 39% of the way along lays (6, 4)–(7, 3), and 61% lays (8, 4)–(9, 3). It's meant to help extend the line, and a mouse gets a preview. On a phone there's none, and those taps are under 6 pixels from the middle. How to play says only "Click between two pegs to lay a piece".
+2. **A screen reader isn't told which pieces the flood will take, or where the fords are.** On day 27 of the long line, the notice gives only the count, and the cursor reads the ford as "Row 7, peg 9. Track".
+3. **The year's report closes any other dialog.** Open How to play or New game while day 32's run is shown, and the report takes its place.
+
+### What was tried
+
+All of it was on the built page in Chromium. The first review's model of the rules wasn't repeated.
+
+- A year in each valley that founds as many villages as a simple player can, which was 57 to 60, mostly ruins. No move took over 0.4 s, and each save opened again.
+- Every day of the three three-star years, and the last day of those crowded ones. There were always as many tents as villages founded in the next two days, and the queue's count and the report's table agreed with the save.
+- The map and the three dialogs at 320 × 568, on a phone held sideways, in dark mode and in forced colors. All could be used, though in forced colors the stars beside the map look won whether they are or not.
+- Storage blocked altogether. The game plays on, and says that it can't save.
+- Enter held on Run the engine, Ctrl+Z and capitals on the map, keys after the focused button is disabled, and clicks along and across drawn track.
