@@ -12,7 +12,8 @@ import time
 
 
 class Phone:
-    def __init__(self, process):
+    def __init__(self, process, url):
+        self.url = url
         self.process, self.unread, self.last_id, self.session = process, b"", 0, {}
         tab = self.call("Target.createTarget", url="about:blank")
         self.session = self.call("Target.attachToTarget", flatten=True, **tab)
@@ -50,6 +51,10 @@ class Phone:
         while not self.evaluate(script):
             assert time.monotonic() < deadline, f"never true: {script}"
             time.sleep(0.05)
+
+    def load(self):
+        self.call("Page.navigate", url=self.url)
+        self.wait_until("document.querySelector('.tally') != null")
 
     def press(self, key):
         for kind in ["keyDown", "keyUp"]:
@@ -91,9 +96,8 @@ def open_page():
              f"--user-data-dir={profile}"],
             stdin=subprocess.PIPE, stdout=subprocess.PIPE)
         try:
-            phone = Phone(process)
-            phone.call("Page.navigate", url=f"http://127.0.0.1:{server.server_port}/")
-            phone.wait_until("document.querySelector('.valley') != null")
+            phone = Phone(process, f"http://127.0.0.1:{server.server_port}/")
+            phone.load()
             yield phone
         finally:
             process.terminate()

@@ -36,8 +36,7 @@ def play_to_day_10(phone):
 def open_save(phone, save, zoom=1):
     phone.call("Emulation.setPageScaleFactor", pageScaleFactor=1)
     phone.evaluate(f"localStorage.game = {json.dumps(save)}; history.scrollRestoration = 'manual'")
-    phone.evaluate("window.isOld = true; location.reload()")
-    phone.wait_until("!window.isOld && document.querySelector('.tally') != null")
+    phone.load()
     phone.call("Emulation.setPageScaleFactor", pageScaleFactor=zoom)
     time.sleep(0.2)
 

@@ -11,6 +11,11 @@ import ./stroke { Stroke, place_near }
 var hover: Point? = none
 var stroke: Stroke? = none
 
+// A finger or a pen may only be stopping the map's glide, which the browser can tell. So a touch
+// counts only if it's sent a click once it's let go, or a context menu while it's held.
+var is_in_doubt = false
+var order_in_doubt: List<Piece>? = none
+
 live marked: List<Piece> = marked_places()
 live outcomes = orders.preview(session.game, @marked)
 
@@ -25,6 +30,8 @@ fn point_of(event: PointerEvent) -> Point { Point(event.x, event.y) * (map_width
 
 fn press(event: PointerEvent) {
   cursor.put_away()
+  @is_in_doubt = event.touch or event.pen
+  @order_in_doubt = none
   if event.button == 0 and not event.ctrl { @stroke = Stroke(point_of(event)) }
 }
 
@@ -38,8 +45,19 @@ fn follow(event: PointerEvent) {
 
 // Nothing is laid or lifted until the pointer is let go, so a drag can be called off.
 fn release() {
-  if @stroke is not none { session.give_order(marked_places()) }
+  if @stroke is not none {
+    if @is_in_doubt {
+      @order_in_doubt = marked_places()
+    } else {
+      session.give_order(marked_places())
+    }
+  }
+
   call_off()
+}
+
+fn confirm_tap() {
+  if @order_in_doubt.take() is some(places) { session.give_order(places) }
 }
 
 pub fn call_off() {
@@ -49,6 +67,7 @@ pub fn call_off() {
 
 pub view Board() {
   <div class="frame">
+    // allow(a11y): a click here only confirms a touch, and the keys work through the cursor.
     <svg
       class="valley"
       viewBox="0 0 {map_width} {map_height}"
@@ -60,6 +79,8 @@ pub view Board() {
       on.pointerdown={press(event)}
       on.pointermove={follow(event)}
       on.pointerup={release()}
+      on.click={confirm_tap()}
+      on.contextmenu={@is_in_doubt = false}
       on.pointercancel={call_off()}
       on.pointerleave={@hover = none}
     >
