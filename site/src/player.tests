@@ -43,6 +43,8 @@ pub fn allowances(tab: BrowserTab) -> Text { tab.texts(css(".allowance")).join("
 
 pub fn status(tab: BrowserTab) -> Text { tab.texts(css(".advice")).join("") }
 
+pub fn date(tab: BrowserTab) -> Text { tab.texts(css(".date b")).join("") }
+
 pub fn run_days(tab: BrowserTab, days: Int) {
   for _ in 0..days {
     tab.click("Run the engine")
