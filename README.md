@@ -11,7 +11,9 @@ It's written in Stet, whose pages are experimental. It has only been tried in Ch
 
 ## How to play
 
-Click between two pegs to lay a piece, or on a piece to lift it. With a mouse, drag to do several. A touch that stops the map from gliding does nothing else, and neither does one with two fingers. Then press **Run the engine** to end the day. A double click on it may spend two. A year has four seasons of eight days. In each of the three valleys there are two stars for sugar, and one for families who live on the line. **How to play** has the rest, and the keys. The game is saved in the browser, and Undo goes back as far as the last reload. Tabs share one game. If one has slept through another's play, its next move only brings it up to date.
+Click between two pegs to lay a piece, or on a piece to lift it. With a mouse, drag to do several. A touch that stops the map from gliding does nothing else, and neither does one with two fingers. Then press **Run the engine** to end the day. A year has four seasons of eight days. In each of the three valleys there are two stars for sugar, and one for families who live on the line. **How to play** has the rest, and the keys. The game is saved in the browser, and Undo goes back as far as the last reload. Tabs share one game. If one has slept through another's play, its next move only brings it up to date.
+
+**A double click makes one move.** A press is the second half of one if it comes within half a second and 40 pixels of a click or tap on Run the engine, Skip to morning, a dialog or a notice. It may skip the showing of a run, but never changes the game. Other quick clicks on the map, on Undo and on Signal all count, and so do quick keys.
 
 From day 10 there are markets, and villages grow only if their passengers get there. The engine goes out of its way for them only if you press **Signal** in the list of villages. The S key moves the signal on to the next village where anyone waits, and lowers it after the last. The list has each village's passengers at the open market, or else at the last one. Before a run, blue marks the track that the train will cover, and STOP where it will end up. The star for homes takes 18 families at Sweetwater Flats, and 21 in the other valleys.
 
@@ -114,6 +116,7 @@ Older saves still open. One from before there were markets keeps its families, a
 
 - All that the page draws and says, including its notices, its forecast of the day's run, the red marks on the map, and where platforms, cottages and names go.
 - That a touch which stops a glide gives no order. The page relies on the browser to tell it from a tap, and that's been tried only in Chromium's touch emulation.
+- That the second half of a double click changes nothing.
 - Which places a click or a key means, that the page plays back and saves the day that was run, Undo, and playing in two tabs.
 - The three maps, where their yards, fords and first lines are, and the order in which the fields first ripen.
 - That with no signal the engine takes the very steps that it took before there were passengers, even between ways that are equally good. And that until the flood, a game is just what it was before there were floods. Each is checked by 27 recorded days in each valley.
@@ -131,6 +134,7 @@ The page plays the game through three calls: `orders.carry_out` for the gang, `G
 |-|-|
 | rules/ | The game and its claims, with no vars or views. Start at game.stet, whose `is_lawful_day` leads to the rules in engine.stet, market.stet, flood.stet and night.stet |
 | session.stet, playback.stet | The game that's being played, and the showing of the engine's day |
+| double_click.stet | The rule for double clicks, which each click that changes the game has to ask |
 | map/ | The SVG valley, and the pointer and keys that work on it. layout.stet finds room for cottages and names, and station.stet for platforms |
 | panels/, dialogs/ | Everything round the map |
 

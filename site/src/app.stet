@@ -6,6 +6,7 @@ import ./dialogs/help { Help }
 import ./keys
 import ./dialogs/report { Report }
 import ./dialogs/valleys { Valleys }
+import ./double_click
 import ./map/board { Board }
 import ./panels/controls { Controls }
 import ./panels/flood_news { FloodNews }
@@ -53,7 +54,11 @@ fn press(event: KeyEvent) {
 }
 
 view Page() {
-  <div class="page light season-{season_of(session.shown.day).name}" on.keydown={press(event)}>
+  <div
+    class="page light season-{season_of(session.shown.day).name}"
+    on.keydown={press(event)}
+    on.pointerdown={double_click.note_press(event)}
+  >
     <header class="masthead">
       <h1>"The Portable Cane Railway"</h1>
       <YearStrip day={session.shown.day}/>
@@ -79,7 +84,7 @@ view Page() {
     </aside>
     if @dialog is some(dialog) { <OpenDialog which={dialog}/> }
     <News/>
-    <toasts.ToastList/>
+    <toasts.ToastList on.click={double_click.begin(event)}/>
   </div>
 }
 

@@ -1,6 +1,6 @@
 // Steps and questions that the page tests share.
 import json
-import test_tabs { BrowserTab, css, open_blank_tab }
+import test_tabs { BrowserTab, css, open_blank_tab, wait }
 import ./rules/game { Game }
 import ./map/geometry { Point, peg_of }
 import ./rules/hex { Hex }
@@ -45,9 +45,11 @@ pub fn status(tab: BrowserTab) -> Text { tab.texts(css(".advice")).join("") }
 
 pub fn date(tab: BrowserTab) -> Text { tab.texts(css(".date b")).join("") }
 
+// It pauses after each day, so that the next click isn't half of a double click.
 pub fn run_days(tab: BrowserTab, days: Int) {
   for _ in 0..days {
     tab.click("Run the engine")
     if tab.is_visible("Skip to morning") { tab.click("Skip to morning") }
+    wait(500ms)
   }
 }

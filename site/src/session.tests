@@ -109,6 +109,8 @@ fn make_move(tab: BrowserTab, move: Move) {
       tab.click("Heron Lake")
     }
   }
+
+  wait(500ms)
 }
 
 test "any move in a tab that's out of date only brings it up to date, and says so" {

@@ -1,5 +1,4 @@
 // The rules, for the player.
-import widgets/dialog
 import widgets/shortcuts
 import ../keys
 import ../map/cursor
@@ -14,9 +13,10 @@ import ../rules/game { steps_a_day, wagons }
 import ../rules/market { seats }
 import ../rules/railway { pieces_a_day }
 import ../rules/village { most_families }
+import ./modal { Modal }
 
 pub view Help(on.close) {
-  <dialog.Dialog aria-label="The rules" on.close={on.close()}>
+  <Modal label="The rules" on.close={on.close()}>
     <h2 tabindex="-1" autofocus>"Eight fields, and only thirty pieces of track"</h2>
     <p>
       <b>"Lay and lift. "</b>
@@ -87,7 +87,7 @@ pub view Help(on.close) {
       <shortcuts.Sheet commands={cursor.commands}/>
     </details>
     <footer><button class="primary" on.click={on.close()}>"Back to the valley"</button></footer>
-  </dialog.Dialog>
+  </Modal>
 }
 
 // One piece that comes from the west, and those that meet it.

@@ -1,11 +1,11 @@
 // The cooperative's report at the end of the year.
 import fields
 import extra/data_table
-import widgets/dialog
 import ../panels/progress { Progress }
 import ../rules/game { Game }
 import ../rules/goals { stars }
 import ../rules/valley { Grower }
+import ./modal { Modal }
 
 // One grower's year. Each load that they cut was milled, went sour, or is left over.
 data Account { grower: Text, milled: Int, soured: Int, left_over: Int, sacks: Int }
@@ -32,7 +32,7 @@ table verdict(earned: Int) -> Str {
 pub view Report(game: Game, on.close, on.play_again) {
   live earned = stars(game)
 
-  <dialog.Dialog aria-label="The year's report" on.close={on.close()}>
+  <Modal label="The year's report" on.close={on.close()}>
     <p class="stars" role="img" aria-label="{@earned} of 3 stars">
       "{"★".repeat(@earned)}{"☆".repeat(3 - @earned)}"
     </p>
@@ -49,7 +49,7 @@ pub view Report(game: Game, on.close, on.play_again) {
       <button on.click={on.close()}>"Look at the valley"</button>
       <button class="primary" on.click={on.play_again()}>"Play again"</button>
     </footer>
-  </dialog.Dialog>
+  </Modal>
 }
 
 view Accounts(accounts: List<Account>) {

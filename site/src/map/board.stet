@@ -1,4 +1,5 @@
 // The map as something to click and drag on.
+import ../double_click
 import ../playback
 import ../rules/orders { Outcome }
 import ../rules/track { Piece }
@@ -32,6 +33,7 @@ fn press(event: PointerEvent) {
   cursor.put_away()
   @is_in_doubt = event.touch or event.pen
   @order_in_doubt = none
+  if double_click.is_second_press(event) { return }
   if event.button == 0 and not event.ctrl { @stroke = Stroke(point_of(event)) }
 }
 

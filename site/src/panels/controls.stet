@@ -1,8 +1,15 @@
 // The bar under the map, which says what's going on and ends the turn.
 import icons { Icon }
+import ../double_click
 import ../playback
 import ../session
 import ./advice { advice, commentary, promise }
+
+// The second half of a double click may skip a run, but never starts one.
+fn click_run(event: PointerEvent) {
+  if playback.is_playing or not double_click.is_second_click(event) { session.run_or_skip() }
+  double_click.begin(event)
+}
 
 pub view Controls(on.read_report) {
   <div class="controls">
@@ -19,13 +26,16 @@ pub view Controls(on.read_report) {
         {advice(session.game, session.todays_run)}
       }
     </p>
-    <button disabled={not session.can_undo} on.click={session.take_back()}>
+    <button
+      disabled={not session.can_undo}
+      on.click={if not double_click.is_second_click(event) { session.take_back() }}
+    >
       <Icon name={icons.undo_2}/>"Undo"
     </button>
     if session.shown.is_over() {
       <button class="primary run" on.click={on.read_report()}>"Read the report"</button>
     } else {
-      <button class="primary run" on.click={session.run_or_skip()}>
+      <button class="primary run" on.click={click_run(event)}>
         if playback.is_playing {
           <Icon name={icons.fast_forward}/>"Skip to morning"
         } else {

@@ -1,4 +1,5 @@
 // How each village is getting on, and its passengers with it.
+import ../double_click
 import ../playback
 import ../rules/calendar { is_market_open, market_closing, market_opening }
 import ../rules/game { Game }
@@ -86,7 +87,10 @@ view SignalButton(index: Size, is_up: Bool) {
     class.primary={is_up}
     aria-label="{if is_up { "Lower the signal at" } else { "Signal" }} {village.name(index)}"
     disabled={playback.is_playing}
-    on.click={session.set_signal(if is_up { none } else { index })}
+    on.click={
+      if double_click.is_second_click(event) { return }
+      session.set_signal(if is_up { none } else { index })
+    }
   >
     if is_up { "Lower" } else { "Signal" }
   </button>
