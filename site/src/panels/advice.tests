@@ -72,3 +72,31 @@ test "the forecast counts passengers who arrive with no step, and not those who 
   expect advice_for(late)
     .starts_with("Today's run won't make any sugar yet, and no passengers will arrive.")
 }
+
+test "a train that has no room to reverse is told so, and not to close a gap" {
+  var game = Game(:sweetwater)
+  lay_through(edit game, [Hex(8, 4), Hex(9, 5), Hex(11, 5)])
+  lay_through(edit game, [Hex(8, 4), Hex(7, 3), Hex(6, 2), Hex(4, 2)])
+  run_until(edit game, 6)
+  lay_through(edit game, [Hex(4, 2), Hex(3, 1), Hex(4, 0), Hex(6, 0)])
+  game.run_day()
+  game.lift(Piece(Hex(9, 5), Hex(11, 5)))
+  expect advice_for(game)
+    == "The train can't get home. It needs room to reverse, with two pieces beyond a switch, or a gentler turn."
+
+  game.lay(Piece(Hex(9, 5), Hex(11, 5)))
+  expect advice_for(game).starts_with("Today's run will make 26 sacks.")
+  game.lift(Piece(Hex(4, 4), Hex(6, 4)))
+  expect advice_for(game)
+    == "The train is cut off from the mill. Close the gap so that it can get home."
+}
+
+test "the hint about gray track names a lack of room to reverse, until there's room" {
+  var game = Game(:sweetwater)
+  lay_through(edit game, [Hex(9, 5), Hex(8, 4), Hex(7, 3), Hex(6, 2)])
+  game.run_day()
+  expect advice_for(game)
+    .ends_with("Gray track is beyond too sharp a turn, or a switch with no room to reverse.")
+  game.lay(Piece(Hex(9, 5), Hex(11, 5)))
+  expect not advice_for(game).contains("Gray track")
+}
