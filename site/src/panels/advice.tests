@@ -1,6 +1,8 @@
+import random
 import ../map/geometry { peg_of }
 import ../map/stroke { place_near }
 import ../rules/foreman
+import ../rules/fumbler
 import ../rules/hex { Hex }
 import ../rules/track { Piece }
 import ../rules/valley { Valley }
@@ -73,13 +75,19 @@ test "the forecast counts passengers who arrive with no step, and not those who 
     .starts_with("Today's run won't make any sugar yet, and no passengers will arrive.")
 }
 
-test "a train that has no room to reverse is told so, and not to close a gap" {
+// Day 7, with the train up a branch from which it gets home only by reversing at (8, 4).
+fn up_the_branch() -> Game {
   var game = Game(:sweetwater)
   lay_through(edit game, [Hex(8, 4), Hex(9, 5), Hex(11, 5)])
   lay_through(edit game, [Hex(8, 4), Hex(7, 3), Hex(6, 2), Hex(4, 2)])
   run_until(edit game, 6)
   lay_through(edit game, [Hex(4, 2), Hex(3, 1), Hex(4, 0), Hex(6, 0)])
   game.run_day()
+  game
+}
+
+test "a train that has no room to reverse is told so, and not to close a gap" {
+  var game = up_the_branch()
   game.lift(Piece(Hex(9, 5), Hex(11, 5)))
   expect advice_for(game)
     == "The train can't get home. It needs room to reverse, with two pieces beyond a switch, or a gentler turn."
@@ -99,4 +107,57 @@ test "the hint about gray track names a lack of room to reverse, until there's r
     .ends_with("Gray track is beyond too sharp a turn, or a switch with no room to reverse.")
   game.lay(Piece(Hex(9, 5), Hex(11, 5)))
   expect not advice_for(game).contains("Gray track")
+}
+
+// The pegs that these pieces join to the train, found in the slowest and plainest way.
+fn pegs_with_train(game: Game, pieces: [Piece]) -> Set<Hex> {
+  var pegs = Set.of([game.railway.train.middle])
+  for _ in pieces {
+    for piece in pieces {
+      if pegs.has(piece.west) or pegs.has(piece.east) {
+        pegs.add(piece.west)
+        pegs.add(piece.east)
+      }
+    }
+  }
+
+  pegs
+}
+
+fn awkward_games() -> List<Game> {
+  var rng = random.new(1)
+  var games = List<Game>()
+  for valley in Valley.all { games.append(fumbler.games_from(Game(valley), 24, edit rng)) }
+  for _ in 0..30 {
+    games.append(fumbler.games_from(up_the_branch(), 1, edit rng))
+  }
+
+  games
+}
+
+test "however the track lies, the advice speaks of a gap just where there is one" {
+  set_time_limit(120s)
+  var kinds = Set<(Bool, Bool)>()
+  for game in awkward_games() {
+    pieces = game.railway.track.laid.keys()
+    joined = pegs_with_train(game, pieces)
+    is_stuck = game.route_to(game.valley.yard()) is none
+    has_gap = if is_stuck {
+      not joined.has(game.valley.yard())
+    } else {
+      pieces.any(piece => not joined.has(piece.west))
+    }
+
+    said = advice_for(game)
+    if not is_stuck and not said.contains("Gray track") {
+      expect not said.contains("gap")
+      continue
+    }
+
+    expect said.contains("gap") == has_gap
+    expect said.contains("room to reverse") == not (is_stuck and has_gap)
+    kinds.add((is_stuck, has_gap))
+  }
+
+  expect kinds.size == 4
 }

@@ -1,0 +1,25 @@
+// A clumsy player, for tests that need awkward track. It follows the foreman's plan on some days,
+// and clicks about at random on all of them.
+import random
+import ./foreman
+import ./game { Game }
+import ./orders { carry_out }
+import ./track { Piece }
+
+// The game as it stands after each click.
+pub fn games_from(take game: Game, days: Int, edit rng: random.Rng) -> List<Game> {
+  var games = List<Game>()
+  for _ in 0..days {
+    if rng.chance(0.6) { foreman.move_track(edit game) }
+    for _ in 0..rng.between(1, 14) {
+      piece = rng.sample(game.railway.track.laid.keys(), 1)[0]
+      peg = if rng.chance(0.5) { piece.west } else { piece.east }
+      _ = carry_out(edit game, [Piece(peg, rng.sample(peg.neighbors(), 1)[0])])
+      games.push(game)
+    }
+
+    game.run_day()
+  }
+
+  games
+}
