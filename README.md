@@ -19,6 +19,8 @@ From day 10 there are markets, and villages grow only if their passengers get th
 
 The river floods on the night of day 27, and washes out the track at the fords, except under the train. From day 25 the water rises there, and a notice gives the date. On day 27, red marks the pieces that will go, and the notice counts them and any that the train will hold down. Both stay while that run is shown. On day 28 it says how many went, if any did. Tents allow for the flood too.
 
+The advice under the map speaks of a gap only where pieces don't join peg to peg. If they do, and the train still can't get home or onto gray track, it says that there's no room to reverse, or too sharp a turn.
+
 A new village is announced when its morning is shown. The notice goes early if the village empties, or if Undo, a new game or another tab's play takes it away.
 
 Wherever there's room, cottages keep off water, rocks, trees, rails and pegs, and names keep off platforms and cottages, with each village's beside it. Cottages never block track, and move aside when it's laid, so in a tight spot one may end up three pegs from its platform. A platform that would be in the water crosses the track or moves along it, onto the bank, and stands back from any rails that curve across it there. If there's no room for both, it keeps dry. A ruin is gray rubble with a faded name and no platform, and gets only the room that's left. A fence runs between neighboring growers' fields.

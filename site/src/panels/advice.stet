@@ -2,7 +2,9 @@
 import ../rules/calendar { is_market_open }
 import ../rules/forecast { Forecast }
 import ../rules/game { Game, Job }
+import ../rules/hex { Hex }
 import ../rules/railway { pieces_a_day }
+import ../rules/track { Piece }
 import ../rules/village
 
 pub fn commentary(job: Job) -> Text {
@@ -18,9 +20,7 @@ pub fn commentary(job: Job) -> Text {
 
 pub fn advice(game: Game, run: Forecast) -> Text {
   if game.is_over() { return "The year is over, and the engine has earned a rest." }
-  if game.route_to(game.valley.yard()) is none {
-    return "The train is cut off from the mill. Close the gap so that it can get home."
-  }
+  if game.route_to(game.valley.yard()) is none { return why_stuck(game) }
 
   stranded = game.waiting.count(load => game.route_to(load.hex) is none)
   if game.day == 1 and stranded == game.waiting.size {
@@ -36,10 +36,39 @@ pub fn advice(game: Game, run: Forecast) -> Text {
   sentences.join(" ")
 }
 
+// The pegs that can be reached from the train by way of these places, at any angle.
+fn pegs_from_train(game: Game, can_cross: fn(Piece) -> Bool) -> Set<Hex> {
+  var found = Set.of([game.railway.train.middle])
+  var unexplored: List<Hex> = [game.railway.train.middle]
+  while unexplored.pop() is some(peg) {
+    for next in peg.neighbors() {
+      if found.has(next) or not can_cross(Piece(peg, next)) { continue }
+      found.add(next)
+      unexplored.push(next)
+    }
+  }
+
+  found
+}
+
+fn joined_pegs(game: Game) -> Set<Hex> {
+  pegs_from_train(game, place => game.railway.track.has(place))
+}
+
+fn why_stuck(game: Game) -> Text {
+  if joined_pegs(game).has(game.valley.yard()) {
+    return "The train can't get home. It needs room to reverse, with two pieces beyond a switch, or a gentler turn."
+  }
+
+  "The train is cut off from the mill. Close the gap so that it can get home."
+}
+
 fn tip(game: Game) -> Text? {
   track = game.railway.track
   if game.usable_track().size < track.laid.size {
-    return "Gray track is beyond a gap or too sharp a turn."
+    joined = joined_pegs(game)
+    gap = if track.laid.all((piece, _) => joined.has(piece.west)) { "" } else { "a gap, " }
+    return "Gray track is beyond {gap}too sharp a turn, or a switch with no room to reverse."
   }
 
   if track.in_shed < pieces_a_day and game.railway.lifts_left() > 0 {

@@ -25,7 +25,8 @@ test "the advice points out track that's in the cane's way, or that the train ca
   expect advice_for(game)
     .ends_with("3 loads are out of reach. Cleared plots won't regrow until their track is lifted.")
   game.lift(Piece(Hex(6, 4), Hex(8, 4)))
-  expect advice_for(game).ends_with("Gray track is beyond a gap or too sharp a turn.")
+  expect advice_for(game)
+    .ends_with("Gray track is beyond a gap, too sharp a turn, or a switch with no room to reverse.")
 }
 
 test "the forecast counts only today's sugar" {
