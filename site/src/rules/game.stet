@@ -128,10 +128,29 @@ pub fn Game.lay(edit self, piece: Piece) {
 
   claim @has_only_moved_track(old self)
 
+  // On clear ground, a lay that the day's allowance rules out says so, whatever is in the shed.
+  claim if @day <= 32 and @is_clear(piece.west) and @is_clear(piece.east) {
+    if (old @railway).is_beyond_allowance(piece) { fails Refusal.no_lays_left }
+  }
+
+  // The player is told to lift a piece first only if any that's not under the train would do.
+  claim if fails Refusal.shed_empty {
+    @railway.track.in_shed == 0 and every other, _ in @railway.track.laid {
+      if not @railway.train.stands_on(other) {
+        after_lifting(self, other) returns lifted and lifted.can_lay(piece)
+      }
+    }
+  }
+
   if @is_over() { fail Refusal.year_over }
   @check_ground(piece.west)
   @check_ground(piece.east)
   @railway.lay(piece, @day)
+}
+
+fn after_lifting(take game: Game, piece: Piece) -> Game {
+  game.lift(piece)
+  game
 }
 
 fn Game.check_ground(self, hex: Hex) {

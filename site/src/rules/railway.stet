@@ -60,6 +60,11 @@ pub spec fn Railway.can_lay(self, piece: Piece) -> Bool {
     and (@laid_today.size < 5 or @lifted_today.has(piece))
 }
 
+// Whether this place is free, but a piece there would be the day's sixth.
+pub spec fn Railway.is_beyond_allowance(self, piece: Piece) -> Bool {
+  not @track.has(piece) and not @lifted_today.has(piece) and @laid_today.size == 5
+}
+
 pub spec fn Railway.can_lift(self, piece: Piece) -> Bool {
   @track.has(piece)
     and not @train.stands_on(piece)
