@@ -47,6 +47,8 @@ A *piece* of track joins two neighboring pegs. The *gang* lays and lifts pieces 
 - A piece's age counts from the day that it's laid. It keeps its age if it's lifted and put back on the same day. After a night in the shed, it starts again.
 - Track can't be laid on water, trees, rocks, the mill or standing cane.
 - A lay or a lift that these rules allow is never refused, and moves no other piece.
+- On clear ground, a sixth lay is refused as more than the day's work, whatever is in the shed.
+- A lay is refused for an empty shed only if any piece that's not under the train can be lifted, and the lay will then be allowed.
 - If every place along a drag has a piece, the gang lifts. Otherwise it lays in the gaps. It does as much of that as it can.
 
 ### The engine's day
@@ -123,7 +125,7 @@ Older saves still open. One from before there were markets keeps its families, a
 - The three maps, where their yards, fords and first lines are, and the order in which the fields first ripen.
 - That with no signal the engine takes the very steps that it took before there were passengers, even between ways that are equally good. And that until the flood, a game is just what it was before there were floods. Each is checked by 27 recorded days in each valley.
 - That older saves open.
-- Which reason is given for a refusal, and which pieces are moved when a drag is too long for the day.
+- Which reason is given for any other refusal, such as putting a piece back with the shed empty and no lifts left, which also counts as more than the day's work. And which pieces are moved when a drag is too long for the day.
 - The totals of sacks, of served families and of the year's passengers, the stars, the report, where tents appear, and which name each village gets.
 
 The tests also compare the engine, the flood, the passengers and the villages' growth with a plain model over years of random play, and play on from damaged saves. In each valley a simple player who never signals wins just the two stars for sugar, and wins all three with a few signals.

@@ -99,12 +99,15 @@ pub fn Railway.lay(edit self, piece: Piece, today: Day) {
   }
 
   if @track.has(piece) { fail Refusal.already_laid }
+  if @lays_left() <= 0 and not @lifted_today.has(piece) { fail Refusal.no_lays_left }
+
+  // An empty shed is worth mentioning only while the gang can still lift a piece into it.
+  if @track.in_shed == 0 and @lifts_left() <= 0 { fail Refusal.no_lays_left }
   if @track.in_shed == 0 { fail Refusal.shed_empty }
   if @lifted_today.get(piece) is some(laid_on) {
     @track.lay(piece, laid_on)
     _ = @lifted_today.swap_remove(piece)
   } else {
-    if @lays_left() <= 0 { fail Refusal.no_lays_left }
     @track.lay(piece, today)
     @laid_today.add(piece)
   }
