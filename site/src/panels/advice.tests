@@ -162,3 +162,10 @@ test "however the track lies, the advice speaks of a gap just where there is one
 
   expect kinds.size == 4
 }
+
+test "day 1's advice to click the glowing peg goes with the last lay, and comes back with it" {
+  var game = long_line_on(1)
+  expect advice_for(game) == "The engine has nothing to fetch. 2 loads are out of reach."
+  game.lift(Piece(Hex(15, 5), Hex(16, 6)))
+  expect advice_for(game).contains("Click the nearer glowing peg")
+}
