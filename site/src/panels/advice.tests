@@ -1,9 +1,10 @@
 import random
-import ../map/geometry { peg_of }
+import ../map/geometry { Point, peg_of }
 import ../map/stroke { place_near }
 import ../rules/foreman
 import ../rules/fumbler
 import ../rules/hex { Hex }
+import ../rules/orders
 import ../rules/track { Piece }
 import ../rules/valley { Valley }
 import ../rules/villagers { first_line_on, lay_through, long_line_on, patience, run_until }
@@ -168,4 +169,60 @@ test "day 1's advice to click the glowing peg goes with the last lay, and comes 
   expect advice_for(game) == "The engine has nothing to fetch. 2 loads are out of reach."
   game.lift(Piece(Hex(15, 5), Hex(16, 6)))
   expect advice_for(game).contains("Click the nearer glowing peg")
+}
+
+fn is_allowed(game: Game, place: Piece) -> Bool {
+  orders.first_refusal(orders.preview(game, [place])) is none
+}
+
+test "wherever the glowing peg is clicked on day 1's advice, the line is extended to it" {
+  set_time_limit(120s)
+  var rng = random.new(5)
+  valley = Valley.all[each(0..3)]
+  nearer = Game(valley).waiting.map(load => load.hex).sorted_by(hex => hex.column)[0]
+  var advised = 0
+  for _ in 0..25 {
+    for game in fumbler.games_from(Game(valley), 1, edit rng) {
+      if not advice_for(game).contains("glowing peg") { continue }
+      advised += 1
+      point = peg_of(nearer) + Point(rng.float() - 0.5, rng.float() - 0.5) * 24.0
+      var next = copy game
+      expect next.lay(place_near(point, game.railway.track, game.railway.train)) succeeds
+      expect next.route_to(nearer) is not none
+    }
+  }
+
+  expect advised > 20
+}
+
+test "the advice is to close a gap just when the gang may lay a way across it" {
+  set_time_limit(120s)
+  var answers = Set<Bool>()
+  for game in awkward_games() {
+    (track, yard) = (game.railway.track, game.valley.yard())
+    if pegs_with_train(game, track.laid.keys()).has(yard) { continue }
+    pegs = game.valley.hexes_where(_ => true)
+    places = pegs.flat_map(peg => peg.neighbors().map(next => Piece(peg, next)))
+    passable = Set.of(places).keys().filter(place => track.has(place) or is_allowed(game, place))
+    can_close = pegs_with_train(game, passable).has(yard)
+    expect advice_for(game).contains("Close the gap") == can_close
+    answers.add(can_close)
+  }
+
+  expect answers.size == 2
+}
+
+test "when the advice is to lift a piece, any that's not under the train may be lifted" {
+  set_time_limit(120s)
+  advised = awkward_games().filter(game => {
+    said = advice_for(game)
+    said.contains("to lift it") or said.contains("Lift a piece")
+  })
+
+  expect not advised.is_empty()
+  for game in advised {
+    for piece, _ in game.railway.track.laid {
+      expect is_allowed(game, piece) or game.railway.train.stands_on(piece)
+    }
+  }
 }
