@@ -19,7 +19,7 @@ From day 10 there are markets, and villages grow only if their passengers get th
 
 The river floods on the night of day 27, and washes out the track at the fords, except under the train. From day 25 the water rises there, and a notice gives the date. On day 27, red marks the pieces that will go, and the notice counts them and any that the train will hold down. Both stay while that run is shown. On day 28 it says how many went, if any did. Tents allow for the flood too.
 
-The advice under the map speaks of a gap only where pieces don't join peg to peg. If they do, and the train still can't get home or onto gray track, it says that there's no room to reverse, or too sharp a turn.
+The advice under the map speaks of a gap only where pieces don't join peg to peg. If they do, and the train still can't get home or onto gray track, it says that there's no room to reverse, or too sharp a turn. It never asks for a click that would be refused. So on day 1 it points to the nearer glowing peg only if a click there would extend the line to it, and it says to close a gap only if the gang may lay a piece of some way across.
 
 A new village is announced when its morning is shown. The notice goes early if the village empties, or if Undo, a new game or another tab's play takes it away.
 

@@ -1,9 +1,13 @@
 // What the page says under the map.
+import ../map/geometry { peg_of }
+import ../map/stroke { place_near }
 import ../rules/calendar { is_market_open }
 import ../rules/forecast { Forecast }
 import ../rules/game { Game, Job }
 import ../rules/hex { Hex }
+import ../rules/orders
 import ../rules/railway { pieces_a_day }
+import ../rules/refusal { Refusal }
 import ../rules/track { Piece }
 import ../rules/village
 
@@ -23,7 +27,7 @@ pub fn advice(game: Game, run: Forecast) -> Text {
   if game.route_to(game.valley.yard()) is none { return why_stuck(game) }
 
   stranded = game.waiting.count(load => game.route_to(load.hex) is none)
-  if game.day == 1 and stranded == game.waiting.size {
+  if game.day == 1 and stranded == game.waiting.size and is_cane_one_click_away(game) {
     return "Cane has been cut! Click the nearer glowing peg to extend the line, then run the engine."
   }
 
@@ -34,6 +38,15 @@ pub fn advice(game: Game, run: Forecast) -> Text {
 
   if tip(game) is some(sentence) { sentences.push(sentence) }
   sentences.join(" ")
+}
+
+// Whether a click on the load that's nearest the mill would bring it within the train's reach.
+fn is_cane_one_click_away(take game: Game) -> Bool {
+  yard = game.valley.yard()
+  peg = game.waiting.map(load => load.hex).min_by(hex => hex.distance_to(yard)) else return false
+  place = place_near(peg_of(peg), game.railway.track, game.railway.train)
+  _ = orders.carry_out(edit game, [place])
+  game.route_to(peg) is not none
 }
 
 // The pegs that can be reached from the train by way of these places, at any angle.
@@ -56,11 +69,18 @@ fn joined_pegs(game: Game) -> Set<Hex> {
 }
 
 fn why_stuck(game: Game) -> Text {
-  if joined_pegs(game).has(game.valley.yard()) {
+  (railway, yard) = (game.railway, game.valley.yard())
+  if joined_pegs(game).has(yard) {
     return "The train can't get home. It needs room to reverse, with two pieces beyond a switch, or a gentler turn."
   }
 
-  "The train is cut off from the mill. Close the gap so that it can get home."
+  if pegs_from_train(game, place => railway.track.has(place) or game.can_lay(place)).has(yard) {
+    return "The train is cut off from the mill. Close the gap so that it can get home."
+  }
+
+  cause = "The train is cut off from the mill by a gap."
+  if railway.lays_left() == 0 { return "{cause} {Refusal.no_lays_left.message}" }
+  if railway.track.in_shed == 0 { "{cause} {Refusal.shed_empty.message}" } else { cause }
 }
 
 fn tip(game: Game) -> Text? {

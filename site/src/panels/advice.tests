@@ -219,10 +219,27 @@ test "when the advice is to lift a piece, any that's not under the train may be 
     said.contains("to lift it") or said.contains("Lift a piece")
   })
 
-  expect not advised.is_empty()
+  for words in ["to lift it", "Lift a piece"] {
+    expect advised.any(game => advice_for(game).contains(words))
+  }
+
   for game in advised {
     for piece, _ in game.railway.track.laid {
       expect is_allowed(game, piece) or game.railway.train.stands_on(piece)
     }
   }
+}
+
+test "a gap that can't be closed today is named, and a piece that's free to put back is advised" {
+  var game = up_the_branch()
+  game.lift(Piece(Hex(4, 4), Hex(6, 4)))
+  game.run_day()
+  lay_through(edit game, [Hex(1, 5), Hex(3, 5), Hex(5, 5), Hex(7, 5), Hex(6, 6), Hex(5, 7)])
+  expect advice_for(game)
+    == "The train is cut off from the mill by a gap. The gang has laid all that it can today."
+
+  game = up_the_branch()
+  game.lift(Piece(Hex(4, 4), Hex(6, 4)))
+  lay_through(edit game, [Hex(1, 5), Hex(3, 5), Hex(5, 5), Hex(7, 5), Hex(6, 6), Hex(5, 7)])
+  expect game.railway.lays_left() == 0 and advice_for(game).contains("Close the gap")
 }

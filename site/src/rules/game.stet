@@ -93,7 +93,7 @@ pub spec fn Game.copies_of(self, load: Load) -> Int {
     + @receipts.count(receipt => receipt.load == load)
 }
 
-pub spec fn Game.can_lay(self, piece: Piece) -> Bool {
+pub fn Game.can_lay(self, piece: Piece) -> Bool {
   @day <= 32 and @is_clear(piece.west) and @is_clear(piece.east) and @railway.can_lay(piece)
 }
 

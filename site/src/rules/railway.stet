@@ -54,7 +54,7 @@ pub spec fn Railway.date_at(self, place: Piece, today: Day) -> Int {
   @track.laid.get(place) else @lifted_today.get(place) else today
 }
 
-pub spec fn Railway.can_lay(self, piece: Piece) -> Bool {
+pub fn Railway.can_lay(self, piece: Piece) -> Bool {
   not @track.has(piece)
     and @track.laid.size < 30
     and (@laid_today.size < 5 or @lifted_today.has(piece))
