@@ -11,15 +11,15 @@ It's written in Stet, whose pages are experimental. It has only been tried in Ch
 
 ## How to play
 
-Click between two pegs to lay a piece, or on a piece to lift it. With a mouse, drag to do several. A touch that stops the map from gliding does nothing else, and neither does one with two fingers. Then press **Run the engine** to end the day. A year has four seasons of eight days. In each of the three valleys there are two stars for sugar, and one for families who live on the line. **How to play** has the rest, and the keys. The game is saved in the browser, and Undo goes back as far as the last reload. Tabs share one game. If one has slept through another's play, its next move only brings it up to date.
+Click between two pegs to lay a piece, or on a piece to lift it. With a mouse, drag to do several. Then press **Run the engine** to end the day. A year has four seasons of eight days. In each of the three valleys there are two stars for sugar, and one for families who live on the line. **How to play** has the rest, and the keys. The game is saved in the browser, and Undo goes back as far as the last reload. Tabs share one game. If one has slept through another's play, its next move only brings it up to date.
 
-**A double click makes one move.** A press is the second half of one if it comes within half a second and 40 pixels of a click or tap on Run the engine, Skip to morning, a dialog or a notice. It may skip the showing of a run, but never changes the game. Other quick clicks on the map, on Undo and on Signal all count, and so do quick keys.
+**A double click makes one move.** A press is the second half of one if it comes within half a second and 40 pixels of a click or tap on Run the engine, Skip to morning, a dialog or a notice. It may skip the showing of a run, but never changes the game. Other quick clicks on the map, on Undo and on Signal all count, and so do quick keys. A touch that stops the map from gliding moves no piece, and neither does one with two fingers.
 
 From day 10 there are markets, and villages grow only if their passengers get there. The engine goes out of its way for them only if you press **Signal** in the list of villages. The S key moves the signal on to the next village where anyone waits, and lowers it after the last. The list has each village's passengers at the open market, or else at the last one. Before a run, blue marks the track that the train will cover, and STOP where it will end up. The star for homes takes 18 families at Sweetwater Flats, and 21 in the other valleys.
 
 The river floods on the night of day 27, and washes out the track at the fords, except under the train. From day 25 the water rises there, and a notice gives the date. On day 27, red marks the pieces that will go, and the notice counts them and any that the train will hold down. Both stay while that run is shown. On day 28 it says how many went, if any did. Tents allow for the flood too.
 
-The advice under the map speaks of a gap only where pieces don't join peg to peg. If they do, and the train still can't get home or onto gray track, it says that there's no room to reverse, or too sharp a turn. It never asks for a click that would be refused. So on day 1 it points to the nearer glowing peg only if a click there would extend the line to it, and it says to close a gap only if the gang may lay a piece of some way across.
+The advice under the map speaks of a gap only where pieces don't join peg to peg. If they do, and the train still can't get home or onto gray track, it says that there's no room to reverse, or too sharp a turn. It never asks for a click that would be refused. So on day 1 it points to the nearer glowing peg only if a click there would extend the line to it, and it says to close a gap only if the gang may start on a way across, though that may take more than the day's lays.
 
 A new village is announced when its morning is shown. The notice goes early if the village empties, or if Undo, a new game or another tab's play takes it away.
 
@@ -125,7 +125,7 @@ Older saves still open. One from before there were markets keeps its families, a
 - The three maps, where their yards, fords and first lines are, and the order in which the fields first ripen.
 - That with no signal the engine takes the very steps that it took before there were passengers, even between ways that are equally good. And that until the flood, a game is just what it was before there were floods. Each is checked by 27 recorded days in each valley.
 - That older saves open.
-- Which reason is given for any other refusal, such as putting a piece back with the shed empty and no lifts left, which also counts as more than the day's work. And which pieces are moved when a drag is too long for the day.
+- Which reason is given for any other refusal, and which pieces are moved when a drag is too long for the day. Putting a piece back with the shed empty and no lifts left is refused as more than the day's work.
 - The totals of sacks, of served families and of the year's passengers, the stars, the report, where tents appear, and which name each village gets.
 
 The tests also compare the engine, the flood, the passengers and the villages' growth with a plain model over years of random play, and play on from damaged saves. In each valley a simple player who never signals wins just the two stars for sugar, and wins all three with a few signals.

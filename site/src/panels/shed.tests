@@ -1,4 +1,4 @@
-import test_tabs { BrowserTab, open_tab }
+import test_tabs
 import ../player { allowances, click_between, open_game, status }
 import ../rules/hex { Hex }
 import ../rules/track { Piece }
