@@ -3,8 +3,8 @@ import random
 import test_tabs { BrowserTab, css, open_blank_tab, open_tab, wait }
 import ./panels/advice { commentary }
 import ./player {
-  allowances, click_between, drag_through, older_save, open_game, open_save, run_days, saved_game,
-  status, tally,
+  allowances, click_between, date, drag_through, older_save, open_game, open_save, run_days,
+  saved_game, status, tally,
 }
 import ./rules/foreman
 import ./rules/hex { Hex }
@@ -64,6 +64,15 @@ test "a reload keeps the game, and what the gang has done today" {
   tab.reload()
   expect tab.texts(css(".date b")) == ["Day 3"]
   expect allowances(tab) == "4 to lay today, 4 to lift today"
+}
+
+test "a new game can be undone only until a reload" {
+  tab = open_game(long_line_on(20))
+  tab.click("New game")
+  tab.click("Heron Lake")
+  expect not tab.is_disabled("Undo")
+  tab.reload()
+  expect date(tab) == "Day 1" and saved_game(tab) == Game(:heron_lake) and tab.is_disabled("Undo")
 }
 
 test "two tabs share one game, and neither can undo the other's turn" {

@@ -5,7 +5,7 @@ import ../rules/hex { Hex }
 import ../rules/signalman
 import ../rules/track { Piece }
 import ../rules/valley { Valley }
-import ../rules/villagers { first_line_on, patience }
+import ../rules/villagers { first_line_on, patience, run_until }
 
 with test_tabs
 
@@ -109,4 +109,25 @@ test "the report totals the passengers of all six markets" {
 
   expect open_game(game).texts(css(".passengers, .market b"))
     == ["The last market has closed.", expected]
+}
+
+test "the report takes the place of a dialog that was opened during the last run" {
+  tab = open_game(first_line_on(32))
+  tab.click("Signal Patience")
+  tab.click("Run the engine")
+  tab.press("?")
+  expect tab.texts(css("dialog h2")) == ["Eight fields, and only thirty pieces of track"]
+  wait(2s)
+  expect tab.count(css("dialog")) == 1 and tab.texts(css("dialog h2")) == ["A bitter year"]
+  expect tab.texts(css(".passengers")) == ["1 passenger arrived at market, and 6 missed it."]
+}
+
+test "the report gives a verdict and a star for each goal that was met" {
+  (days_played, earned, heading, sacks) =
+    each((32, "★★☆", "A sweet year", "472"), (22, "★☆☆", "A fair year", "380"))
+  var game = Game(:sweetwater)
+  foreman.play_days(edit game, days_played)
+  run_until(edit game, 33)
+  expect open_game(game).texts(css(".stars, dialog h2, dialog .figure b"))[..3]
+    == [earned, heading, sacks]
 }

@@ -1,6 +1,7 @@
 import test_tabs { css, open_tab }
-import ../player { allowances, click_between, drag_through, point_at, tally }
+import ../player { allowances, click_between, drag_through, open_game, point_at, saved_game, tally }
 import ../rules/hex { Hex }
+import ../rules/villagers { at_the_ford, long_line_on }
 
 with test_tabs
 
@@ -76,4 +77,30 @@ test "a swipe that scrolls the map on a phone lays nothing" {
   tab.finger_move(css(".valley"), 180.0, 431.0)
   tab.finger_up()
   expect tally(tab) == "27 in the shed, 3 on the ground" and tab.count(css(".ghost-piece")) == 0
+}
+
+test "a drag along more track than the gang can lift takes the first five pieces" {
+  tab = open_game(long_line_on(2))
+  drag_through(tab, [Hex(6, 4), Hex(8, 4), Hex(9, 5), Hex(15, 5), Hex(16, 6)])
+  tab.pointer_up()
+  expect tab.is_visible("The gang has lifted all that it can today.")
+  expect tally(tab) == "27 in the shed, 3 on the ground"
+  expect allowances(tab) == "5 to lay today, 0 to lift today"
+  expect saved_game(tab).railway.track.has(at_the_ford)
+}
+
+test "a right click changes nothing where a plain one lays a piece" {
+  tab = open_game(long_line_on(2))
+  tab.right_click(css(".valley"))
+  expect tally(tab) == "22 in the shed, 8 on the ground" and saved_game(tab) == long_line_on(2)
+  tab.click(css(".valley"))
+  expect tally(tab) == "21 in the shed, 9 on the ground"
+}
+
+test "a drag that's let go off the map is still laid" {
+  tab = open_tab("/")
+  drag_through(tab, [Hex(8, 4), Hex(9, 5), Hex(11, 5)])
+  tab.point_at(css("h1"), 10.0, 10.0)
+  tab.pointer_up()
+  expect tally(tab) == "25 in the shed, 5 on the ground"
 }

@@ -1,5 +1,5 @@
 import test_tabs { css, open_tab, wait }
-import ../player { allowances, click_between, run_days, status, tally }
+import ../player { allowances, click_between, date, run_days, status, tally }
 import ../rules/hex { Hex }
 
 with test_tabs
@@ -55,4 +55,17 @@ test "with reduced motion, the day is done at once and makes the same sugar" {
   click_between(tab, Hex(8, 4), Hex(10, 4))
   tab.click("Run the engine")
   expect tab.texts(css(".date b")) == ["Day 2"] and tab.texts(css(".figure b"))[0] == "10"
+}
+
+test "while a signal is answered, the page says where the engine is going" {
+  tab = open_tab("/")
+  run_days(tab, 9)
+  tab.click("Signal Patience")
+  tab.click("Run the engine")
+  expect status(tab) == "Answering the signal at Patience."
+  wait(375ms)
+  expect status(tab) == "Steaming home to the mill."
+  wait(1s)
+  expect date(tab) == "Day 11"
+  expect tab.texts(css(".party")) == ["0 waiting, 0 aboard, 2 arrived, 0 missed"]
 }
