@@ -141,6 +141,7 @@ The page plays the game through three calls: `orders.carry_out` for the gang, `G
 | double_click.stet | The rule for double clicks, which each click that changes the game has to ask |
 | map/ | The SVG valley, and the pointer and keys that work on it. layout.stet finds room for cottages and names, and station.stet for platforms |
 | panels/, dialogs/ | Everything round the map |
+| testing/ | What the tests share: games and tracks to start from, steps in a tab, four players and the old saves |
 
 The claims spell out most of the game's numbers, so that a slip in a constant fails a proof. To change one on purpose, change both. Saves are checked against the maps, so moving a field would lose the games that are saved in that valley.
 

@@ -1,8 +1,8 @@
 import test_tabs { BrowserTab, css, wait }
 import ./map/geometry { Point }
-import ./player { allowances, click_between, date, open_game, saved_game, tally }
 import ./rules/hex { Hex }
-import ./rules/villagers { long_line_on }
+import ./testing/games { long_line_on }
+import ./testing/tabs { allowances, click_between, date, open_game, saved_game, tally }
 
 with test_tabs
 

@@ -2,14 +2,14 @@ import json
 import random
 import test_tabs { BrowserTab, css, open_blank_tab, open_tab, wait }
 import ./panels/advice { commentary }
-import ./player {
-  allowances, click_between, date, drag_through, older_save, open_game, open_save, run_days,
-  saved_game, status, tally,
-}
-import ./rules/foreman
 import ./rules/hex { Hex }
-import ./rules/saves { save_before_markets }
-import ./rules/villagers { long_line_on }
+import ./testing/foreman
+import ./testing/games { long_line_on }
+import ./testing/old_saves { day_11_before_markets, day_11_before_ruins }
+import ./testing/tabs {
+  allowances, click_between, date, drag_through, open_game, open_save, run_days, saved_game, status,
+  tally,
+}
 
 with test_tabs
 
@@ -155,7 +155,7 @@ test "a game from the middle of the year reads back as it was saved" {
 }
 
 test "an older save opens, and a night clears its overgrown loads and brings settlers" {
-  tab = open_save(older_save)
+  tab = open_save(day_11_before_ruins)
   expect tab.texts(css(".standing")) == ["Patience, 0 families deserted"]
   expect tab.count(css(".load")) == 20 and tab.count(css(".tent")) == 1
   run_days(tab, 1)
@@ -164,7 +164,7 @@ test "an older save opens, and a night clears its overgrown loads and brings set
 }
 
 test "a save from before there were markets opens, and has passengers once the next one does" {
-  tab = open_save(save_before_markets)
+  tab = open_save(day_11_before_markets)
   expect tab.texts(css(".date b, .standing, .party"))
     == ["Day 11", "Patience, 2 families on the line", "0 waiting, 0 aboard, 0 arrived, 0 missed"]
   run_days(tab, 3)

@@ -1,11 +1,11 @@
 import test_tabs { css, open_tab, wait }
-import ../player { allowances, open_game, run_days }
-import ../rules/foreman
 import ../rules/hex { Hex }
-import ../rules/signalman
 import ../rules/track { Piece }
 import ../rules/valley { Valley }
-import ../rules/villagers { first_line_on, patience, run_until }
+import ../testing/foreman
+import ../testing/games { first_line_on, patience, run_until }
+import ../testing/signalman
+import ../testing/tabs { allowances, open_game, run_days }
 
 with test_tabs
 

@@ -1,7 +1,9 @@
 import test_tabs { css, open_tab }
-import ../player { allowances, click_between, drag_through, open_game, point_at, saved_game, tally }
 import ../rules/hex { Hex }
-import ../rules/villagers { at_the_ford, long_line_on }
+import ../testing/games { at_the_ford, long_line_on }
+import ../testing/tabs {
+  allowances, click_between, drag_through, open_game, point_at, saved_game, tally,
+}
 
 with test_tabs
 

@@ -1,10 +1,10 @@
 import test_tabs { BrowserTab, css, open_tab }
-import ../player { click_between, drag_through, open_game, run_days, saved_game, status }
 import ../rules/game { Game }
 import ../rules/hex { Hex }
-import ../rules/signalman
 import ../rules/valley { Valley }
-import ../rules/villagers { first_line_on, long_line_on }
+import ../testing/games { first_line_on, long_line_on }
+import ../testing/signalman
+import ../testing/tabs { click_between, drag_through, open_game, run_days, saved_game, status }
 
 with test_tabs
 

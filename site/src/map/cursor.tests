@@ -1,6 +1,6 @@
 import random
 import test_tabs { BrowserTab, css, open_tab, wait }
-import ../player { status, tally }
+import ../testing/tabs { status, tally }
 
 with test_tabs
 

@@ -1,13 +1,13 @@
 import test_tabs { BrowserTab, css, wait }
-import ../player { click_between, open_game, run_days, saved_game }
-import ../rules/foreman
 import ../rules/game { Game }
 import ../rules/hex { Hex }
-import ../rules/signalman
-import ../rules/villagers {
+import ../testing/foreman
+import ../testing/games {
   at_the_ford, first_line_on, heading_for_the_ford, lay_through, long_line_on, run_until,
   thriving_line,
 }
+import ../testing/signalman
+import ../testing/tabs { click_between, open_game, run_days, saved_game }
 
 with test_tabs
 

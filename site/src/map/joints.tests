@@ -1,4 +1,4 @@
-import ../rules/layouts { lay_through, main_line, parked }
+import ../testing/tracks { add_line, main_line, parked }
 
 fn shapes_at(track: Track, hex: Hex) -> List<Shape> { runs_at(track, hex).map(run => run.shape) }
 
@@ -6,15 +6,15 @@ test "pieces join into a straight, a curve or a switch" {
   var track = main_line(3)
   expect shapes_at(track, Hex(6, 4)) == [:straight]
   expect shapes_at(track, Hex(8, 4)) == [:dead_end]
-  lay_through(edit track, [Hex(8, 4), Hex(9, 3)])
+  add_line(edit track, [Hex(8, 4), Hex(9, 3)])
   expect shapes_at(track, Hex(8, 4)) == [:curve]
-  lay_through(edit track, [Hex(8, 4), Hex(10, 4)])
+  add_line(edit track, [Hex(8, 4), Hex(10, 4)])
   expect shapes_at(track, Hex(8, 4)) == [:straight, :curve]
 }
 
 test "pieces that meet too sharply don't join" {
   var track = main_line(3)
-  lay_through(edit track, [Hex(8, 4), Hex(7, 3)])
+  add_line(edit track, [Hex(8, 4), Hex(7, 3)])
   expect shapes_at(track, Hex(8, 4)) == [:hairpin, :hairpin]
 }
 

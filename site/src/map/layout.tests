@@ -2,12 +2,12 @@
 import json
 import random
 import test_tabs { BoundingBox, BrowserTab, css }
-import ../player { click_between, open_game, tally }
-import ../rules/foreman
 import ../rules/hex { Hex, is_gentle }
-import ../rules/layouts { lay_through }
-import ../rules/villagers { at_the_ford, long_line_on }
-import ../rules/wrecker
+import ../testing/foreman
+import ../testing/games { at_the_ford, long_line_on }
+import ../testing/tabs { click_between, open_game, tally }
+import ../testing/tracks { add_line }
+import ../testing/wrecker
 import ./geometry { map_width, middle_of }
 import ./joints { all_runs }
 import ./scenery { water_curves }
@@ -263,7 +263,7 @@ fn ways_to_fords(valley: Valley) -> List<(Piece, Track)> {
     for bank in ford.neighbors().filter(peg => pegs.has(peg)) {
       for inland in pegs.filter(peg => is_gentle(ford, bank, peg)) {
         var track = Track()
-        lay_through(edit track, [ford, bank, inland])
+        add_line(edit track, [ford, bank, inland])
         ways.push((Piece(ford, bank), track))
       }
     }

@@ -2,14 +2,15 @@
 import json
 import random
 import test_tabs { BrowserTab, css, open_tab, wait }
-import ../player { older_save, open_game, open_save, run_days }
-import ../rules/foreman
 import ../rules/hex { Hex }
 import ../rules/orders
 import ../rules/track { Piece }
 import ../rules/valley { Valley }
 import ../rules/village { Village }
-import ../rules/villagers { first_line_on, long_line_on, patience, run_until }
+import ../testing/foreman
+import ../testing/games { first_line_on, long_line_on, patience, run_until }
+import ../testing/old_saves { day_11_before_ruins }
+import ../testing/tabs { open_game, open_save, run_days }
 import ./geometry { middle_of }
 import ./joints { all_runs }
 
@@ -104,7 +105,7 @@ test "a load that has been picked up shows on a wagon, and not in the field" {
 }
 
 test "in an older save, a load's peg doesn't glow if new cane stands round it" {
-  tab = open_save(older_save)
+  tab = open_save(day_11_before_ruins)
   expect tab.count(css(".load")) == 20 and tab.count(css(".beacon")) == 12
 }
 

@@ -1,4 +1,4 @@
-import ../rules/layouts { main_line, parked }
+import ../testing/tracks { main_line, parked }
 
 test "a click halfway between two pegs means the piece between them" {
   hex = Hex(10, 4)

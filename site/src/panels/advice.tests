@@ -1,13 +1,13 @@
 import random
 import ../map/geometry { Point, peg_of }
 import ../map/stroke { place_near }
-import ../rules/foreman
-import ../rules/fumbler
 import ../rules/hex { Hex }
 import ../rules/orders
 import ../rules/track { Piece }
 import ../rules/valley { Valley }
-import ../rules/villagers { first_line_on, lay_through, long_line_on, patience, run_until }
+import ../testing/foreman
+import ../testing/fumbler
+import ../testing/games { first_line_on, lay_through, long_line_on, patience, run_until }
 
 fn advice_for(game: Game) -> Text { advice(game, Forecast(game)) }
 

@@ -1,6 +1,6 @@
 import test_tabs { css, open_tab, wait }
-import ../player { allowances, click_between, date, run_days, status, tally }
 import ../rules/hex { Hex }
+import ../testing/tabs { allowances, click_between, date, run_days, status, tally }
 
 with test_tabs
 

@@ -1,11 +1,11 @@
 import test_tabs { BrowserTab, css, wait }
-import ../player { allowances, open_game, open_save, run_days, saved_game, tally }
 import ../rules/hex { Hex }
-import ../rules/saves { save_on_day_27, save_on_day_28 }
-import ../rules/villagers {
+import ../testing/games {
   first_line_on, heading_for_the_ford, lay_through, long_line_on, patience, run_until,
   thriving_line,
 }
+import ../testing/old_saves { day_27_before_floods, day_28_before_floods }
+import ../testing/tabs { allowances, open_game, open_save, run_days, saved_game, tally }
 
 with test_tabs
 
@@ -91,11 +91,11 @@ test "Undo takes the flood back with its day" {
 }
 
 test "an older save has its flood, unless it's past day 27" {
-  early = open_save(save_on_day_27)
+  early = open_save(day_27_before_floods)
   run_days(early, 1)
   expect news(early) == [one_went] and tally(early) == "23 in the shed, 7 on the ground"
 
-  late = open_save(save_on_day_28)
+  late = open_save(day_28_before_floods)
   for _ in 0..5 {
     expect not speaks_of_flood(late)
     run_days(late, 1)

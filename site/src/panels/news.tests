@@ -1,9 +1,9 @@
 import json
 import test_tabs { BrowserTab, css, wait }
-import ../player { open_game, run_days }
 import ../rules/game { Game }
 import ../rules/hex { Hex }
 import ../rules/track { Piece }
+import ../testing/tabs { open_game, run_days }
 
 with test_tabs
 

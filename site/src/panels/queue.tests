@@ -1,6 +1,6 @@
 import test_tabs { css, open_tab }
-import ../player { click_between, run_days, status }
 import ../rules/hex { Hex }
+import ../testing/tabs { click_between, run_days, status }
 
 with test_tabs
 

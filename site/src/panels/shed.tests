@@ -1,7 +1,7 @@
 import test_tabs
-import ../player { allowances, click_between, open_game, status }
 import ../rules/hex { Hex }
 import ../rules/track { Piece }
+import ../testing/tabs { click_between, open_game, status }
 
 with test_tabs
 

@@ -1,8 +1,8 @@
 import test_tabs { BrowserTab, css, open_tab }
-import ../player { click_between, drag_through, open_game, run_days, saved_game }
 import ../rules/hex { Hex }
 import ../rules/track { Piece }
-import ../rules/villagers { first_line_on, lay_through, long_line_on, patience, stay_a_while }
+import ../testing/games { first_line_on, lay_through, long_line_on, patience, stay_a_while }
+import ../testing/tabs { click_between, drag_through, open_game, run_days, saved_game }
 
 with test_tabs
 

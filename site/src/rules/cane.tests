@@ -1,4 +1,4 @@
-import ./layouts { main_line }
+import ../testing/tracks { main_line }
 
 test "the fields ripen one after another, two plots a day" {
   var plots = plant(:sweetwater)

@@ -1,5 +1,5 @@
+import ../testing/tracks { add_line, main_line, parked }
 import ./calendar { Day }
-import ./layouts { lay_through, main_line, parked }
 
 fn load_at(hex: Hex, cut_on: Day) -> Load { Load { hex, grower: :amara, cut_on } }
 
@@ -15,7 +15,7 @@ test "of two that were cut on the same day, the nearer comes first" {
 
 test "a load beyond a hairpin is passed over, however old it is" {
   var track = main_line(4)
-  lay_through(edit track, [Hex(10, 4), Hex(9, 3)])
+  add_line(edit track, [Hex(10, 4), Hex(9, 3)])
   loads = [load_at(Hex(9, 3), 1), load_at(Hex(10, 4), 5)]
   expect choose_errand(track, parked, loads)?.index == 1
   expect choose_errand(track, parked, loads[..1]) is none

@@ -1,8 +1,8 @@
-import ./signalman
-import ./villagers {
+import ../testing/games {
   at_the_ford, families, first_line_on, heading_for_the_ford, lay_through, long_line_on, passengers,
   patience, run_until, thriving_line,
 }
+import ../testing/signalman
 
 fn pegs_under(game: Game) -> List<Hex> {
   [game.railway.train.head, game.railway.train.middle, game.railway.train.tail]

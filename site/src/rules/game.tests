@@ -1,6 +1,6 @@
 import random
-import ./villagers { lay_through }
-import ./wrecker
+import ../testing/games { lay_through }
+import ../testing/wrecker
 
 fn run_days(edit game: Game, days: Int) {
   for _ in 0..days { game.run_day() }

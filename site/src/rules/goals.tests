@@ -1,5 +1,5 @@
-import ./foreman
-import ./signalman
+import ../testing/foreman
+import ../testing/signalman
 
 test "all three stars can be earned in each valley" {
   var game = Game(Valley.all[each(0..3)])

@@ -1,5 +1,7 @@
+import ../testing/games {
+  families, first_line_on, lay_through, long_line_on, passengers, run_until,
+}
 import ./track { Piece }
-import ./villagers { families, first_line_on, lay_through, long_line_on, passengers, run_until }
 
 test "passengers wait from a market's first morning until its third night" {
   var game = first_line_on(9), waiting_on = List<Int>()

@@ -2,7 +2,7 @@
 // that shares no code with the search.
 import json
 import random
-import ./foreman
+import ../testing/foreman
 import ./game { Game, Step }
 import ./hex { Hex }
 import ./market { Party }

@@ -1,9 +1,10 @@
 // A saved game may have been damaged, or edited by hand.
 import json
+import ../testing/games { at_the_ford, families, first_line_on, long_line_on, passengers }
+import ../testing/old_saves { day_11_before_markets, day_27_before_floods, day_28_before_floods }
 import ./game { Game }
 import ./hex { Hex }
 import ./track { Piece }
-import ./villagers { at_the_ford, families, first_line_on, long_line_on, passengers }
 
 // Whether the game's save can still be read once some of its text has been replaced.
 fn is_read_with(game: Game, honest: Str, forged: Str) -> Bool {
@@ -104,11 +105,8 @@ test "a save is refused if its signal is up where nobody waits" {
   expect not is_read_with(game, `"waiting":2,"aboard":0`, `"waiting":0,"aboard":2`)
 }
 
-// Day 11 at Sweetwater Flats after ten idle days, as it was saved before there were markets.
-pub const save_before_markets: Str = embed "../save_before_markets.json"
-
 test "an older save keeps its families, and has no passengers until the next market opens" {
-  var game = json.decode<Game>(save_before_markets)
+  var game = json.decode<Game>(day_11_before_markets)
   expect game.day == 11
   while game.day < 14 {
     expect families(game) == [2] and passengers(game) == [(0, 0, 0, 0)]
@@ -118,12 +116,8 @@ test "an older save keeps its families, and has no passengers until the next mar
   expect passengers(game) == [(2, 0, 0, 0)]
 }
 
-// The long line on days 27 and 28, as it was saved before there were floods.
-pub const save_on_day_27: Str = embed "../save_on_day_27.json"
-pub const save_on_day_28: Str = embed "../save_on_day_28.json"
-
 test "an older save loses its piece at the ford, unless it's past day 27" {
-  (save, day) = each((save_on_day_27, 27), (save_on_day_28, 28))
+  (save, day) = each((day_27_before_floods, 27), (day_28_before_floods, 28))
   var game = json.decode<Game>(save)
   expect game.day == day and game.railway.track.has(at_the_ford)
   while not game.is_over() {

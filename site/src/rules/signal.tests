@@ -1,10 +1,10 @@
+import ../testing/games {
+  families, first_line_on, lay_through, long_line_on, passengers, patience, run_until, stay_a_while,
+}
 import ./game { Game, Job }
 import ./hex { Hex }
 import ./refusal { Refusal }
 import ./track { Piece }
-import ./villagers {
-  families, first_line_on, lay_through, long_line_on, passengers, patience, run_until, stay_a_while,
-}
 
 const to_faridas_field = [Hex(8, 4), Hex(9, 3), Hex(8, 2), Hex(9, 1)]
 

@@ -3,10 +3,10 @@
 import crc
 import json
 import random
-import ./foreman
+import ../testing/foreman
+import ../testing/wrecker
 import ./game { Game, Step }
 import ./valley { Valley }
-import ./wrecker
 
 // Where the step leaves the train, and what it's carrying and has milled.
 fn figures_of(step: Step) -> List<Int> {

@@ -1,4 +1,4 @@
-import ./layouts { main_line }
+import ../testing/tracks { main_line }
 
 const yard = Hex(2, 4)
 

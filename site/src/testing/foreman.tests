@@ -1,9 +1,9 @@
 // A simple player, for tests that need a year of sensible play. Each day it lifts dead ends, and
 // builds toward cane that's waiting or about to be cut.
-import ./game { Game }
-import ./hex { Hex, is_gentle }
-import ./route { routes_from }
-import ./track { Piece, Track }
+import ../rules/game { Game }
+import ../rules/hex { Hex, is_gentle }
+import ../rules/route { routes_from }
+import ../rules/track { Piece, Track }
 
 pub fn play_days(edit game: Game, days: Int) {
   for _ in 0..days {

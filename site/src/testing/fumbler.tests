@@ -1,10 +1,10 @@
 // A clumsy player, for tests that need awkward track. It follows the foreman's plan on some days,
 // and clicks about at random on all of them.
 import random
+import ../rules/game { Game }
+import ../rules/orders { carry_out }
+import ../rules/track { Piece }
 import ./foreman
-import ./game { Game }
-import ./orders { carry_out }
-import ./track { Piece }
 
 // The game as it stands after each click.
 pub fn games_from(take game: Game, days: Int, edit rng: random.Rng) -> List<Game> {

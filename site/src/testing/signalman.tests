@@ -1,7 +1,7 @@
 // The foreman's year again, with a few well-chosen signals.
+import ../rules/game { Game }
+import ../rules/valley { Valley }
 import ./foreman
-import ./game { Game }
-import ./valley { Valley }
 
 // Each day on which the signal is raised, and at which village. It's down on the other days.
 table signals_in(valley: Valley) -> List<(Int, Size)> {

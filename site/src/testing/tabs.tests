@@ -1,13 +1,9 @@
-// Steps and questions that the page tests share.
+// Steps and questions for tests that play the page in a browser tab.
 import json
 import test_tabs { BrowserTab, css, open_blank_tab, wait }
-import ./rules/game { Game }
-import ./map/geometry { Point, peg_of }
-import ./rules/hex { Hex }
-
-// Day 11 at Sweetwater Flats, as it was saved before there were ruins. Patience is deserted, and
-// eight of the twenty loads are in standing cane.
-pub const older_save: Str = embed "older_save.json"
+import ../map/geometry { Point, peg_of }
+import ../rules/game { Game }
+import ../rules/hex { Hex }
 
 pub fn open_game(game: Game) -> BrowserTab { open_save(json.encode(game)) }
 

@@ -1,7 +1,7 @@
-// Games with villages and passengers, for other tests to use.
-import ./game { Game }
-import ./hex { Hex }
-import ./track { Piece }
+// Games for tests to start from, and the steps and questions that they share.
+import ../rules/game { Game }
+import ../rules/hex { Hex }
+import ../rules/track { Piece }
 
 // Sweetwater's first two villages, in the order of their founding.
 pub const patience = 0

@@ -1,9 +1,9 @@
 // A heartless player, for tests that need villages to empty, fill again and fall into ruin. Each
 // day it lifts some of their pieces, puts a few back, and scatters the rest of the track.
 import random
-import ./game { Game }
-import ./orders { carry_out }
-import ./track { Piece }
+import ../rules/game { Game }
+import ../rules/orders { carry_out }
+import ../rules/track { Piece }
 
 pub fn move_track(edit game: Game, edit rng: random.Rng) {
   for village in copy game.villages {
