@@ -1,10 +1,10 @@
 import json
 import random
-import test_tabs { BrowserTab, css, open_blank_tab, open_tab, wait }
+import test_tabs { BrowserTab, css, open_tab, wait }
 import ./panels/advice { commentary }
 import ./rules/hex { Hex }
 import ./testing/foreman
-import ./testing/games { long_line_on }
+import ./testing/games { first_line_on, long_line_on }
 import ./testing/old_saves { day_11_before_markets, day_11_before_ruins }
 import ./testing/tabs {
   allowances, click_between, date, drag_through, open_game, open_save, run_days, saved_game, status,
@@ -29,7 +29,7 @@ test "Undo takes back a day, even while it's being shown" {
   wait(600ms)
   tab.click("Undo")
   wait(5s)
-  expect tab.texts(css(".date b")) == ["Day 1"] and tab.texts(css(".figure b"))[0] == "0"
+  expect date(tab) == "Day 1" and tab.texts(css(".figure b"))[0] == "0"
   expect allowances(tab) == "4 to lay today, 5 to lift today"
 }
 
@@ -62,7 +62,7 @@ test "a reload keeps the game, and what the gang has done today" {
   click_between(tab, Hex(8, 4), Hex(10, 4))
   click_between(tab, Hex(6, 4), Hex(8, 4))
   tab.reload()
-  expect tab.texts(css(".date b")) == ["Day 3"]
+  expect date(tab) == "Day 3"
   expect allowances(tab) == "4 to lay today, 4 to lift today"
 }
 
@@ -79,7 +79,7 @@ test "two tabs share one game, and neither can undo the other's turn" {
   (first, second) = (open_tab("/"), open_tab("/"))
   run_days(first, 1)
   run_days(second, 1)
-  expect first.texts(css(".date b")) == ["Day 3"] and first.is_disabled("Undo")
+  expect date(first) == "Day 3" and first.is_disabled("Undo")
   expect not second.is_disabled("Undo")
 }
 
@@ -90,7 +90,7 @@ test "a tab that slept through twenty days of play doesn't write over them" {
   tab.store(:local, "game", json.encode(played), is_heard: false)
   tab.click("Run the engine")
   tab.reload()
-  expect tab.texts(css(".date b")) == ["Day 21"]
+  expect date(tab) == "Day 21"
 }
 
 test "a tab that's out of date can't raise the signal, and neither can one that's showing a run" {
@@ -126,9 +126,7 @@ test "any move in a tab that's out of date only brings it up to date, and says s
   set_time_limit(120s)
 
   // This tab has a day to undo, and its next night would found a village.
-  var behind = Game(:sweetwater)
-  for _ in 0..6 { behind.run_day() }
-  tab = open_game(behind)
+  tab = open_game(first_line_on(7))
   run_days(tab, 1)
 
   var latest = Game(Valley.all[each(0, 2)])
@@ -151,7 +149,7 @@ test "a game from the middle of the year reads back as it was saved" {
   foreman.play_days(edit played, 20)
   foreman.move_track(edit played)
   expect json.decode<Game>(json.encode(played)) == played
-  expect open_game(played).texts(css(".date b")) == ["Day 21"]
+  expect date(open_game(played)) == "Day 21"
 }
 
 test "an older save opens, and a night clears its overgrown loads and brings settlers" {
@@ -176,24 +174,18 @@ test "a saved game with an extra piece in the shed isn't accepted" {
   honest = json.encode(Game(:sweetwater))
   forged = honest.replace(`"in_shed":27`, `"in_shed":28`)
   expect forged != honest
-  tab = open_blank_tab()
-  tab.store(:local, "game", forged)
-  tab.visit("/")
+  tab = open_save(forged)
   expect tally(tab) == "27 in the shed, 3 on the ground"
 }
 
 test "a saved game with another valley's plots gives way to a new game" {
-  tab = open_blank_tab()
-  tab.store(:local, "game", json.encode(Game(:sweetwater)).replace("sweetwater", "heron_lake"))
-  tab.visit("/")
+  tab = open_save(json.encode(Game(:sweetwater)).replace("sweetwater", "heron_lake"))
   expect tab.count(css(".plot")) == 32 and tab.texts(css(".figure"))[0] == "0 / 300 sacks"
 }
 
 test "a player whose saved game has been cut short is told that it couldn't be read" {
-  tab = open_blank_tab()
   save = json.encode(Game(:heron_lake)).first_bytes(500)
-  tab.store(:local, "game", save)
-  tab.visit("/")
+  tab = open_save(save)
   expect tab.has_text(css("body"), "Your saved game couldn't be read")
   run_days(tab, 1)
   expect tab.stored(:local, "game.unread") == save
@@ -213,14 +205,13 @@ test "whenever a save arrives, it's either shown or said to be unreadable, and i
   ]
   save = saves[each(0..saves.size)]
   is_open_already = each(false, true)
-  tab = if is_open_already { open_tab("/") } else { open_blank_tab() }
-  tab.store(:local, "game", save)
-  if not is_open_already { tab.visit("/") }
+  tab = if is_open_already { open_tab("/") } else { open_save(save) }
+  if is_open_already { tab.store(:local, "game", save) }
 
   // The player may not be looking yet.
   wait(5m)
   expect tab.has_text(css("body"), "Your saved game couldn't be read") == (save != honest)
-  expect tab.texts(css(".date b")) == [if save == honest { "Day 2" } else { "Day 1" }]
+  expect date(tab) == if save == honest { "Day 2" } else { "Day 1" }
   expect tab.stored(:local, "game") == save
 }
 
@@ -249,7 +240,7 @@ test "the game goes on when it can't be saved" {
   tab = open_tab("/")
   tab.set_storage_full(true)
   run_days(tab, 2)
-  expect tab.texts(css(".date b")) == ["Day 3"]
+  expect date(tab) == "Day 3"
 }
 
 test "a tab that's ahead of its save isn't out of date, and saves once there's room" {
@@ -261,5 +252,5 @@ test "a tab that's ahead of its save isn't out of date, and saves once there's r
   tab.set_storage_full(false)
   run_days(tab, 1)
   tab.reload()
-  expect tab.texts(css(".date b")) == ["Day 5"]
+  expect date(tab) == "Day 5"
 }

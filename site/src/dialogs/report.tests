@@ -5,14 +5,14 @@ import ../rules/valley { Valley }
 import ../testing/foreman
 import ../testing/games { first_line_on, patience, run_until }
 import ../testing/signalman
-import ../testing/tabs { allowances, open_game, run_days }
+import ../testing/tabs { allowances, date, open_game, run_days }
 
 with test_tabs
 
 test "the report accounts for every load" {
   var game = Game(:sweetwater)
   game.lay(Piece(Hex(8, 4), Hex(10, 4)))
-  for _ in 0..31 { game.run_day() }
+  run_until(edit game, 32)
   tab = open_game(game)
   run_days(tab, 1)
   expect tab.is_visible("A bitter year") and tab.texts(css(".stars")) == ["☆☆☆"]
@@ -40,7 +40,7 @@ test "the report waits for the last run, can be opened again, and leads to a new
   tab.click("Play again")
   tab.click("Heron Lake")
   expect tab.texts(css(".figure")) == ["0 / 240 sacks", "0 / 360 sacks", "0 / 21 families"]
-  expect tab.texts(css(".date b")) == ["Day 1"]
+  expect date(tab) == "Day 1"
 }
 
 test "a new game that was begun by mistake can be undone" {
@@ -48,9 +48,9 @@ test "a new game that was begun by mistake can be undone" {
   run_days(tab, 9)
   tab.click("New game")
   tab.click("Dragon's Back")
-  expect tab.texts(css(".date b")) == ["Day 1"] and tab.count(css(".cottage")) == 0
+  expect date(tab) == "Day 1" and tab.count(css(".cottage")) == 0
   tab.click("Undo")
-  expect tab.texts(css(".date b")) == ["Day 10"] and tab.count(css(".cottage")) == 2
+  expect date(tab) == "Day 10" and tab.count(css(".cottage")) == 2
 }
 
 test "a load that's still on a wagon is left over" {
@@ -61,16 +61,13 @@ test "a load that's still on a wagon is left over" {
 }
 
 test "an idle year sours 54 loads, and leaves 14 over" {
-  var game = Game(:sweetwater)
-  for _ in 0..32 { game.run_day() }
-  rows = open_game(game).texts(css("tbody td, tbody th")).map(cell => cell.to_int()).chunks(5)
+  tab = open_game(first_line_on(33))
+  rows = tab.texts(css("tbody td, tbody th")).map(cell => cell.to_int()).chunks(5)
   expect rows.filter_map(row => row[2]).sum() == 54 and rows.filter_map(row => row[3]).sum() == 14
 }
 
 test "after the year's end, no pieces are offered to lay or lift" {
-  var game = Game(:sweetwater)
-  for _ in 0..31 { game.run_day() }
-  tab = open_game(game)
+  tab = open_game(first_line_on(32))
   expect allowances(tab) == "5 to lay today, 5 to lift today"
   run_days(tab, 1)
   tab.click("Look at the valley")

@@ -1,6 +1,6 @@
 import random
 import test_tabs { BrowserTab, css, open_tab, wait }
-import ../testing/tabs { status, tally }
+import ../testing/tabs { date, status, tally }
 
 with test_tabs
 
@@ -34,7 +34,7 @@ test "keys do nothing to the game while the help is open" {
   tab.click("How to play")
   tab.press("r")
   tab.click("Back to the valley")
-  expect tab.texts(css(".date b")) == ["Day 1"]
+  expect date(tab) == "Day 1"
 }
 
 test "holding the key down runs only one day" {
@@ -44,7 +44,7 @@ test "holding the key down runs only one day" {
   for _ in 0..5 { tab.key_repeat("r") }
   tab.key_up("r")
   wait(5s)
-  expect tab.texts(css(".date b")) == ["Day 2"]
+  expect date(tab) == "Day 2"
 }
 
 test "keys can't lift a piece from under the train, or move track while it runs" {

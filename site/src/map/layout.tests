@@ -4,7 +4,7 @@ import random
 import test_tabs { BoundingBox, BrowserTab, css }
 import ../rules/hex { Hex, is_gentle }
 import ../testing/foreman
-import ../testing/games { at_the_ford, long_line_on }
+import ../testing/games { at_the_ford, long_line_on, run_until }
 import ../testing/tabs { click_between, open_game, tally }
 import ../testing/tracks { add_line }
 import ../testing/wrecker
@@ -155,7 +155,7 @@ test "on a piece that's settled twice, the tent and then the ruin are in plain s
   var game = Game(:sweetwater)
   for days in [8, 2, 7] {
     if game.railway.track.has(piece) { game.lift(piece) } else { game.lay(piece) }
-    for _ in 0..days { game.run_day() }
+    run_until(edit game, game.day + days)
   }
 
   eve = open_still(game)

@@ -87,7 +87,7 @@ test "in any tangle, rails are gray just where they run onto a piece that the tr
 test "a platform stands by its own piece, and its people ask for a train if none can come" {
   var game = Game(:sweetwater)
   game.lay(Piece(Hex(7, 5), Hex(9, 5)))
-  for _ in 0..8 { game.run_day() }
+  run_until(edit game, 9)
   tab = open_game(game)
   expect tab.attribute(css(".platform"), "transform")?.starts_with("translate(390.0,431.0)") == true
   expect tab.texts(css(".plea")) == ["Where's our train?"]
@@ -110,9 +110,7 @@ test "in an older save, a load's peg doesn't glow if new cane stands round it" {
 }
 
 test "on day 31, only tomorrow's cuts are counted down" {
-  var game = Game(:sweetwater)
-  for _ in 0..30 { game.run_day() }
-  expect open_game(game).texts(css(".countdown")) == ["1 day", "1 day"]
+  expect open_game(first_line_on(31)).texts(css(".countdown")) == ["1 day", "1 day"]
 }
 
 // Whether the gang could lay track to this peg, if it had a piece to spare.
@@ -140,7 +138,7 @@ test "all year, each countdown comes true, and a peg glows if track can be laid 
     }
 
     var later = copy game
-    for _ in 0..3 { later.run_day() }
+    run_until(edit later, later.day + 3)
     coming = later.waiting.filter(load => load.cut_on > game.day)
     expect tab.count(css(".countdown")) == coming.size
     for load in coming {

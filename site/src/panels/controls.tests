@@ -54,7 +54,7 @@ test "with reduced motion, the day is done at once and makes the same sugar" {
   tab.set_reduced_motion(true)
   click_between(tab, Hex(8, 4), Hex(10, 4))
   tab.click("Run the engine")
-  expect tab.texts(css(".date b")) == ["Day 2"] and tab.texts(css(".figure b"))[0] == "10"
+  expect date(tab) == "Day 2" and tab.texts(css(".figure b"))[0] == "10"
 }
 
 test "while a signal is answered, the page says where the engine is going" {

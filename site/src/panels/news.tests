@@ -3,19 +3,15 @@ import test_tabs { BrowserTab, css, wait }
 import ../rules/game { Game }
 import ../rules/hex { Hex }
 import ../rules/track { Piece }
+import ../testing/games { first_line_on, lay_through, run_until }
 import ../testing/tabs { open_game, run_days }
 
 with test_tabs
 
 // Day 8, whose night founds Patience. If the engine has work, the day takes some time to show.
 fn eve_of_settlement(has_work: Bool) -> Game {
-  var game = Game(:sweetwater)
-  for _ in 0..7 { game.run_day() }
-  if has_work {
-    game.lay(Piece(Hex(8, 4), Hex(9, 5)))
-    game.lay(Piece(Hex(9, 5), Hex(10, 6)))
-  }
-
+  var game = first_line_on(8)
+  if has_work { lay_through(edit game, [Hex(8, 4), Hex(9, 5), Hex(10, 6)]) }
   game
 }
 
@@ -92,7 +88,7 @@ fn play_out(tab: BrowserTab, sequel: Sequel) {
     :other_tab_undoes => tab.store(:local, "game", json.encode(other))
     :other_tab_plays_on | :other_tab_has_namesake => {
       if sequel == :other_tab_has_namesake { other.lift(Piece(Hex(6, 4), Hex(8, 4))) }
-      for _ in 0..2 { other.run_day() }
+      run_until(edit other, 10)
       tab.store(:local, "game", json.encode(other))
     }
   }

@@ -2,7 +2,7 @@ import test_tabs { BrowserTab, css, open_tab }
 import ../rules/hex { Hex }
 import ../rules/track { Piece }
 import ../testing/games { first_line_on, lay_through, long_line_on, patience, stay_a_while }
-import ../testing/tabs { click_between, drag_through, open_game, run_days, saved_game }
+import ../testing/tabs { click_between, date, drag_through, open_game, run_days, saved_game }
 
 with test_tabs
 
@@ -56,7 +56,7 @@ test "settlers build on the night that the last family leaves, and its village n
 
   click_between(tab, Hex(6, 4), Hex(8, 4))
   run_days(tab, 9)
-  expect tab.texts(css(".date b")) == ["Day 20"]
+  expect date(tab) == "Day 20"
   expect listed(tab) == ["Patience, 0 families in ruins", "Stay-a-While, 3 families on the line"]
   expect tab.texts(css(".figure")).last() == "3 / 18 families"
 }
@@ -79,7 +79,7 @@ test "a deserted village that nobody has built near can fill again" {
   expect listed(tab)[0] == "Patience, 0 families filling again"
   expect tab.texts(css(".outlook"))[0] == "If it closed now: gains a family"
   run_days(tab, 3)
-  expect tab.texts(css(".date b")) == ["Day 14"]
+  expect date(tab) == "Day 14"
   expect listed(tab) == ["Patience, 1 family on the line", "Stay-a-While, 1 family on the line"]
 }
 
@@ -98,7 +98,7 @@ test "a new village can have a ruin's very piece, and both are there after a rel
   expect listed(tab) == expected
   expect saved_game(tab).villages[2].platform == Piece(Hex(19, 5), Hex(21, 5))
   tab.reload()
-  expect tab.texts(css(".date b")) == ["Day 19"] and listed(tab) == expected
+  expect date(tab) == "Day 19" and listed(tab) == expected
 }
 
 test "a ruin is drawn as rubble with a faded name, and has no platform or cottages" {

@@ -1,10 +1,6 @@
 import random
-import ../testing/games { lay_through }
+import ../testing/games { first_line_on, lay_through, run_until }
 import ../testing/wrecker
-
-fn run_days(edit game: Game, days: Int) {
-  for _ in 0..days { game.run_day() }
-}
 
 test "the engine goes out to a load, and brings it home fresh" {
   var game = Game(:sweetwater)
@@ -17,8 +13,7 @@ test "the engine goes out to a load, and brings it home fresh" {
 }
 
 test "cane that has waited three nights makes three sacks fewer" {
-  var game = Game(:sweetwater)
-  run_days(edit game, 3)
+  var game = first_line_on(4)
   lay_through(edit game, [Hex(8, 4), Hex(10, 4)])
   game.run_day()
   expect game.sacks() == 7
@@ -30,9 +25,9 @@ test "a load lasts six nights, and one more for each that its plot is under trac
   stray = Piece(Hex(9, 5), load.hex)
   var game = Game(:sweetwater)
   game.lay(stray)
-  run_days(edit game, held_back)
+  run_until(edit game, 1 + held_back)
   game.lift(stray)
-  run_days(edit game, nights - held_back - 1)
+  run_until(edit game, nights)
   expect game.waiting.has(load) and game.receipts.all(receipt => receipt.load != load)
   game.run_day()
   expect not game.waiting.has(load) and game.receipts.has(Receipt { load, sacks: 0 })
@@ -58,7 +53,7 @@ test "a train that's cut off from the mill waits with its load, which goes on lo
   lay_through(edit game, [Hex(8, 4), Hex(10, 4)])
   for _ in 0..3 { _ = game.work() }
   game.lift(Piece(Hex(2, 4), Hex(4, 4)))
-  run_days(edit game, 2)
+  run_until(edit game, 3)
   expect game.aboard.size == 1 and game.sacks() == 0
 
   lay_through(edit game, [Hex(2, 4), Hex(4, 4)])
@@ -76,8 +71,7 @@ test "track crosses a ford, but not water, trees, the mill or standing cane" {
 }
 
 test "nothing changes once the year is over" {
-  var game = Game(:sweetwater)
-  run_days(edit game, 31)
+  var game = first_line_on(32)
   expect not game.is_over()
   game.run_day()
   closed = copy game
@@ -87,8 +81,7 @@ test "nothing changes once the year is over" {
 }
 
 test "the first line has a village by the start of the second season" {
-  var game = Game(:sweetwater)
-  run_days(edit game, 7)
+  var game = first_line_on(8)
   expect game.villages.is_empty()
   game.run_day()
   expect game.villages == [Village { platform: Piece(Hex(6, 4), Hex(8, 4)) }]
@@ -103,9 +96,9 @@ test "the first line has a village by the start of the second season" {
 test "a stray piece attracts a village too, but one that isn't served and doesn't grow" {
   var game = Game(:sweetwater)
   game.lay(Piece(Hex(18, 2), Hex(20, 2)))
-  run_days(edit game, 9)
+  run_until(edit game, 10)
   game.set_signal(1)
-  run_days(edit game, 3)
+  run_until(edit game, 13)
   expect game.villages.map(village => (game.service_at(village), Int(village.families)))
     == [(:cut_off, 1), (:served, 3)]
   expect game.families_served() == 3
@@ -115,11 +108,11 @@ test "a piece that spends a night in the shed starts its season again" {
   stray = Piece(Hex(18, 2), Hex(20, 2))
   var game = Game(:sweetwater)
   game.lay(stray)
-  run_days(edit game, 5)
+  run_until(edit game, 6)
   game.lift(stray)
   game.run_day()
   game.lay(stray)
-  run_days(edit game, 7)
+  run_until(edit game, 14)
   expect not game.villages.any(village => village.platform == stray)
   game.run_day()
   expect game.villages.any(village => village.platform == stray)
@@ -128,7 +121,7 @@ test "a piece that spends a night in the shed starts its season again" {
 test "a piece that's lifted and put straight back still gets the village that was camped by it" {
   var game = Game(:sweetwater)
   lay_through(edit game, [Hex(9, 3), Hex(8, 4), Hex(9, 5)])
-  run_days(edit game, 7)
+  run_until(edit game, 8)
   campsite = game.campsites()[0]
   game.lift(campsite)
   game.lay(campsite)
@@ -143,10 +136,9 @@ test "each valley's first line lies on open ground" {
 }
 
 test "track that's left beside a deserted village attracts people" {
-  var game = Game(:sweetwater)
-  run_days(edit game, 8)
+  var game = first_line_on(9)
   game.lift(Piece(Hex(6, 4), Hex(8, 4)))
-  run_days(edit game, 20)
+  run_until(edit game, 29)
   expect game.families_served() == 6
 }
 
@@ -157,7 +149,7 @@ test "however villages come and go, tents stand just where the next two days' wi
   while not game.is_over() {
     wrecker.move_track(edit game, edit rng)
     var later = copy game
-    run_days(edit later, 2)
+    run_until(edit later, game.day + 2)
     expect game.campsites() == later.villages[game.villages.size..].map(village => village.platform)
     game.run_day()
   }
@@ -170,16 +162,16 @@ test "a family that returns on the night that settlers are due saves its village
   line = [Hex(8, 4), Hex(9, 5), Hex(11, 5), Hex(13, 5), Hex(15, 5)]
   var game = Game(:sweetwater)
   lay_through(edit game, line)
-  run_days(edit game, 4)
+  run_until(edit game, 5)
   game.lay(rival)
-  run_days(edit game, 4)
+  run_until(edit game, 9)
   game.lift(platform)
 
   // The market closes on the night of day 12.
   is_late = each(false, true)
-  run_days(edit game, if is_late { 4 } else { 3 })
+  run_until(edit game, if is_late { 13 } else { 12 })
   game.lay(platform)
-  run_days(edit game, 14 - game.day)
+  run_until(edit game, 14)
   expect game.villages[0].is_ruin == is_late
   expect game.villages.any(village => village.platform == rival) == is_late
 }

@@ -1,4 +1,5 @@
 import ../testing/foreman
+import ../testing/games { run_until }
 import ../testing/signalman
 
 test "all three stars can be earned in each valley" {
@@ -15,7 +16,7 @@ test "a player who never signals wins both stars for sugar, but not the one for 
 
 test "leaving the track alone earns none" {
   var game = Game(Valley.all[each(0..3)])
-  for _ in 0..32 { game.run_day() }
+  run_until(edit game, 33)
   expect stars(game) == 0
 }
 

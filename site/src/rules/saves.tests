@@ -49,8 +49,7 @@ test "a save is refused if a piece is misdated, or the gang's books are wrong" {
 }
 
 test "a save is refused if its loads, books or villages couldn't have come about" {
-  var game = Game(:sweetwater)
-  for _ in 0..10 { game.run_day() }
+  game = first_line_on(11)
   expect is_read_with(game, `"cut_on":6}`, `"cut_on":11}`)
   expect not is_read_with(game, `"cut_on":6}`, `"cut_on":12}`)
   expect not is_read_with(game, `"cut_on":1}`, `"cut_on":12}`)
@@ -63,8 +62,7 @@ test "a save is refused if its loads, books or villages couldn't have come about
 }
 
 test "a save is refused if it has a load or a village twice" {
-  var game = Game(:sweetwater)
-  for _ in 0..8 { game.run_day() }
+  game = first_line_on(9)
   load = `{"hex":{"column":11,"row":7},"grower":"baptiste","cut_on":4},`
   expect not is_read_with(game, load, load + load)
   village = `{"platform":` + as_saved(game.villages[0].platform)

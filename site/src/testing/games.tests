@@ -11,8 +11,9 @@ pub fn lay_through(edit game: Game, pegs: [Hex]) {
   for i in 1..pegs.size { game.lay(Piece(pegs[i - 1], pegs[i])) }
 }
 
+// Runs the engine until the morning of this day, or until the year is over if that comes first.
 pub fn run_until(edit game: Game, day: Int) {
-  while game.day < day { game.run_day() }
+  while game.day < day and not game.is_over() { game.run_day() }
 }
 
 // The track is left alone, and Patience is founded at its end.
