@@ -3,7 +3,7 @@ import ../rules/hex { Hex }
 import ../rules/track { Piece }
 import ../rules/valley { Valley }
 import ../testing/foreman
-import ../testing/games { first_line_on, patience, run_until }
+import ../testing/games { first_line_on, run_until, signal_each_market }
 import ../testing/signalman
 import ../testing/tabs { allowances, date, open_game, run_days }
 
@@ -99,11 +99,8 @@ test "the report totals the passengers of all six markets" {
     (6, "26 passengers arrived at market, and 0 missed it."),
   )
   var game = first_line_on(10)
-  while not game.is_over() {
-    if game.day % 4 == 2 and game.day < 10 + 4 * signals { game.set_signal(patience) }
-    game.run_day()
-  }
-
+  signal_each_market(edit game, 10 + 4 * signals)
+  run_until(edit game, 33)
   expect open_game(game).texts(css(".passengers, .market b"))
     == ["The last market has closed.", expected]
 }

@@ -4,7 +4,7 @@ import random
 import test_tabs { BoundingBox, BrowserTab, css }
 import ../rules/hex { Hex, is_gentle }
 import ../testing/foreman
-import ../testing/games { at_the_ford, long_line_on, run_until }
+import ../testing/games { at_the_ford, long_line_on, run_until, signal_each_market }
 import ../testing/tabs { click_between, open_game, tally }
 import ../testing/tracks { add_line }
 import ../testing/wrecker
@@ -175,11 +175,7 @@ test "on a piece that's settled twice, the tent and then the ruin are in plain s
 
 test "track can be laid through a cottage, which moves out of its way" {
   var game = Game(:sweetwater)
-  for _ in 0..24 {
-    if game.market.party_from(0).waiting > 0 { game.set_signal(0) }
-    game.run_day()
-  }
-
+  signal_each_market(edit game, 25)
   tab = open_still(game)
   before = boxes(tab, ".cottage")
   for end in [Hex(5, 5), Hex(7, 5)] {

@@ -8,7 +8,8 @@ import ../rules/track { Piece }
 import ../rules/valley { Valley }
 import ../rules/village { Village }
 import ../testing/foreman
-import ../testing/games { first_line_on, long_line_on, patience, run_until }
+import ../testing/fumbler
+import ../testing/games { first_line_on, long_line_on, patience, run_until, signal_each_market }
 import ../testing/old_saves { day_11_before_ruins }
 import ../testing/tabs { open_game, open_save, run_days }
 import ./geometry { middle_of }
@@ -62,12 +63,7 @@ test "in any tangle, rails are gray just where they run onto a piece that the tr
   var rng = random.new(each(0..16))
   var game = Game(:sweetwater)
   for _ in 0..3 {
-    for _ in 0..4 {
-      piece = rng.sample(game.railway.track.laid.keys(), 1)[0]
-      peg = if rng.chance(0.5) { piece.west } else { piece.east }
-      _ = orders.carry_out(edit game, rng.sample(peg.neighbors(), 1).map(side => Piece(peg, side)))
-    }
-
+    for _ in 0..4 { fumbler.click_beside_line(edit game, edit rng) }
     game.run_day()
   }
 
@@ -187,10 +183,8 @@ test "no tent comes or goes while the run before the flood is shown" {
   set_time_limit(120s)
   var played = long_line_on(10)
   played.lay(Piece(Hex(18, 6), Hex(20, 6)))
-  for day in [14, 18, 22, 27] {
-    played.set_signal(patience)
-    run_until(edit played, day)
-  }
+  signal_each_market(edit played, 26)
+  played.run_day()
 
   // The train will stop two steps short of the ford, too soon to save the last family there.
   played.set_signal(patience)

@@ -3,6 +3,7 @@
 import json
 import random
 import ../testing/foreman
+import ../testing/fumbler
 import ./game { Game, Step }
 import ./hex { Hex }
 import ./market { Party }
@@ -183,18 +184,6 @@ fn check_people(start: Game, steps: [Step], morning: Game) {
   expect morning.market.signal == if is_still_wanted { start.market.signal } else { none }
 }
 
-// Lays or lifts a piece that's next to the line.
-fn meddle(edit game: Game, edit rng: random.Rng) {
-  near = rng.choice(game.railway.track.laid.keys()) else return
-  peg = if rng.chance(0.5) { near.west } else { near.east }
-  piece = Piece(peg, rng.choice(peg.neighbors()) else return)
-  if game.railway.track.has(piece) {
-    game.lift(piece) catch _ { return }
-  } else {
-    game.lay(piece) catch _ { return }
-  }
-}
-
 // Raises or moves the signal at random, or lowers it.
 fn meddle_with_signal(edit game: Game, edit rng: random.Rng) {
   village = rng.below(game.villages.size + 1)
@@ -209,7 +198,7 @@ test "the engine agrees with the model, and no load is lost or counted twice" {
   var cut = 0, sent = 0
   while not game.is_over() {
     cut += game.waiting.count(load => load.cut_on == game.day)
-    for _ in 0..rng.below(5) { meddle(edit game, edit rng) }
+    for _ in 0..rng.below(5) { fumbler.click_beside_line(edit game, edit rng) }
     if rng.chance(0.7) { foreman.move_track(edit game) }
     if has_signals and rng.chance(0.7) { meddle_with_signal(edit game, edit rng) }
     expect json.try_decode<Game>(json.encode(game)) == game

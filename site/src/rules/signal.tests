@@ -1,5 +1,6 @@
 import ../testing/games {
-  families, first_line_on, lay_through, long_line_on, passengers, patience, run_until, stay_a_while,
+  families, first_line_on, lay_through, long_line_on, passengers, patience, run_until,
+  signal_each_market, stay_a_while,
 }
 import ./game { Game, Job }
 import ./hex { Hex }
@@ -80,13 +81,6 @@ test "the engine answers with full wagons, and only unloading at the yard comes 
   expect jobs == List.filled(4, Job.answering(patience)) + [:unloading(17), :answering(patience)]
 }
 
-fn signal_each_market(edit game: Game, until: Int) {
-  while game.day < until {
-    game.run_day()
-    if [10, 14, 18, 22, 26, 30].has(game.day) { game.set_signal(patience) }
-  }
-}
-
 test "a village that's signaled at each market gains a family as each one closes" {
   var game = first_line_on(9)
   for (day, expected) in [(12, 2), (13, 3), (24, 5), (25, 6), (33, 6)] {
@@ -101,6 +95,7 @@ test "a full coach goes home, and comes back for the rest while the signal is up
   var game = long_line_on(9)
   signal_each_market(edit game, 22)
   expect passengers(game) == [(5, 0, 0, 0), (5, 0, 0, 0)]
+  game.set_signal(patience)
   steps = game.run_day()
   expect passengers(steps[10].after) == [(2, 3, 0, 0), (0, 5, 0, 0)]
   expect passengers(steps[11].after) == [(2, 0, 3, 0), (0, 0, 5, 0)]

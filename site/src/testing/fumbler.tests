@@ -12,9 +12,7 @@ pub fn games_from(take game: Game, days: Int, edit rng: random.Rng) -> List<Game
   for _ in 0..days {
     if rng.chance(0.6) { foreman.move_track(edit game) }
     for _ in 0..rng.between(1, 14) {
-      piece = rng.sample(game.railway.track.laid.keys(), 1)[0]
-      peg = if rng.chance(0.5) { piece.west } else { piece.east }
-      _ = carry_out(edit game, [Piece(peg, rng.sample(peg.neighbors(), 1)[0])])
+      click_beside_line(edit game, edit rng)
       games.push(game)
     }
 
@@ -22,4 +20,11 @@ pub fn games_from(take game: Game, days: Int, edit rng: random.Rng) -> List<Game
   }
 
   games
+}
+
+// Lays or lifts a piece at one of the track's pegs, unless that's refused.
+pub fn click_beside_line(edit game: Game, edit rng: random.Rng) {
+  piece = rng.sample(game.railway.track.laid.keys(), 1)[0]
+  peg = if rng.chance(0.5) { piece.west } else { piece.east }
+  _ = carry_out(edit game, [Piece(peg, rng.sample(peg.neighbors(), 1)[0])])
 }

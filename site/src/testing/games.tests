@@ -16,6 +16,14 @@ pub fn run_until(edit game: Game, day: Int) {
   while game.day < day and not game.is_over() { game.run_day() }
 }
 
+// Runs until this day too, and signals Patience before the first run of each market.
+pub fn signal_each_market(edit game: Game, day: Int) {
+  while game.day < day and not game.is_over() {
+    if game.day is 10 | 14 | 18 | 22 | 26 | 30 { game.set_signal(patience) }
+    game.run_day()
+  }
+}
+
 // The track is left alone, and Patience is founded at its end.
 pub fn first_line_on(day: Int) -> Game {
   var game = Game(:sweetwater)
@@ -37,11 +45,8 @@ pub const at_the_ford = Piece(Hex(15, 5), Hex(16, 6))
 // The long line on day 27, when both villages have grown by four markets and six wait at each.
 pub fn thriving_line() -> Game {
   var game = long_line_on(10)
-  for day in [14, 18, 22, 27] {
-    game.set_signal(patience)
-    run_until(edit game, day)
-  }
-
+  signal_each_market(edit game, 26)
+  game.run_day()
   game
 }
 
@@ -49,11 +54,7 @@ pub fn thriving_line() -> Game {
 // stop at the ford, unless the signal is lowered.
 pub fn heading_for_the_ford() -> Game {
   var game = long_line_on(10)
-  for day in [14, 18, 22, 26, 27] {
-    game.set_signal(patience)
-    run_until(edit game, day)
-  }
-
+  signal_each_market(edit game, 27)
   game.lift(Piece(Hex(6, 4), Hex(8, 4)))
   game
 }
