@@ -7,15 +7,11 @@ import ../session
 import ./cursor { Cursor, CursorReadout }
 import ./geometry { Point, map_height, map_width, middle_of, peg_of }
 import ./picture { Picture }
-import ./stroke { Stroke, place_near }
+import ./press { Press }
+import ./stroke { place_near }
 
 var hover: Point? = none
-var stroke: Stroke? = none
-
-// A finger or a pen may only be stopping the map's glide, which the browser can tell. So a touch
-// counts only if it's sent a click once it's let go, or a context menu while it's held.
-var is_in_doubt = false
-var order_in_doubt: List<Piece>? = none
+var press = Press.idle
 
 live marked: List<Piece> = marked_places()
 live outcomes = orders.preview(session.game, @marked)
@@ -23,23 +19,21 @@ live outcomes = orders.preview(session.game, @marked)
 fn marked_places() -> List<Piece> {
   if playback.is_playing { return [] }
   (track, train) = (session.game.railway.track, session.game.railway.train)
-  if @stroke is some(stroke) { return stroke.places(track, train) }
+  if @press is :held(stroke, _) { return stroke.places(track, train) }
   if @hover is some(point) { [place_near(point, track, train)] } else { [] }
 }
 
 fn point_of(event: PointerEvent) -> Point { Point(event.x, event.y) * (map_width / event.width) }
 
-fn press(event: PointerEvent) {
+fn begin_press(event: PointerEvent) {
   cursor.put_away()
-  @is_in_doubt = event.touch or event.pen
-  @order_in_doubt = none
-  if double_click.is_second_press(event) { return }
-  if event.button == 0 and not event.ctrl { @stroke = Stroke(point_of(event)) }
+  is_meant = event.button == 0 and not event.ctrl and not double_click.is_second_press(event)
+  @press.go_down(if is_meant { point_of(event) } else { none }, event.touch or event.pen)
 }
 
 fn follow(event: PointerEvent) {
-  if edit @stroke is some(stroke) {
-    stroke.move_to(point_of(event))
+  if @press is :held(_, _) {
+    @press.move_to(point_of(event))
   } else if not event.touch {
     @hover = point_of(event)
   }
@@ -47,23 +41,17 @@ fn follow(event: PointerEvent) {
 
 // Nothing is laid or lifted until the pointer is let go, so a drag can be called off.
 fn release() {
-  if @stroke is not none {
-    if @is_in_doubt {
-      @order_in_doubt = marked_places()
-    } else {
-      session.give_order(marked_places())
-    }
-  }
-
-  call_off()
+  places = marked_places()
+  if @press.let_go(places) is some(order) { session.give_order(order) }
+  @hover = none
 }
 
 fn confirm_tap() {
-  if @order_in_doubt.take() is some(places) { session.give_order(places) }
+  if @press.confirm_tap() is some(order) { session.give_order(order) }
 }
 
 pub fn call_off() {
-  @stroke = none
+  @press.call_off()
   @hover = none
 }
 
@@ -78,11 +66,11 @@ pub view Board() {
       tabindex="0"
       on.keydown={cursor.press(event)}
       on.keyup={if event.key == "Tab" { cursor.bring_into_sight() }}
-      on.pointerdown={press(event)}
+      on.pointerdown={begin_press(event)}
       on.pointermove={follow(event)}
       on.pointerup={release()}
       on.click={confirm_tap()}
-      on.contextmenu={@is_in_doubt = false}
+      on.contextmenu={@press.confirm_long_press()}
       on.pointercancel={call_off()}
       on.pointerleave={@hover = none}
     >
