@@ -57,7 +57,7 @@ view Page() {
   <div
     class="page light season-{season_of(session.shown.day).name}"
     on.keydown={press(event)}
-    on.pointerdown={double_click.note_press(event)}
+    on.pointerdown={double_click.note_press_for_buttons(event)}
   >
     <header class="masthead">
       <h1>"The Portable Cane Railway"</h1>
@@ -84,7 +84,7 @@ view Page() {
     </aside>
     if @dialog is some(dialog) { <OpenDialog which={dialog}/> }
     <News/>
-    <toasts.ToastList on.click={double_click.begin(event)}/>
+    <toasts.ToastList on.click={double_click.guard_against_second_half(event)}/>
   </div>
 }
 

@@ -2,13 +2,14 @@
 import widgets/dialog
 import ../double_click
 
-// A click in a dialog may close it, and leave the map or another button under the pointer.
+// A click in a dialog may close it, and leave the map or another button under the pointer. A
+// dialog keeps its presses from the page round it, so it has to note them itself, as the page does.
 pub view Modal(label: Str, on.close, children: view()) {
   <dialog.Dialog
     aria-label={label}
     on.close={on.close()}
-    on.pointerdown={double_click.note_press(event)}
-    on.click={double_click.begin(event)}
+    on.pointerdown={double_click.note_press_for_buttons(event)}
+    on.click={double_click.guard_against_second_half(event)}
   >
     children()
   </dialog.Dialog>

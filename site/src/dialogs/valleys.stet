@@ -15,7 +15,7 @@ pub view Valleys(on.close, on.choose: Valley) {
         <button
           class="plain"
           aria-label={valley.title}
-          on.click={if not double_click.is_second_click(event) { on.choose(valley) }}
+          on.click={if not double_click.button_should_ignore(event) { on.choose(valley) }}
         >
           <svg viewBox="0 0 {map_width} {map_height}" aria-hidden="true">
             <Farmland game={Game(valley)}/>

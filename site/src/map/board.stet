@@ -27,7 +27,7 @@ fn point_of(event: PointerEvent) -> Point { Point(event.x, event.y) * (map_width
 
 fn begin_press(event: PointerEvent) {
   cursor.put_away()
-  is_meant = event.button == 0 and not event.ctrl and not double_click.is_second_press(event)
+  is_meant = event.button == 0 and not event.ctrl and not double_click.map_should_ignore(event)
   @press.go_down(if is_meant { point_of(event) } else { none }, event.touch or event.pen)
 }
 

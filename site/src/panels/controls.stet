@@ -7,8 +7,8 @@ import ./advice { advice, commentary, promise }
 
 // The second half of a double click may skip a run, but never starts one.
 fn click_run(event: PointerEvent) {
-  if playback.is_playing or not double_click.is_second_click(event) { session.run_or_skip() }
-  double_click.begin(event)
+  if playback.is_playing or not double_click.button_should_ignore(event) { session.run_or_skip() }
+  double_click.guard_against_second_half(event)
 }
 
 pub view Controls(on.read_report) {
@@ -28,7 +28,7 @@ pub view Controls(on.read_report) {
     </p>
     <button
       disabled={not session.can_undo}
-      on.click={if not double_click.is_second_click(event) { session.take_back() }}
+      on.click={if not double_click.button_should_ignore(event) { session.take_back() }}
     >
       <Icon name={icons.undo_2}/>"Undo"
     </button>

@@ -88,7 +88,7 @@ view SignalButton(index: Size, is_up: Bool) {
     aria-label="{if is_up { "Lower the signal at" } else { "Signal" }} {village.name(index)}"
     disabled={playback.is_playing}
     on.click={
-      if double_click.is_second_click(event) { return }
+      if double_click.button_should_ignore(event) { return }
       session.set_signal(if is_up { none } else { index })
     }
   >
