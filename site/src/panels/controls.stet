@@ -3,7 +3,7 @@ import icons { Icon }
 import ../double_click
 import ../playback
 import ../session
-import ./advice { advice, commentary, promise }
+import ./advice { advice, commentary, describe_forecast }
 
 // The second half of a double click may skip a run, but never starts one.
 fn click_run(event: PointerEvent) {
@@ -20,7 +20,7 @@ pub view Controls(on.read_report) {
         <span>{refusal.message}</span>
         // An order may have been carried out in part, which changes the run.
         if not session.game.is_over() {
-          " " <span class="forecast">{promise(session.game, session.todays_run)}</span>
+          " " <span class="forecast">{describe_forecast(session.game, session.todays_run)}</span>
         }
       } else {
         {advice(session.game, session.todays_run)}
