@@ -1,4 +1,4 @@
-// A year in one valley: what the player may do in a turn, and what happens afterward.
+// A year in one valley, and what the player may do in a turn. day.stet has what happens afterward.
 import json { Json }
 import ./calendar { Day, days_in_year, flood_day, is_market_open, market_closing, market_opening }
 import ./cane { Load, Plot, are_plots_of, has_grown, is_harvest }
@@ -18,7 +18,7 @@ import ./village {
   Service, Village, has_families_near, is_well_founded, leave_to_ruin, settle, stand_apart,
 }
 
-part engine, flood, night
+part day, engine, flood, night
 
 pub const wagons = 3
 
@@ -231,150 +231,4 @@ pub fn Game.change_at_closing(self, index: Size) -> Int {
   village = @villages[index]
   turnout = @market.party_from(index).turnout()
   Int(village.families_by_morning(@service_at(village), turnout)) - village.families
-}
-
-// Where villages will be founded in the next two days, if the track stays as it is. That depends on
-// who comes and goes meanwhile. It's asked before the day's run.
-pub fn Game.campsites(self) -> List<Piece> {
-  // The engine has a say only if the flood is due, since that spares the pieces where it stops.
-  is_flood_due = @day <= flood_day < @day + 2
-  var foreseen = copy self
-  for _ in 0..2 {
-    if foreseen.is_over() { break }
-    if is_flood_due { foreseen.run_day() } else { foreseen.pass_night() }
-  }
-
-  foreseen.villages[@villages.size..].map(village => village.platform)
-}
-
-// One step of the engine's day, with the game as it stood on either side of it.
-pub data Step { before: Game, job: Job, after: Game }
-
-// Runs the engine for a day, and goes on to the next morning. Returns the steps, to be shown.
-pub fn Game.run_day(edit self) -> ignorable List<Step> {
-  claim never panics
-  claim terminates
-  claim if old @day > 32 {
-    result.is_empty() and identical(self, old self)
-  } else {
-    @day == old @day + 1 and is_lawful_day(old self, result, self)
-  }
-
-  // Only the flood touches the track. It takes nothing away from the fords, and adds nothing.
-  claim if old @day != 27 { identical(@railway.track, old @railway.track) }
-  claim every piece: Piece {
-    @railway.track.laid.get(piece) == (old @railway).track.laid.get(piece)
-      or (not @railway.track.has(piece)
-        and (@valley.ground_at(piece.west) == :ford or @valley.ground_at(piece.east) == :ford))
-  }
-
-  // Nothing is left at a ford after the flood but what the train is standing on.
-  claim every piece, _ in @railway.track.laid {
-    if old @day == 27 and @valley.is_at_ford(piece) { @railway.train.stands_on(piece) }
-  }
-
-  // A day never loses or redates a load.
-  claim every load: Load {
-    if load.cut_on <= old @day { @copies_of(load) == (old self).copies_of(load) }
-  }
-
-  // A village that has its piece shrinks only if nobody got to market, and is never emptied.
-  claim @villages.size >= old @villages.size and every i, village in old @villages {
-    if @railway.track.has(village.platform) and @villages[i].families < village.families {
-      (old self).closes_market()
-        and @market.party_from(i).arrived == 0
-        and @villages[i].families > 0
-    }
-  }
-
-  // Only a signal takes the engine out of its way, and a signal that it can answer is never
-  // ignored.
-  claim every step in result {
-    if old @market.signal is none { step.job is not :answering(_) }
-  }
-
-  claim every step in result { heeds_signal(step.before, step.job) }
-
-  // No load is left waiting on a plot that wouldn't take track.
-  claim every load in @waiting {
-    if old @day <= 32 and @plots.has(load.hex) { @is_clear(load.hex) }
-  }
-
-  // Track that has lain for a season always has people living near it.
-  claim every piece, laid_on in @railway.track.laid {
-    if old @day <= 32 and @day - laid_on >= 8 {
-      any village in @villages {
-        village.families > 0 and village.platform.distance_to(piece) <= 2
-      }
-    }
-  }
-
-  // A ruin stays as it is for good, and no village is ever crowded by another.
-  claim every i, village in old @villages {
-    if village.is_ruin { @villages[i] == village }
-  }
-
-  claim if stand_apart(old @villages) { stand_apart(@villages) }
-  claim every i, one in @villages {
-    every j, other in @villages {
-      if stand_apart(old @villages) and i < j and one.families > 0 and other.families > 0 {
-        one.platform.distance_to(other.platform) > 2
-      }
-    }
-  }
-
-  // A piece that has spent a night in the shed starts its season again.
-  claim every place: Piece {
-    if old @day <= 32 and not @railway.track.has(place) { @railway.date_at(place, @day) == @day }
-  }
-
-  var steps = List<Step>()
-  if @is_over() { return steps }
-  @market = @market_after_call()
-  spec ready = self
-  for _ in 0..steps_a_day {
-    invariant are_lawful_steps(ready, steps)
-      and identical(self, game_after(ready, steps, steps.size))
-    invariant if old @market.signal is none {
-      @market.signal is none and every step in steps { step.job is not :answering(_) }
-    }
-
-    invariant @has_picked_up_at_signal()
-      and every step in steps { heeds_signal(step.before, step.job) }
-
-    before = copy self
-    job = @work()
-    if job == :resting { break }
-    steps.push(Step { before, job, after: self })
-  }
-
-  @flood_fords()
-  @pass_night()
-  steps
-}
-
-// A day is a call for passengers, these steps, the flood if it's due, and then a night. There are
-// sixteen steps, unless the engine ran out of work.
-pub spec fn is_lawful_day(start: Game, steps: [Step], next_morning: Game) -> Bool {
-  ready = Game { ..start, market: start.market_after_call() }
-  evening = game_after(ready, steps, steps.size)
-  has_called(start, ready)
-    and are_lawful_steps(ready, steps)
-    and (steps.size == 16 or (steps.size < 16 and evening.has_nothing_to_do()))
-    and any nightfall: Game {
-      is_lawful_flood(evening, nightfall) and is_lawful_night(nightfall, next_morning)
-    }
-}
-
-// Each step begins just where the last one ended, so nothing happens that isn't shown.
-spec fn are_lawful_steps(start: Game, steps: [Step]) -> Bool {
-  every i, step in steps {
-    identical(step.before, game_after(start, steps, i))
-      and step.job != :resting
-      and is_lawful_step(step.before, step.job, step.after)
-  }
-}
-
-spec fn game_after(start: Game, steps: [Step], taken: Int) -> Game {
-  if 0 < taken <= steps.size { steps[taken - 1].after } else { start }
 }

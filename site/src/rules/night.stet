@@ -17,20 +17,8 @@ fn Game.pass_night(edit self) {
     if load.sweetness(@day) > 0 and @is_clear(load.hex) { @waiting.has(load) }
   }
 
-  // No load is left waiting on a plot that wouldn't take track.
-  claim every load in @waiting {
-    if @plots.has(load.hex) { @is_clear(load.hex) }
-  }
-
-  // A village that has its piece shrinks only if nobody got to market, and is never emptied.
-  claim every i, village in old @villages {
-    if @railway.track.has(village.platform) and @villages[i].families < village.families {
-      (old self).closes_market()
-        and @market.party_from(i).arrived == 0
-        and @villages[i].families > 0
-    }
-  }
-
+  claim @can_build_to_every_load()
+  claim shrinks_only_after_missed_market(old self, self)
   claim if stand_apart(old @villages) { stand_apart(@villages) }
 
   is_closing = market_closing(@day) == @day
