@@ -17,23 +17,29 @@ fn Game.pass_night(edit self) {
     if load.sweetness(@day) > 0 and @is_clear(load.hex) { @waiting.has(load) }
   }
 
+  // `run_day` makes these two claims as well. Its proof needs them shown for the night first.
   claim @can_build_to_every_load()
-  claim shrinks_only_after_missed_market(old self, self)
   claim if stand_apart(old @villages) { stand_apart(@villages) }
 
-  is_closing = market_closing(@day) == @day
-  @market.pass_night(@villages, @railway.track, is_closing)
+  @market.pass_night(@villages, @railway.track, @is_market_closing())
+  @move_families()
   @day += 1
   @railway.rest_gang()
-  cut = if @is_over() { List<Load>() } else { cane.grow(edit @plots, @railway.track, @day) }
-  @write_off_sour_cane()
-  @waiting.append(cut)
+  @age_cane()
+  @admit_settlers()
+  if market_opening(@day) == @day { @market.open(@villages) }
+}
 
-  // The night's proof is steadier when it's taken in two halves, the cane and then the people.
-  prove has_cane_aged(old self, self)
-  prove every load: Load {
-    if load.cut_on != @day { @copies_of(load) == (old self).copies_of(load) }
+fn Game.is_market_closing(self) -> Bool { market_closing(@day) == @day }
+
+// Families come and go by the market that closes tonight, or leave if their piece is gone.
+fn Game.move_families(edit self) {
+  claim identical(self, Game { ..old self, villages: @villages })
+  claim @villages.size == old @villages.size and every i, village in old @villages {
+    has_fared(old self, i, @villages[i]) and @villages[i].is_ruin == village.is_ruin
   }
+
+  claim if stand_apart(old @villages) { stand_apart(@villages) }
 
   services = @villages.map(village => @service_at(village))
   for i, service in services {
@@ -42,18 +48,22 @@ fn Game.pass_night(edit self) {
     invariant every done in 0..i { @villages[done].is_ruin == (old @villages)[done].is_ruin }
     invariant every next in i..@villages.size { @villages[next] == (old @villages)[next] }
 
-    turnout = if is_closing { @market.party_from(i).turnout() } else { none }
+    turnout = if @is_market_closing() { @market.party_from(i).turnout() } else { none }
     @villages[i].pass_night(service, turnout)
   }
+}
 
-  known = @villages.size
-  settle(edit @villages, @railway.track, @day, @valley.yard())
-  newcomers: List<Village> = @villages[known..]
-  leave_to_ruin(edit @villages, newcomers)
-  prove have_people_settled(old self, self)  // This is the second half.
-  prove if stand_apart(old @villages) { stand_apart(@villages) }
+// Grows the cane, writes off the loads that are lost, and adds the morning's cut.
+fn Game.age_cane(edit self) {
+  proved require every load in @waiting { load.cut_on < @day }
+  claim has_cane_aged(old self, self)
+  claim every load: Load {
+    if load.cut_on != @day { @copies_of(load) == (old self).copies_of(load) }
+  }
 
-  if market_opening(@day) == @day { @market.open(@villages) }
+  cut = if @is_over() { List<Load>() } else { cane.grow(edit @plots, @railway.track, @day) }
+  @write_off_sour_cane()
+  @waiting.append(cut)
 }
 
 fn Game.write_off_sour_cane(edit self) {
@@ -66,6 +76,17 @@ fn Game.write_off_sour_cane(edit self) {
   }
 
   @waiting = @waiting.filter(load => not load.is_spoiled(@day, @plots))
+}
+
+// Founds new villages, which makes ruins of the empty ones near them.
+fn Game.admit_settlers(edit self) {
+  claim have_settlers_come(old self, self)
+  claim if stand_apart(old @villages) { stand_apart(@villages) }
+
+  known = @villages.size
+  settle(edit @villages, @railway.track, @day, @valley.yard())
+  newcomers: List<Village> = @villages[known..]
+  leave_to_ruin(edit @villages, newcomers)
 }
 
 pub spec fn is_lawful_night(evening: Game, morning: Game) -> Bool {
@@ -122,9 +143,14 @@ spec fn has_cane_aged(evening: Game, morning: Game) -> Bool {
 }
 
 spec fn have_people_settled(evening: Game, morning: Game) -> Bool {
+  morning.villages.size >= evening.villages.size
+    and (every i in 0..evening.villages.size { has_fared(evening, i, morning.villages[i]) })
+    and have_settlers_come(evening, morning)
+}
+
+spec fn have_settlers_come(evening: Game, morning: Game) -> Bool {
   (track, known) = (morning.railway.track, evening.villages.size)
   morning.villages.size >= known
-    and (every i in 0..known { has_fared(evening, i, morning.villages[i]) })
     and (every i in 0..known {
       morning.villages[i].is_ruin == is_left_to_ruin(evening, morning, i)
     })
