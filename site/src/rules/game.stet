@@ -22,7 +22,8 @@ part day, engine, flood, night
 
 pub const wagons = 3
 
-// A load that has been milled. One that went sour made no sacks.
+// A load that has been milled or written off. One that was written off made no sacks, and nor did
+// one that lost all its sweetness on a wagon.
 pub data Receipt { load: Load, sacks: Int }
 
 // `washed_out` is the number of pieces that this year's flood took, once it has come.
@@ -93,6 +94,9 @@ pub spec fn Game.copies_of(self, load: Load) -> Int {
     + @receipts.count(receipt => receipt.load == load)
 }
 
+// The rule that `lay` is proved against. It's stated apart from `lay`, with its numbers spelled
+// out, so that one slip can't change both. So `lay` mustn't call it or `is_clear`, and it mustn't
+// use the constants. It isn't a spec, as `can_lift` is, only because the advice asks it too.
 pub fn Game.can_lay(self, piece: Piece) -> Bool {
   @day <= 32 and @is_clear(piece.west) and @is_clear(piece.east) and @railway.can_lay(piece)
 }

@@ -54,6 +54,8 @@ pub spec fn Railway.date_at(self, place: Piece, today: Day) -> Int {
   @track.laid.get(place) else @lifted_today.get(place) else today
 }
 
+// The rule that `lay` is proved against, so `lay` mustn't call it, and its numbers are spelled out
+// on purpose. It isn't a spec only because the page's code reaches it, through `Game.can_lay`.
 pub fn Railway.can_lay(self, piece: Piece) -> Bool {
   not @track.has(piece)
     and @track.laid.size < 30
