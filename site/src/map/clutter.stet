@@ -88,7 +88,7 @@ const farthest = 280.0
 const steps_outward: List<F64> =
   List.filled_by(57, i => 10.0 * F64(i) - farthest).sorted_by(step => step.abs())
 
-// The best place near `home` for a drawing of this shape, counting its distance and its detours.
+// The best spot near `home` for a drawing of this shape, counting its distance and its detours.
 // `distance` judges an offset from home, and must grow as that goes farther to either side.
 pub fn best_spot(
   shape: Patch,

@@ -13,8 +13,8 @@ fn footprint(track: Track, train: Train) -> Text {
 // This goes under the rails, and shows on both sides of them.
 pub view Course(track: Track, forecast: Forecast) {
   if forecast.steps() > 0 {
-    for place in Set.of(forecast.places) key place {
-      <path class="course" d={footprint(track, place)}/>
+    for position in Set.of(forecast.positions) key position {
+      <path class="course" d={footprint(track, position)}/>
     }
   }
   <path class="stop-edge" d={footprint(track, forecast.stop())}/>

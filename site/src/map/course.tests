@@ -53,10 +53,10 @@ test "on a busy day, the marks and the figures are those of the run" {
   signalman.get_ready(edit game)
   tab = open_game(game)
   (start, steps) = (copy game, game.run_day())
-  places = Set.of(steps.flat_map(step => [step.before.railway.train, step.after.railway.train]))
-  expect tab.count(css(".course")) == places.size
-  for place in places {
-    expect tab.count(css(".course[d='{footprint(start.railway.track, place)}']")) == 1
+  positions = Set.of(steps.flat_map(step => [step.before.railway.train, step.after.railway.train]))
+  expect tab.count(css(".course")) == positions.size
+  for position in positions {
+    expect tab.count(css(".course[d='{footprint(start.railway.track, position)}']")) == 1
   }
 
   (said, mark) = (status(tab), stop_mark(tab))

@@ -27,21 +27,21 @@ var listener = shortcuts.Listener()
 
 // Until it's moved, the cursor stays by the last wagon.
 var moved_to: Hex? = none
-live position: Hex = @moved_to else session.game.railway.train.tail
+live current_peg: Hex = @moved_to else session.game.railway.train.tail
 
 pub fn press(event: KeyEvent) {
   stride = @listener.press(event, commands) else return
   bring_into_sight()
   match stride {
-    :walk(across, down) => @moved_to = step_from(@position, across, down) else @position
-    :work(across, down) => work_toward(step_from(@position, across, down) else return)
+    :walk(across, down) => @moved_to = step_from(@current_peg, across, down) else @current_peg
+    :work(across, down) => work_toward(step_from(@current_peg, across, down) else return)
   }
 }
 
 fn work_toward(next: Hex) {
   if playback.is_playing { return }
-  session.give_order([Piece(@position, next)])
-  @moved_to = if session.refusal is none { next } else { @position }
+  session.give_order([Piece(@current_peg, next)])
+  @moved_to = if session.refusal is none { next } else { @current_peg }
 }
 
 // There's no peg straight above or below another, so going north or south zigzags.
@@ -62,7 +62,7 @@ pub action bring_into_sight() {
 pub fn put_away() { @moved_to = none }
 
 pub view Cursor() {
-  <g transform={peg_of(@position).translation()}>
+  <g transform={peg_of(@current_peg).translation()}>
     <circle class="cursor" class.in-use={@moved_to is not none} r="18"/>
     // This takes in the six pegs to which the next piece could go.
     <circle id="cursor-surroundings" fill="none" r="100"/>

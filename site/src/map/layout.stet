@@ -3,7 +3,7 @@
 import ../rules/game { Game }
 import ../rules/track { Piece, Track }
 import ../rules/valley { Grower, Valley }
-import ../rules/village { Service, Village }
+import ../rules/village { Families, Service, Village, village_name }
 import ./clutter { Kind, Patch, Thing, best_spot, landscape, rails_along }
 import ./geometry { Curve, Point, peg_of }
 import ./station { Station, shelter_shape }
@@ -16,8 +16,16 @@ const tent_shape = Patch(0.0, -8.5, 16.0, 16.5)
 const name_reach = 60.0
 const cottage_reach = 160.0
 
-// A village, with its position among the game's and the words that go by it.
-pub data Place { index: Size, village: Village, name: Text, plea: Text? }
+// What the map shows of a village. `index` says which of the game's it is.
+pub data MapVillage {
+  index: Size,
+  name: Text,
+  plea: Text?,
+  platform: Piece,
+  families: Families,
+  cottages: Families,
+  is_ruin: Bool,
+}
 
 table plea_for(service: Service) -> Text? {
   :lifted  => "Put our track back!"
@@ -25,15 +33,15 @@ table plea_for(service: Service) -> Text? {
   :served  => none
 }
 
-pub fn places_in(game: Game) -> List<Place> {
+pub fn villages_on_map(game: Game) -> List<MapVillage> {
   List.filled_by(game.villages.size, i => {
-    place = game.villages[i]
-    plea = if place.families > 0 { plea_for(game.service_at(place)) } else { none }
-    Place { index: i, village: place, name: village.name(i), plea }
+    Village { platform, families, cottages, is_ruin } = game.villages[i]
+    plea = if families > 0 { plea_for(game.service_at(game.villages[i])) } else { none }
+    MapVillage { index: i, name: village_name(i), plea, platform, families, cottages, is_ruin }
   })
 }
 
-pub data Lot { place: Place, station: Station, name_at: Point, cottages: List<Point> }
+pub data Lot { village: MapVillage, station: Station, name_at: Point, cottages: List<Point> }
 
 pub data Layout {
   tents: Map<Piece, Point>,
@@ -43,19 +51,24 @@ pub data Layout {
 }
 
 // Each thing keeps clear of those that were placed before it, so ruins get what's left.
-pub fn Layout.new(valley: Valley, track: Track, places: [Place], campsites: [Piece]) -> Layout {
-  standing = places.filter(place => not place.village.is_ruin)
+pub fn Layout.new(
+  valley: Valley,
+  track: Track,
+  villages: [MapVillage],
+  campsites: [Piece],
+) -> Layout {
+  standing = villages.filter(village => not village.is_ruin)
   land = landscape(valley, track)
-  sites = places.map(place => place.village.platform) + campsites
+  sites = villages.map(village => village.platform) + campsites
   stations = Map.of(sites, piece => (piece, Station(piece, land)))
   var room = Room { valley, stations, things: land }
-  for place in standing { room.add_platform(place.village.platform) }
+  for village in standing { room.add_platform(village.platform) }
 
   tents = Map.of(campsites, piece => (piece, room.add_tent(piece)))
   signposts = Map.of(Grower.all, grower => (grower, room.add_signpost(grower)))
-  villages = room.add_villages(standing)
-  ruins = places.filter(place => place.village.is_ruin).map(place => room.add_ruin(place))
-  Layout { tents, signposts, villages, ruins }
+  lots = room.add_villages(standing)
+  ruins = villages.filter(village => village.is_ruin).map(village => room.add_ruin(village))
+  Layout { tents, signposts, villages: lots, ruins }
 }
 
 // A line of text, with its baseline at the origin. Fonts differ, so this errs on the wide side.
@@ -63,12 +76,12 @@ fn text_shape(text: Str, font_size: F64) -> Patch {
   Patch(0.0, -0.35 * font_size, 0.26 * font_size * F64(text.size) + 4.0, 0.65 * font_size)
 }
 
-fn Place.name_shape(self) -> Patch {
-  text_shape(@name, if @village.is_ruin { 13.0 } else { 17.0 })
+fn MapVillage.name_shape(self) -> Patch {
+  text_shape(@name, if @is_ruin { 13.0 } else { 17.0 })
 }
 
 // A plea goes on a second line, below the name.
-fn Place.label_shape(self) -> Patch {
+fn MapVillage.label_shape(self) -> Patch {
   name = @name_shape()
   plea = text_shape(@plea else return name, 14.0)
   Patch(0.0, name.center.y + 8.0, max(name.half.x, plea.half.x), name.half.y + 8.0)
@@ -76,9 +89,9 @@ fn Place.label_shape(self) -> Patch {
 
 type Room { valley: Valley, stations: Map<Piece, Station>, things: List<Thing> }
 
-fn Room.station_of(self, place: Place) -> Station { @stations[place.village.platform] }
+fn Room.station_of(self, village: MapVillage) -> Station { @stations[village.platform] }
 
-fn Room.heart_of(self, place: Place) -> Point { @station_of(place).shelter() }
+fn Room.heart_of(self, village: MapVillage) -> Point { @station_of(village).shelter() }
 
 fn Room.add(edit self, kind: Kind, shape: Patch, at: Point) {
   @things.push(Thing { kind, patch: shape.moved_by(at) })
@@ -88,7 +101,7 @@ fn Room.is_built_on(self, patch: Patch) -> Bool {
   @things.any(thing => thing.kind == :building and thing.touches(patch))
 }
 
-// The village's own piece is kept clear even while it's lifted, and so is the place for its signal.
+// The village's own piece is kept clear even while it's lifted, and so is the spot for its signal.
 fn Room.add_platform(edit self, piece: Piece) {
   is_level = piece.west.row == piece.east.row
   slab = if is_level { Patch(0.0, 0.0, 24.0, 7.0) } else { Patch(0.0, 0.0, 18.0, 24.0) }
@@ -127,8 +140,8 @@ fn Room.add_cottage(edit self, kind: Kind, heart: Point) -> Point {
   at
 }
 
-fn Room.add_name(edit self, kind: Kind, place: Place, heart: Point) -> Point {
-  (name, label) = (place.name_shape(), place.label_shape())
+fn Room.add_name(edit self, kind: Kind, village: MapVillage, heart: Point) -> Point {
+  (name, label) = (village.name_shape(), village.label_shape())
   at = best_spot(label, heart, @things, offset => straying(name, offset), it => it.name_detour)
   @add(kind, label, at)
   at
@@ -142,39 +155,44 @@ fn straying(name: Patch, offset: Point) -> F64 {
 
 // Names go in first, so that no cottage crowds one out. But where land is short, a village's
 // cottages go before its name, which can stand on rocks or rails as they can't.
-fn Room.add_villages(edit self, places: [Place]) -> List<Lot> {
-  var lots = places.map(place => {
-    cottages = if @is_cramped(place) { @add_cottages(place) } else { List<Point>() }
-    name_at = @add_name(:label, place, @heart_of(place))
-    Lot { place, station: @station_of(place), cottages, name_at }
+fn Room.add_villages(edit self, villages: [MapVillage]) -> List<Lot> {
+  var lots = villages.map(village => {
+    cottages = if @is_cramped(village) { @add_cottages(village) } else { List<Point>() }
+    name_at = @add_name(:label, village, @heart_of(village))
+    Lot { village, station: @station_of(village), cottages, name_at }
   })
 
   for edit lot in lots {
-    if lot.cottages.is_empty() { lot.cottages = @add_cottages(lot.place) }
+    if lot.cottages.is_empty() { lot.cottages = @add_cottages(lot.village) }
   }
 
   lots
 }
 
 // Whether putting the name in first would drive a cottage away from the village.
-fn Room.is_cramped(self, place: Place) -> Bool {
+fn Room.is_cramped(self, village: MapVillage) -> Bool {
   var trial = copy self
-  _ = trial.add_name(:label, place, @heart_of(place))
-  trial.add_cottages(place).any(site => (site - @heart_of(place)).length() > cottage_reach)
+  _ = trial.add_name(:label, village, @heart_of(village))
+  trial.add_cottages(village).any(site => (site - @heart_of(village)).length() > cottage_reach)
 }
 
-fn Room.add_cottages(edit self, place: Place) -> List<Point> {
-  heart = @heart_of(place)
-  List.filled_by(place.village.cottages, _ => @add_cottage(:building, heart))
+fn Room.add_cottages(edit self, village: MapVillage) -> List<Point> {
+  heart = @heart_of(village)
+  List.filled_by(village.cottages, _ => @add_cottage(:building, heart))
 }
 
 // A new village may have the ruin's very piece, so the ruin gathers round its own first cottage.
-fn Room.add_ruin(edit self, place: Place) -> Lot {
-  var heart = @heart_of(place), cottages = List<Point>()
-  for _ in 0..place.village.cottages {
+fn Room.add_ruin(edit self, village: MapVillage) -> Lot {
+  var heart = @heart_of(village), cottages = List<Point>()
+  for _ in 0..village.cottages {
     cottages.push(@add_cottage(:ruin, heart))
     heart = cottages[0]
   }
 
-  Lot { place, station: @station_of(place), name_at: @add_name(:ruin, place, heart), cottages }
+  Lot {
+    village,
+    station: @station_of(village),
+    name_at: @add_name(:ruin, village, heart),
+    cottages,
+  }
 }

@@ -23,8 +23,11 @@ fn after_days(valley: Valley, days: Int) -> Game {
   }
 
   grown = List.filled_by(game.villages.size, i => {
-    place = game.villages[i]
-    Village { ..place, cottages: max(place.cottages, min(2 + (game.day - founded_on[i]) / 3, 6)) }
+    village = game.villages[i]
+    Village {
+      ..village,
+      cottages: max(village.cottages, min(2 + (game.day - founded_on[i]) / 3, 6)),
+    }
   })
 
   json.decode<Game>(json.encode(game).replace(json.encode(game.villages), json.encode(grown)))
@@ -118,13 +121,13 @@ test "in any valley, well or badly run, each cottage and name has a clear spot b
   set_time_limit(120s)
   (valley, days) = (Valley.all[each(0..3)], each(15, 23, 31))
   var game = if each(false, true) { after_wrecking(valley, days) } else { after_days(valley, days) }
-  standing = game.villages.filter(place => not place.is_ruin)
+  standing = game.villages.filter(village => not village.is_ruin)
   if game.market.parties.find_where(party => party.waiting > 0) is some(at) { game.set_signal(at) }
   tab = open_still(game)
   stations = boxes(tab, ".platform, .platform + g, .tent, .signal")
 
   cottages = boxes(tab, ".cottage")
-  expect cottages.size == standing.sum(place => place.cottages) and crowded(cottages) == []
+  expect cottages.size == standing.sum(village => village.cottages) and crowded(cottages) == []
   expect overlapping(cottages, stations + boxes(tab, ".crag, .tree, .mill-sign, .peg")) == []
   expect in_water(cottages, tab) == [] and on_rails(cottages, game) == []
   expect overlapping(boxes(tab, ".tent"), boxes(tab, ".platform + g")) == []
@@ -142,9 +145,9 @@ test "in any valley, well or badly run, each cottage and name has a clear spot b
 
 test "however many ruins there are, they take no room from anything else" {
   game = after_wrecking(Valley.all[each(0..3)], 31)
-  (places, track) = (places_in(game), game.railway.track)
-  with_ruins = Layout(game.valley, track, places, game.campsites())
-  standing = places.filter(place => not place.village.is_ruin)
+  (villages, track) = (villages_on_map(game), game.railway.track)
+  with_ruins = Layout(game.valley, track, villages, game.campsites())
+  standing = villages.filter(village => not village.is_ruin)
   expect with_ruins.ruins.size > 10
   expect Layout { ..with_ruins, ruins: [] }
     == Layout(game.valley, track, standing, game.campsites())

@@ -8,7 +8,7 @@ import ./crops { Beacon, CanePlot, Countdown, Fences, Signpost, Stack }
 import ./geometry { peg_of }
 import ./high_water { HighWater, WashoutMark }
 import ./joints { Stretch }
-import ./layout { Layout, places_in }
+import ./layout { Layout, villages_on_map }
 import ./rails { Pegs, Rails }
 import ./rolling_stock { RollingStock }
 import ./scenery { Landmarks, Lowland }
@@ -19,9 +19,9 @@ pub view Picture(game: Game, morning: Game, run: Forecast) {
   // None of these changes as the engine works, so the layout is kept through all of its steps.
   live valley = game.valley
   live track = game.railway.track
-  live places = places_in(game)
+  live villages = villages_on_map(game)
   live campsites = morning.campsites()
-  live plan = Layout(@valley, @track, @places, @campsites)
+  live plan = Layout(@valley, @track, @villages, @campsites)
 
   // The run's course is put away while it's shown, but the flood's marks stay.
   live is_run_ahead = not playback.is_playing and not game.is_over()
@@ -35,14 +35,14 @@ pub view Picture(game: Game, morning: Game, run: Forecast) {
   <Rails track={game.railway.track} usable={game.usable_track()}/>
   for piece in run.washed_out key piece { <WashoutMark piece={piece}/> }
   <Landmarks valley={@valley}/>
-  for lot in @plan.ruins key lot.place.name {
+  for lot in @plan.ruins key lot.village.name {
     for i, site in lot.cottages key i { <Rubble at={site}/> }
   }
-  for lot in @plan.ruins key lot.place.name { <Nameboard lot={lot}/> }
+  for lot in @plan.ruins key lot.village.name { <Nameboard lot={lot}/> }
   for _, site in @plan.tents { <Tent at={site}/> }
-  for lot in @plan.villages key lot.place.name { <Settlement lot={lot}/> }
+  for lot in @plan.villages key lot.village.name { <Settlement lot={lot}/> }
   for grower, site in @plan.signposts { <Signpost at={site} name={grower.title}/> }
-  for lot in @plan.villages key lot.place.name { <Nameboard lot={lot}/> }
+  for lot in @plan.villages key lot.village.name { <Nameboard lot={lot}/> }
   for hex, plot in game.plots {
     if plot.stage() == :ripe and game.day + plot.days_to_cut <= days_in_year {
       <Countdown hex={hex} days={plot.days_to_cut}/>
@@ -53,13 +53,13 @@ pub view Picture(game: Game, morning: Game, run: Forecast) {
     if can_be_built_to and game.route_to(load.hex) is none { <Beacon hex={load.hex}/> }
     <Stack hex={load.hex} sweetness={load.sweetness(game.day)}/>
   }
-  for lot in @plan.villages key lot.place.name {
-    <Travelers station={lot.station} waiting={game.market.party_from(lot.place.index).waiting}/>
+  for lot in @plan.villages key lot.village.name {
+    <Travelers station={lot.station} waiting={game.market.party_from(lot.village.index).waiting}/>
   }
   <MovingTrain game={game}/>
   if @is_run_ahead { <StopSign track={@track} train={run.stop()}/> }
-  for lot in @plan.villages key lot.place.name {
-    if game.market.signal == lot.place.index { <Signal station={lot.station}/> }
+  for lot in @plan.villages key lot.village.name {
+    if game.market.signal == lot.village.index { <Signal station={lot.station}/> }
   }
   if playback.step?.job is some(:unloading(sacks)) {
     <g transform={peg_of(@valley.yard()).translation()}>

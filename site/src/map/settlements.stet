@@ -24,7 +24,7 @@ pub view Settlement(lot: Lot) {
     </g>
   </g>
   for i, site in lot.cottages key i {
-    <Cottage at={site} number={i} is_lived_in={i < lot.place.village.families}/>
+    <Cottage at={site} number={i} is_lived_in={i < lot.village.families}/>
   }
 }
 
@@ -86,10 +86,10 @@ pub view Rubble(at: Point) {
 
 pub view Nameboard(lot: Lot) {
   <g transform={lot.name_at.translation()}>
-    <text class={if lot.place.village.is_ruin { "ruin-name" } else { "village-name" }}>
-      {lot.place.name}
+    <text class={if lot.village.is_ruin { "ruin-name" } else { "village-name" }}>
+      {lot.village.name}
     </text>
-    if lot.place.plea is some(plea) { <text class="plea" y="17">{plea}</text> }
+    if lot.village.plea is some(plea) { <text class="plea" y="17">{plea}</text> }
   </g>
 }
 

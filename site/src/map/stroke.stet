@@ -48,9 +48,9 @@ pub fn place_near(point: Point, track: Track, train: Train) -> Piece {
 // The peg from which one new piece would bring the train to this hexagon soonest.
 fn quickest_approach(hex: Hex, track: Track, train: Train) -> Hex? {
   for route in routes_from(track, train) {
-    place = route.end()
-    for end in [place.tail, place.head] {
-      if is_gentle(place.middle, end, hex) { return end }
+    position = route.end()
+    for end in [position.tail, position.head] {
+      if is_gentle(position.middle, end, hex) { return end }
     }
   }
 

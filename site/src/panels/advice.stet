@@ -3,14 +3,14 @@ import ../rules/calendar { is_market_open }
 import ../rules/forecast { Forecast }
 import ../rules/game { Game, Job }
 import ../rules/refusal { Refusal }
-import ../rules/village
+import ../rules/village { village_name }
 import ./situation { Obstacle, Tip, situation_in }
 
 pub fn commentary(job: Job) -> Text {
   match job {
     :fetching(load) => "Fetching {load.grower.title}'s cane from day {load.cut_on}."
     :loading(load) => "Loading {load.grower.title}'s cane from day {load.cut_on}."
-    :answering(at) => "Answering the signal at {village.name(at)}."
+    :answering(at) => "Answering the signal at {village_name(at)}."
     :going_home => "Steaming home to the mill."
     :unloading(sacks) => "The mill makes {sacks.with_noun("sack", "sacks")} of sugar."
     :resting => "The engine is resting."

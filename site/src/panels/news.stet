@@ -1,11 +1,11 @@
 // Announces each new village, once the page has got to the morning that has it.
 import widgets/toasts
-import ../rules/village
+import ../rules/village { village_name }
 import ../session
 
 pub view News() {
   for founding in session.foundings key founding {
-    if founding.stands_in(session.shown) { <Notice name={village.name(founding.index)}/> }
+    if founding.stands_in(session.shown) { <Notice name={village_name(founding.index)}/> }
   }
 }
 

@@ -4,16 +4,16 @@ import ../playback
 import ../rules/calendar { is_market_open, market_closing, market_opening }
 import ../rules/game { Game }
 import ../rules/market { seats }
-import ../rules/village { Service, Village, most_families }
+import ../rules/village { Service, Village, most_families, village_name }
 import ../session
 
-fn mood(place: Village, service: Service) -> Str {
-  if place.is_ruin { return "in ruins" }
+fn mood(village: Village, service: Service) -> Str {
+  if village.is_ruin { return "in ruins" }
   match service {
-    :served if place.families == 0 => "filling again"
-    :served => if place.families == most_families { "thriving" } else { "on the line" }
+    :served if village.families == 0 => "filling again"
+    :served => if village.families == most_families { "thriving" } else { "on the line" }
     :cut_off => "no trains"
-    :lifted => if place.families == 0 { "deserted" } else { "leaving" }
+    :lifted => if village.families == 0 { "deserted" } else { "leaving" }
   }
 }
 
@@ -44,16 +44,16 @@ pub view Villages(game: Game) {
       </p>
     }
     <ul class="ledger villages">
-      for i, place in game.villages key i {
-        service = game.service_at(place)
+      for i, village in game.villages key i {
+        service = game.service_at(village)
         <li>
           <p class="standing">
             <span>
-              <b>{village.name(i)}</b>", {place.families.with_noun("family", "families")} "
+              <b>{village_name(i)}</b>", {village.families.with_noun("family", "families")} "
             </span>
-            <em class.trouble={service != :served or place.is_ruin}>{mood(place, service)}</em>
+            <em class.trouble={service != :served or village.is_ruin}>{mood(village, service)}</em>
           </p>
-          if not place.is_ruin or game.market.party_from(i).sent > 0 {
+          if not village.is_ruin or game.market.party_from(i).sent > 0 {
             <Passengers game={game} index={i}/>
           }
         </li>
@@ -85,7 +85,7 @@ view SignalButton(index: Size, is_up: Bool) {
   <button
     class="small"
     class.primary={is_up}
-    aria-label="{if is_up { "Lower the signal at" } else { "Signal" }} {village.name(index)}"
+    aria-label="{if is_up { "Lower the signal at" } else { "Signal" }} {village_name(index)}"
     disabled={playback.is_playing}
     on.click={
       if double_click.button_should_ignore(event) { return }

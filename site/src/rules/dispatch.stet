@@ -5,7 +5,7 @@ import ./route { Route, can_follow, is_shortest_way, routes_from }
 import ./track { Track }
 import ./train { Train }
 
-// The load to fetch, by its position among those that are waiting, and the way there.
+// The load to fetch, by its index among those that are waiting, and the way there.
 pub data Errand { index: Size, route: Route }
 
 // The oldest load that the train can reach. Of those that were cut on the same day, it's the

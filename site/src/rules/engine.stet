@@ -43,7 +43,7 @@ fn Game.drive(edit self) -> Job {
 
   if not @aboard.is_empty() and @railway.train.touches(@valley.yard()) { return @unload() }
   if @market.signal is some(village) and @way_to_signal(village) is some(route) {
-    @railway.roll_to(route.places[1])
+    @railway.roll_to(route.positions[1])
     return :answering(village)
   }
 
@@ -77,7 +77,7 @@ pub spec fn is_lawful_step(before: Game, job: Job, after: Game) -> Bool {
   is_lawful_job(before, job, after) and (job == :resting or has_called(before, after))
 }
 
-// Whether passengers have got down and boarded, at the place where the train now stands.
+// Whether passengers have got down and boarded where the train now stands.
 spec fn has_called(before: Game, after: Game) -> Bool {
   (train, yard) = (after.railway.train, after.valley.yard())
   is_lawful_call(before.market, after.market, after.villages, train, yard)
@@ -250,7 +250,7 @@ fn Game.fetch(edit self, errand: Errand) -> Job {
       errand.route,
       @waiting[errand.index].hex,
     )
-    @railway.roll_to(errand.route.places[1])
+    @railway.roll_to(errand.route.positions[1])
     return :fetching(@waiting[errand.index])
   }
 
@@ -263,7 +263,7 @@ fn Game.go_home(edit self) -> Job {
   route = @route_to(@valley.yard()) else return :resting
   if route.length() == 0 { return :resting }
   proof first_move_is_nearer(@railway.track, @railway.train, route, @valley.yard())
-  @railway.roll_to(route.places[1])
+  @railway.roll_to(route.positions[1])
   :going_home
 }
 

@@ -25,7 +25,7 @@ pub fn Party.turnout(self) -> Turnout {
 }
 
 // `parties` are the latest market's, one for each village that there was when it opened, in the
-// same order. `earlier` has those of all the markets before it. `signal` is a village's position.
+// same order. `earlier` has those of all the markets before it. `signal` is a village's index.
 pub type Market {
   pub readonly parties: List<Party> = [],
   pub readonly earlier: List<Party> = [],

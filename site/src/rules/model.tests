@@ -10,52 +10,54 @@ import ./market { Party }
 import ./track { Piece }
 import ./valley { Valley }
 
-type Place = (Hex, Hex, Hex)
+type Position = (Hex, Hex, Hex)
 
 // A train can pass through three pegs if the outer two are far enough apart as the crow flies.
 fn is_wide(one: Hex, other: Hex) -> Bool {
   (one.column - other.column).pow(2) + 3 * (one.row - other.row).pow(2) >= 12
 }
 
-// The fewest moves that take the train to each place that it can reach, nearest first.
-fn moves_to_places(game: Game) -> Map<Place, Int> {
+// The fewest moves that take the train to each position that it can reach, nearest first.
+fn moves_to_positions(game: Game) -> Map<Position, Int> {
   train = game.railway.train
-  var places = Map<Place, Int>(), moves = 0
-  places[(train.head, train.middle, train.tail)] = 0
+  var positions = Map<Position, Int>(), moves = 0
+  positions[(train.head, train.middle, train.tail)] = 0
   loop {
-    known = places.keys()
+    known = positions.keys()
     moves += 1
     for (head, middle, tail) in known {
       for piece, _ in game.railway.track.laid {
         for (from, to) in [(piece.west, piece.east), (piece.east, piece.west)] {
           if from == head and is_wide(to, middle) {
-            _ = places.get_or_insert((to, head, middle), moves)
+            _ = positions.get_or_insert((to, head, middle), moves)
           }
 
           if from == tail and is_wide(to, middle) {
-            _ = places.get_or_insert((middle, tail, to), moves)
+            _ = positions.get_or_insert((middle, tail, to), moves)
           }
         }
       }
     }
 
-    if places.size == known.size { return places }
+    if positions.size == known.size { return positions }
   }
 }
 
 // The fewest moves that take the train to each peg that it can reach.
 fn distances(game: Game) -> Map<Hex, Int> {
   var found = Map<Hex, Int>()
-  for place, moves in moves_to_places(game) {
-    for peg in [place.0, place.1, place.2] { _ = found.get_or_insert(peg, moves) }
+  for position, moves in moves_to_positions(game) {
+    for peg in [position.0, position.1, position.2] { _ = found.get_or_insert(peg, moves) }
   }
 
   found
 }
 
 fn moves_onto(game: Game, piece: Piece) -> Int? {
-  for place, moves in moves_to_places(game) {
-    if Piece(place.0, place.1) == piece or Piece(place.1, place.2) == piece { return moves }
+  for position, moves in moves_to_positions(game) {
+    if Piece(position.0, position.1) == piece or Piece(position.1, position.2) == piece {
+      return moves
+    }
   }
 
   none
@@ -158,15 +160,15 @@ fn check_people(start: Game, steps: [Step], morning: Game) {
     parties[i] = Party { ..was, waiting, aboard, missed: was.sent - was.arrived - waiting - aboard }
   }
 
-  for i, place in start.villages {
+  for i, village in start.villages {
     party = parties.get(i) else Party {}
-    var families = Int(place.families)
-    if not morning.railway.track.has(place.platform) {
+    var families = Int(village.families)
+    if not morning.railway.track.has(village.platform) {
       if families > 0 { families -= 1 }
     } else if is_closing and families == 0 {
-      is_served = moves_onto(morning, place.platform) is not none
+      is_served = moves_onto(morning, village.platform) is not none
         and distances(morning).has(start.valley.yard())
-      if is_served and not place.is_ruin { families = 1 }
+      if is_served and not village.is_ruin { families = 1 }
     } else if is_closing and party.sent > 0 {
       if party.missed == 0 and families < 6 { families += 1 }
       if party.missed == party.sent and families > 1 { families -= 1 }
@@ -176,7 +178,8 @@ fn check_people(start: Game, steps: [Step], morning: Game) {
   }
 
   if [10, 14, 18, 22, 26, 30].has(morning.day) {
-    parties = morning.villages.map(place => Party { sent: place.families, waiting: place.families })
+    parties =
+      morning.villages.map(village => Party { sent: village.families, waiting: village.families })
   }
 
   expect morning.market.parties == parties
@@ -202,7 +205,9 @@ test "the engine agrees with the model, and no load is lost or counted twice" {
     if rng.chance(0.7) { foreman.move_track(edit game) }
     if has_signals and rng.chance(0.7) { meddle_with_signal(edit game, edit rng) }
     expect json.try_decode<Game>(json.encode(game)) == game
-    if game.day >= 10 and game.day % 4 == 2 { sent += game.villages.sum(place => place.families) }
+    if game.day >= 10 and game.day % 4 == 2 {
+      sent += game.villages.sum(village => village.families)
+    }
 
     start = copy game
     steps = game.run_day()

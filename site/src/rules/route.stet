@@ -3,20 +3,20 @@ import ./hex { Hex, last_column, last_row }
 import ./track { Piece, Track }
 import ./train { Train, is_move }
 
-// Each place where the train stands on a journey, beginning with where it is now.
-pub data Route { places: List<Train> } where places.size > 0
+// Each position of the train on a journey, beginning with where it is now.
+pub data Route { positions: List<Train> } where positions.size > 0
 
-pub fn Route.end(self) -> Train { @places[@places.size - 1] }
+pub fn Route.end(self) -> Train { @positions[@positions.size - 1] }
 
-pub fn Route.length(self) -> Int { @places.size - 1 }
+pub fn Route.length(self) -> Int { @positions.size - 1 }
 
 pub fn Route.leads_to(self, hex: Hex) -> Bool { @end().touches(hex) }
 
 // The search and the claims about it share these helpers, so this says what they have to mean. A
 // journey of any length gets to a peg if it leaves the train on a piece that ends there.
 pub proof fn journeys_end_where_the_train_stands(route: Route, last: Train, hex: Hex) {
-  require route.places.last() == last
-  claim route.end() == last and route.length() == route.places[1..].size
+  require route.positions.last() == last
+  claim route.end() == last and route.length() == route.positions[1..].size
   claim route.leads_to(hex) == any piece: Piece {
     last.stands_on(piece) and (piece.west == hex or piece.east == hex)
   }
@@ -26,8 +26,9 @@ pub proof fn journeys_end_where_the_train_stands(route: Route, last: Train, hex:
 }
 
 pub spec fn can_follow(track: Track, start: Train, route: Route) -> Bool {
-  route.places[0] == start
-    and every i in 1..route.places.size { is_move(track, route.places[i - 1], route.places[i]) }
+  route.positions[0] == start and every i in 1..route.positions.size {
+    is_move(track, route.positions[i - 1], route.positions[i])
+  }
 }
 
 // Whether the train can follow this route to the hexagon, and no shorter one.
@@ -55,10 +56,10 @@ pub spec fn is_nearer(track: Track, start: Train, next: Train, hex: Hex) -> Bool
 
 pub proof fn first_move_is_nearer(track: Track, start: Train, route: Route, hex: Hex) {
   require is_shortest_way(track, start, route, hex) and route.length() > 0
-  claim is_nearer(track, start, route.places[1], hex)
+  claim is_nearer(track, start, route.positions[1], hex)
 
-  rest = Route { places: route.places[1..] }
-  prove can_follow(track, route.places[1], rest) and rest.leads_to(hex)
+  rest = Route { positions: route.positions[1..] }
+  prove can_follow(track, route.positions[1], rest) and rest.leads_to(hex)
 }
 
 // To call at a platform, the train has to stand on its piece, and not just touch one end.
@@ -73,11 +74,11 @@ pub spec fn is_shortest_way_onto(track: Track, start: Train, route: Route, piece
 // Whether `next` is one move along a shortest way onto the piece.
 pub spec fn is_on_the_way_onto(track: Track, start: Train, next: Train, piece: Piece) -> Bool {
   any way: Route {
-    is_shortest_way_onto(track, start, way, piece) and way.length() > 0 and way.places[1] == next
+    is_shortest_way_onto(track, start, way, piece) and way.length() > 0 and way.positions[1] == next
   }
 }
 
-// A route to each place that the train can reach. The search is breadth first, so the routes are
+// A route to each position that the train can reach. The search is breadth first, so the routes are
 // as short as they can be, and the shortest come first.
 pub fn routes_from(track: Track, start: Train) -> List<Route> {
   claim terminates
@@ -87,15 +88,15 @@ pub fn routes_from(track: Track, start: Train) -> List<Route> {
     if can_follow(track, start, possible) { gets_to(result, possible.end(), possible.length()) }
   }
 
-  var routes: List<Route> = [Route { places: [start] }]
+  var routes: List<Route> = [Route { positions: [start] }]
   var explored = 0
   while explored < routes.size {
-    decreases most_places - explored
+    decreases most_positions - explored
 
-    // No place is found twice, so the search runs out of them.
-    invariant end_apart(routes) and routes.size <= most_places
+    // No position is found twice, so the search runs out of them.
+    invariant end_apart(routes) and routes.size <= most_positions
 
-    // Every move from a place that has been explored leads to a place that has been found.
+    // Every move from a position that has been explored leads to a position that has been found.
     invariant every i in 0..explored { is_explored(track, routes, routes[i]) }
 
     // A new route is as long as any so far, which keeps the shortest first.
@@ -104,22 +105,24 @@ pub fn routes_from(track: Track, start: Train) -> List<Route> {
     }
 
     branch_out(edit routes, explored, track, start)
-    proof places_run_out(routes)
+    proof positions_run_out(routes)
     explored += 1
   }
 
   prove every possible: Route {
     if can_follow(track, start, possible) { gets_to(routes, possible.end(), possible.length()) }
   } by {
-    misses_nothing(track, start, routes, possible, possible.places.size - 1)
+    misses_nothing(track, start, routes, possible, possible.positions.size - 1)
   }
 
   routes
 }
 
-fn has_route_to(routes: [Route], place: Train) -> Bool { routes.any(route => route.end() == place) }
+fn has_route_to(routes: [Route], position: Train) -> Bool {
+  routes.any(route => route.end() == position)
+}
 
-// Adds a route to each new place that's one move beyond the route at `index`.
+// Adds a route to each new position that's one move beyond the route at `index`.
 fn branch_out(edit routes: List<Route>, index: Int, track: Track, start: Train) {
   proved require 0 <= index < routes.size and are_shortest_first(routes)
   proved require every route in routes { can_follow(track, start, route) }
@@ -135,7 +138,9 @@ fn branch_out(edit routes: List<Route>, index: Int, track: Track, start: Train) 
   for at, next in moves {
     invariant every i in 0..at { gets_to(routes, moves[i], so_far.length() + 1) }
 
-    if not has_route_to(routes, next) { routes.push(Route { places: so_far.places + [next] }) }
+    if not has_route_to(routes, next) {
+      routes.push(Route { positions: so_far.positions + [next] })
+    }
   }
 }
 
@@ -145,9 +150,9 @@ pub spec fn are_shortest_first(routes: [Route]) -> Bool {
   }
 }
 
-// Whether one of the routes ends at this place, after no more than this many moves.
-pub spec fn gets_to(routes: [Route], place: Train, moves: Int) -> Bool {
-  any route in routes { route.end() == place and route.length() <= moves }
+// Whether one of the routes ends at this position, after no more than this many moves.
+pub spec fn gets_to(routes: [Route], position: Train, moves: Int) -> Bool {
+  any route in routes { route.end() == position and route.length() <= moves }
 }
 
 spec fn extends(routes: [Route], earlier: [Route]) -> Bool {
@@ -160,19 +165,19 @@ spec fn is_explored(track: Track, routes: [Route], route: Route) -> Bool {
   }
 }
 
-// Once every place that was found has been explored, no journey can leave those places, or get to
-// one of them sooner.
+// Once every position that was found has been explored, no journey can leave those positions, or
+// get to one of them sooner.
 proof fn misses_nothing(track: Track, start: Train, routes: [Route], journey: Route, step: Int) {
   require gets_to(routes, start, 0)
   require every route in routes { is_explored(track, routes, route) }
-  require can_follow(track, start, journey) and 0 <= step < journey.places.size
-  claim gets_to(routes, journey.places[step], step)
+  require can_follow(track, start, journey) and 0 <= step < journey.positions.size
+  claim gets_to(routes, journey.positions[step], step)
 
   if step > 0 { misses_nothing(track, start, routes, journey, step - 1) }
 }
 
 const most_pegs = (last_column + 1) * (last_row + 1)
-const most_places = most_pegs * most_pegs * most_pegs
+const most_positions = most_pegs * most_pegs * most_pegs
 
 spec fn end_apart(routes: [Route]) -> Bool {
   every later in 0..routes.size {
@@ -180,17 +185,17 @@ spec fn end_apart(routes: [Route]) -> Bool {
   }
 }
 
-// The search ends, because it finds no place twice and there are only so many.
-proof fn places_run_out(routes: [Route]) {
+// The search ends, because it finds no position twice and there are only so many.
+proof fn positions_run_out(routes: [Route]) {
   require end_apart(routes)
-  claim routes.size <= most_places
+  claim routes.size <= most_positions
 
-  pigeonhole_in_range(routes, route => place_number(route.end()), 0, most_places)
+  pigeonhole_in_range(routes, route => position_number(route.end()), 0, most_positions)
 }
 
-spec fn place_number(place: Train) -> Int {
-  (peg_number(place.head) * most_pegs + peg_number(place.middle)) * most_pegs
-    + peg_number(place.tail)
+spec fn position_number(position: Train) -> Int {
+  (peg_number(position.head) * most_pegs + peg_number(position.middle)) * most_pegs
+    + peg_number(position.tail)
 }
 
 spec fn peg_number(hex: Hex) -> Int { hex.row * (last_column + 1) + hex.column }

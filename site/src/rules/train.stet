@@ -1,4 +1,4 @@
-// Where the train stands, and the moves that it can make.
+// The train's position on the track, and the moves that it can make.
 import json { Json }
 import ./hex { Hex, is_gentle }
 import ./track { Piece, Track }

@@ -131,7 +131,7 @@ pub proof fn settlers_go_far(far: Piece, near: Piece, yard: Hex) {
 }
 
 // A new village has two families, and the one best site that's free. There's never a tie, so its
-// place depends on where the track lies, and not on the order in which the gang handled it.
+// site depends on where the track lies, and not on the order in which the gang handled it.
 pub spec fn is_well_founded(
   villages: [Village],
   index: Int,
@@ -175,11 +175,11 @@ const names: List<Text> = [
 ]
 
 // Villages are named in the order of their founding. After the last name comes "Patience 2".
-pub fn name(index: Size) -> Text {
+pub fn village_name(index: Size) -> Text {
   (base, round) = (names[index % names.size], index / names.size + 1)
   if round == 1 { base } else { "{base} {round}" }
 }
 
 pub proof fn no_two_share_a_name(one: Size, other: Size) {
-  claim (name(one) == name(other)) == (one == other)
+  claim (village_name(one) == village_name(other)) == (one == other)
 }

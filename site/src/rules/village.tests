@@ -45,6 +45,6 @@ test "a village empties without its track, a family a night, and can fill again 
 }
 
 test "the seventeenth village isn't mistaken for the first" {
-  expect name(0) == "Patience" and name(15) == "Buffer's End"
-  expect name(16) == "Patience 2" and name(33) == "Stay-a-While 3"
+  expect village_name(0) == "Patience" and village_name(15) == "Buffer's End"
+  expect village_name(16) == "Patience 2" and village_name(33) == "Stay-a-While 3"
 }
