@@ -69,7 +69,7 @@ dialog h2 { outline: none; font-size: 1.6rem; font-style: italic; color: var(--r
 /* Cut cane has the same colors on the map and in the queue. */
 .fresh { --tag: #27753a; --cane: #ecd35f }
 .stale { --tag: #ad650c; --cane: #d6a955 }
-.sour { --tag: #b3301f; --cane: #a08463 }
+.very_stale { --tag: #b3301f; --cane: #a08463 }
 
 @media (prefers-reduced-motion: reduce) {
   * { animation: none !important; transition: none !important }

@@ -7,8 +7,9 @@ import ../rules/goals { stars }
 import ../rules/valley { Grower }
 import ./modal { Modal }
 
-// One grower's year. Each load that they cut was milled, went sour, or is left over.
-data Account { grower: Text, milled: Int, soured: Int, left_over: Int, sacks: Int }
+// One grower's year. Each load that they cut was milled, made no sugar, or is left over. The player
+// knows the second kind as "Soured": those that were written off, or got to the mill too late.
+data Account { grower: Text, milled: Int, made_no_sugar: Int, left_over: Int, sacks: Int }
 Account is fields.Fields
 
 fn account_of(game: Game, grower: Grower) -> Account {
@@ -16,7 +17,7 @@ fn account_of(game: Game, grower: Grower) -> Account {
   Account {
     grower: grower.title,
     milled: receipts.count(receipt => receipt.sacks > 0),
-    soured: receipts.count(receipt => receipt.sacks == 0),
+    made_no_sugar: receipts.count(receipt => receipt.sacks == 0),
     left_over: (game.waiting + game.aboard).count(load => load.grower == grower),
     sacks: receipts.sum(receipt => receipt.sacks),
   }
@@ -56,7 +57,7 @@ view Accounts(accounts: List<Account>) {
   live columns = [
     data_table.column("grower", "Grower", sortable: false),
     data_table.column("milled", "Loads milled", sortable: false, numeric: true),
-    data_table.column("soured", "Soured", sortable: false, numeric: true),
+    data_table.column("made_no_sugar", "Soured", sortable: false, numeric: true),
     data_table.column("left_over", "Left over", sortable: false, numeric: true),
     data_table.column("sacks", "Sacks", sortable: false, numeric: true),
   ]

@@ -18,7 +18,7 @@ test "the report accounts for every load" {
   expect tab.is_visible("A bitter year") and tab.texts(css(".stars")) == ["☆☆☆"]
 
   // One of Amara's plots is cut once and then lies under track. The other three are cut three
-  // times, and the last of those is too recent to have soured. Hana's are cut twice.
+  // times, and the last of those is too recent to be written off. Hana's are cut twice.
   cells = tab.texts(css("tbody td, tbody th"))
   expect cells[..5] == ["Amara", "1", "6", "3", "10"]
   expect cells[35..] == ["Hana", "0", "4", "4", "0"]

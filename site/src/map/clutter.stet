@@ -2,7 +2,7 @@
 import ../rules/track { Track }
 import ../rules/valley { Valley }
 import ./geometry { Curve, Point, map_height, map_width, peg_of }
-import ./joints { all_runs }
+import ./joints { all_spans }
 import ./scenery { water_curves }
 
 // How much farther from home a cottage or a name would go to keep off each kind of thing. A detour
@@ -56,7 +56,7 @@ pub fn rails_along(curve: Curve) -> List<Thing> { things_along(:rails, curve, 15
 
 // The sizes here are those of the drawings in scenery.stet and crops.stet.
 pub fn landscape(valley: Valley, track: Track) -> List<Thing> {
-  var things = all_runs(track).flat_map(run => rails_along(run.curve))
+  var things = all_spans(track).flat_map(span => rails_along(span.curve))
   for curve in water_curves(valley) { things.append(things_along(:water, curve, 37.0)) }
   for hex in valley.hexes_where(ground => ground.can_bear_track()) {
     things.push(Thing { kind: :peg, patch: Patch(0.0, 0.0, 4.0, 4.0).moved_by(peg_of(hex)) })

@@ -9,18 +9,18 @@ import ./geometry { Curve, Point, middle_of, peg_of }
 pub type Shape = straight | curve | dead_end | hairpin
 
 // A pair of rails within one hexagon, which are half of one piece or join the halves of two.
-pub data Run { hex: Hex, pieces: List<Piece>, shape: Shape, curve: Curve }
+pub data Span { hex: Hex, pieces: List<Piece>, shape: Shape, curve: Curve }
 
-pub fn Run.lies_on(self, pieces: Set<Piece>) -> Bool { @pieces.all(piece => pieces.has(piece)) }
+pub fn Span.lies_on(self, pieces: Set<Piece>) -> Bool { @pieces.all(piece => pieces.has(piece)) }
 
-pub fn runs_at(track: Track, hex: Hex) -> List<Run> {
+pub fn spans_at(track: Track, hex: Hex) -> List<Span> {
   exits = track.exits(hex)
-  var runs = List<Run>()
+  var spans = List<Span>()
   for i, from in exits {
     piece = Piece(from, hex)
     if not exits.any(to => is_gentle(from, hex, to)) {
       shape: Shape = if exits.size == 1 { :dead_end } else { :hairpin }
-      runs.push(Run {
+      spans.push(Span {
         hex,
         pieces: [piece],
         shape,
@@ -31,7 +31,7 @@ pub fn runs_at(track: Track, hex: Hex) -> List<Run> {
     for to in exits[i + 1..] {
       if not is_gentle(from, hex, to) { continue }
       shape: Shape = if is_in_line(from, hex, to) { :straight } else { :curve }
-      runs.push(Run {
+      spans.push(Span {
         hex,
         pieces: [piece, Piece(hex, to)],
         shape,
@@ -40,23 +40,23 @@ pub fn runs_at(track: Track, hex: Hex) -> List<Run> {
     }
   }
 
-  runs
+  spans
 }
 
 fn is_in_line(from: Hex, through: Hex, to: Hex) -> Bool {
   from.column + to.column == 2 * through.column and from.row + to.row == 2 * through.row
 }
 
-pub fn all_runs(track: Track) -> List<Run> {
+pub fn all_spans(track: Track) -> List<Span> {
   var pegs = Set<Hex>()
   for piece, _ in track.laid {
     pegs.add(piece.west)
     pegs.add(piece.east)
   }
 
-  var runs = List<Run>()
-  for hex in pegs { runs.append(runs_at(track, hex)) }
-  runs
+  var spans = List<Span>()
+  for hex in pegs { spans.append(spans_at(track, hex)) }
+  spans
 }
 
 // The pegs that a train lies along, from tail to head, with one to spare at each end. `middle` is

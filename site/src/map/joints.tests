@@ -1,6 +1,6 @@
 import ../testing/tracks { add_line, main_line, parked }
 
-fn shapes_at(track: Track, hex: Hex) -> List<Shape> { runs_at(track, hex).map(run => run.shape) }
+fn shapes_at(track: Track, hex: Hex) -> List<Shape> { spans_at(track, hex).map(span => span.shape) }
 
 test "pieces join into a straight, a curve or a switch" {
   var track = main_line(3)

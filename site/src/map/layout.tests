@@ -9,7 +9,7 @@ import ../testing/tabs { click_between, open_game, tally }
 import ../testing/tracks { add_line }
 import ../testing/wrecker
 import ./geometry { map_width, middle_of }
-import ./joints { all_runs }
+import ./joints { all_spans }
 import ./scenery { water_curves }
 
 with test_tabs
@@ -82,7 +82,7 @@ fn touching(things: [BoundingBox], curves: [Curve], width: F64) -> List<Bounding
 }
 
 fn on_rails(things: [BoundingBox], game: Game) -> List<BoundingBox> {
-  touching(things, all_runs(game.railway.track).map(run => run.curve), 25.0)
+  touching(things, all_spans(game.railway.track).map(span => span.curve), 25.0)
 }
 
 // The water is taken at its widest, in the rainy season.
@@ -233,7 +233,7 @@ test "wherever a piece can lie, its platform is beside it and out of the water" 
 // The rails are 10 apart, on sleepers that are 18 long.
 fn is_clear_of_rails(station: Station, track: Track) -> Bool {
   rails =
-    all_runs(track).flat_map(run => List.filled_by(21, i => run.curve.point_at(F64(i) / 20.0)))
+    all_spans(track).flat_map(span => List.filled_by(21, i => span.curve.point_at(F64(i) / 20.0)))
   edges_of(station).all(point => rails.all(rail => (point - rail).length() > 8.0))
 }
 

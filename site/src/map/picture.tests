@@ -13,7 +13,7 @@ import ../testing/games { first_line_on, long_line_on, patience, run_until, sign
 import ../testing/old_saves { day_11_before_ruins }
 import ../testing/tabs { open_game, open_save, run_days }
 import ./geometry { middle_of }
-import ./joints { all_runs }
+import ./joints { all_spans }
 
 with test_tabs
 
@@ -70,9 +70,9 @@ test "in any tangle, rails are gray just where they run onto a piece that the tr
   usable = game.usable_track()
   beyond = game.railway.track.laid.keys().filter(piece => not usable.has(piece)).map(middle_of)
   tab = open_game(game)
-  for run in all_runs(game.railway.track) {
-    is_gray = tab.count(css(".bed.cut-off[d='{run.curve.path()}']")) == 1
-    expect is_gray == (beyond.has(run.curve.from) or beyond.has(run.curve.to))
+  for span in all_spans(game.railway.track) {
+    is_gray = tab.count(css(".bed.cut-off[d='{span.curve.path()}']")) == 1
+    expect is_gray == (beyond.has(span.curve.from) or beyond.has(span.curve.to))
   }
 
   gray_beds = tab.count(css(".bed.cut-off"))

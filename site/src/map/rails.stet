@@ -2,7 +2,7 @@
 import ../rules/game { Game }
 import ../rules/track { Piece, Track }
 import ./geometry { Curve, Point, peg_of }
-import ./joints { all_runs }
+import ./joints { all_spans }
 
 const half_gauge = 5.0
 
@@ -16,27 +16,27 @@ pub view Pegs(game: Game) {
 // All the beds are drawn, and then all the sleepers, so that a switch looks like one piece of work.
 pub view Rails(track: Track, usable: Set<Piece>) {
   // Gray rails go under the live ones that they meet.
-  live runs = all_runs(track).sorted_by(run => run.lies_on(usable))
-  live hairpins = Set.of(@runs.filter(run => run.shape == :hairpin).map(run => run.hex))
+  live spans = all_spans(track).sorted_by(span => span.lies_on(usable))
+  live hairpins = Set.of(@spans.filter(span => span.shape == :hairpin).map(span => span.hex))
 
-  for i, run in @runs key i {
-    <path class="bed" class.cut-off={not run.lies_on(usable)} d={run.curve.path()}/>
+  for i, span in @spans key i {
+    <path class="bed" class.cut-off={not span.lies_on(usable)} d={span.curve.path()}/>
   }
-  for i, run in @runs key i {
+  for i, span in @spans key i {
     <path
       class="sleepers"
-      class.cut-off={not run.lies_on(usable)}
-      d={run.curve.path()}
-      pathLength={if run.shape is :straight | :curve { 80 } else { 40 }}
+      class.cut-off={not span.lies_on(usable)}
+      d={span.curve.path()}
+      pathLength={if span.shape is :straight | :curve { 80 } else { 40 }}
     />
   }
-  for i, run in @runs key i {
+  for i, span in @spans key i {
     <path
-      class="rails {run.shape.name}"
-      class.cut-off={not run.lies_on(usable)}
-      d="{run.curve.shifted(half_gauge).path()} {run.curve.shifted(-half_gauge).path()}"
+      class="rails {span.shape.name}"
+      class.cut-off={not span.lies_on(usable)}
+      d="{span.curve.shifted(half_gauge).path()} {span.curve.shifted(-half_gauge).path()}"
     />
-    if run.shape == :dead_end { <BufferStop curve={run.curve}/> }
+    if span.shape == :dead_end { <BufferStop curve={span.curve}/> }
   }
   for hex in @hairpins key hex { <Warning at={peg_of(hex)}/> }
 }

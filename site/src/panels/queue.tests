@@ -45,7 +45,7 @@ test "a load lasts while track holds the growth back, and can be fetched on its 
   click_between(tab, Hex(9, 5), Hex(10, 4))
   run_days(tab, 9)
   expect tab.texts(css(".queue li"))[0] == "1 Amara, 1 load 1 out of reach"
-  expect tab.texts(css(".load.sour")) == ["1"]
+  expect tab.texts(css(".load.very_stale")) == ["1"]
   click_between(tab, Hex(8, 4), Hex(10, 4))
   run_days(tab, 1)
   expect tab.texts(css(".figure"))[0] == "1 / 300 sacks"

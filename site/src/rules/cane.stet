@@ -45,14 +45,15 @@ pub fn Load.sweetness(self, today: Day) -> Int {
 }
 
 // Whether the load has no sweetness left, or new cane stands round it and keeps all track away.
-pub fn Load.is_spoiled(self, today: Day, plots: Map<Hex, Plot>) -> Bool {
+pub fn Load.is_due_for_write_off(self, today: Day, plots: Map<Hex, Plot>) -> Bool {
   @sweetness(today) == 0 or (plots.get(@hex) is some(plot) and plot.stage().is_standing())
 }
 
-pub type Freshness = fresh | stale | sour
+// The color that a waiting load is shown in. Even a very stale one still makes sugar.
+pub type Freshness = fresh | stale | very_stale
 
 pub fn freshness(sweetness: Int) -> Freshness {
-  if sweetness > 7 { :fresh } else if sweetness > 3 { :stale } else { :sour }
+  if sweetness > 7 { :fresh } else if sweetness > 3 { :stale } else { :very_stale }
 }
 
 // Each night costs a load one point, until it has none. So waiting never pays.

@@ -62,20 +62,20 @@ fn Game.age_cane(edit self) {
   }
 
   cut = if @is_over() { List<Load>() } else { cane.grow(edit @plots, @railway.track, @day) }
-  @write_off_sour_cane()
+  @write_off_loads()
   @waiting.append(cut)
 }
 
-fn Game.write_off_sour_cane(edit self) {
-  spec sour = (old @waiting).filter(load => is_written_off(load, old @day, old @plots))
-  claim @receipts == old @receipts + sour.map(load => Receipt { load, sacks: 0 })
+fn Game.write_off_loads(edit self) {
+  spec written_off = (old @waiting).filter(load => is_written_off(load, old @day, old @plots))
+  claim @receipts == old @receipts + written_off.map(load => Receipt { load, sacks: 0 })
   claim @waiting == (old @waiting).filter(load => not is_written_off(load, @day, @plots))
 
   for load in @waiting {
-    if load.is_spoiled(@day, @plots) { @receipts.push(Receipt { load, sacks: 0 }) }
+    if load.is_due_for_write_off(@day, @plots) { @receipts.push(Receipt { load, sacks: 0 }) }
   }
 
-  @waiting = @waiting.filter(load => not load.is_spoiled(@day, @plots))
+  @waiting = @waiting.filter(load => not load.is_due_for_write_off(@day, @plots))
 }
 
 // Founds new villages, which makes ruins of the empty ones near them.
@@ -119,7 +119,8 @@ spec fn has_rested(evening: Railway, morning: Railway) -> Bool {
     and every place: Piece { morning.had_this_morning(place) == morning.track.has(place) }
 }
 
-// Whether that was the load's tenth night in the field, or new cane now stands on its plot.
+// Whether that was the load's tenth night in the field, or new cane now stands on its plot. This
+// states the rule apart from `Load.is_due_for_write_off`, which is proved against it.
 spec fn is_written_off(load: Load, morning: Day, plots: Map<Hex, Plot>) -> Bool {
   morning - load.cut_on >= 10 or (plots.get(load.hex) is some(plot) and 15 - plot.days_to_cut >= 6)
 }
@@ -129,9 +130,9 @@ spec fn is_written_off(load: Load, morning: Day, plots: Map<Hex, Plot>) -> Bool 
 spec fn has_cane_aged(evening: Game, morning: Game) -> Bool {
   track = evening.railway.track
   kept = evening.waiting.filter(load => not is_written_off(load, morning.day, morning.plots))
-  sour = evening.waiting.filter(load => is_written_off(load, morning.day, morning.plots))
+  written_off = evening.waiting.filter(load => is_written_off(load, morning.day, morning.plots))
   morning.aboard == evening.aboard
-    and morning.receipts == evening.receipts + sour.map(load => Receipt { load, sacks: 0 })
+    and morning.receipts == evening.receipts + written_off.map(load => Receipt { load, sacks: 0 })
     and if morning.day > 32 {
       morning.waiting == kept and identical(morning.plots, evening.plots)
     } else {
