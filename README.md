@@ -1,35 +1,43 @@
 # The Portable Cane Railway
 
-A small turn-based game. Eight sugarcane growers share a mill, a little engine and thirty pieces of track. Their fields ripen one after another, so the track has to keep moving. But any piece that lies for a whole season attracts a village, and the villagers would like it to stay, and to be taken to market.
+This is a small turn-based game that runs in a web page. Eight sugarcane growers share a mill, a little engine and thirty pieces of track. Their fields ripen one after another, so the track has to keep moving. But any piece that lies for a whole season attracts a village, and the villagers would like it to stay, and to be taken to market.
 
-It's written in Stet, whose pages are experimental. It has only been tried in Chromium.
+## Starting it
 
-    stet run --watch    # serves the page, and prints its address
+The game is written in Stet, whose pages are experimental, and it has only been tried in Chromium. Run the first of these commands in this folder, and open the address that it prints.
+
+    stet run --watch    # serves the page
     stet test           # runs the tests, some of which need Chromium
     stet test --scripts # also flicks the built page in Chromium, and needs Python
     stet prove          # proves the claims
 
 ## How to play
 
-Click between two pegs to lay a piece, or on a piece to lift it. With a mouse, drag to do several. Then press **Run the engine** to end the day. A year has four seasons of eight days. In each of the three valleys there are two stars for sugar, and one for families who live on the line. **How to play** has the rest, and the keys. The game is saved in the browser, and Undo goes back as far as the last reload. Tabs share one game. If one has slept through another's play, its next move only brings it up to date.
+You lay the track, and the engine drives itself. Each day it fetches the cut cane that it can reach, and takes it to the mill to be made into sugar. Cane loses sweetness while it waits, so build to it quickly, and lift the track behind you to use it again.
 
-**A double click makes one move.** A press is the second half of one if it comes within half a second and 40 pixels of a click or tap on Run the engine, Skip to morning, a dialog or a notice. It may skip the showing of a run, but never changes the game. Other quick clicks on the map, on Undo and on Signal all count, and so do quick keys. A touch that stops the map from gliding moves no piece, and neither does one with two fingers.
+Click between two pegs to lay a piece, or on a piece to lift it. With a mouse, you can drag to do several. Then press **Run the engine** to end the day. The page's own **How to play** button lists the keys.
 
-From day 10 there are markets, and villages grow only if their passengers get there. The engine goes out of its way for them only if you press **Signal** in the list of villages. The S key moves the signal on to the next village where anyone waits, and lowers it after the last. The list has each village's passengers at the open market, or else at the last one. Before a run, blue marks the track that the train will cover, and STOP where it will end up. The star for homes takes 18 families at Sweetwater Flats, and 21 in the other valleys.
+### A first day
 
-The river floods on the night of day 27, and washes out the track at the fords, except under the train. From day 25 the water rises there, and a notice gives the date. On day 27, red marks the pieces that will go, and the notice counts them and any that the train will hold down. Both stay while that run is shown. On day 28 it says how many went, if any did. Tents allow for the flood too.
+1. A new game opens at Sweetwater Flats, with the train at the mill. Two loads of cane wait in Amara's field, each by a glowing peg.
+2. Click the glowing peg that's nearer the train. A piece is laid to it, and the page says "Today's run will make 10 sacks. 1 load is out of reach."
+3. Click the other glowing peg. The line curves up to it, and the page says "Today's run will make 20 sacks."
+4. Press **Run the engine**. The train fetches both loads and brings them home.
+5. It's now day 2. The mill's quota shows "20 / 300 sacks", and two more loads have been cut.
 
-The advice under the map speaks of a gap only where pieces don't join peg to peg. If they do, and the train still can't get home or onto gray track, it says that there's no room to reverse, or too sharp a turn. It never asks for a click that would be refused. So on day 1 it points to the nearer glowing peg only if a click there would extend the line to it, and it says to close a gap only if the gang may start on a way across, though that may take more than the day's lays.
+### The rest of the year
 
-A new village is announced when its morning is shown. The notice goes early if the village empties, or if Undo, a new game or another tab's play takes it away.
+A year has four seasons of eight days. Once there are villages, markets open at the mill, and a village grows only if its passengers get there. To send the engine for them, press **Signal** in the list of villages. Late in the year, the river floods the fords.
 
-Wherever there's room, cottages keep off water, rocks, trees, rails and pegs, and names keep off platforms and cottages, with each village's beside it. Cottages never block track, and move aside when it's laid, so in a tight spot one may end up three pegs from its platform. A platform that would be in the water crosses the track or moves along it, onto the bank, and stands back from any rails that curve across it there. If there's no room for both, it keeps dry. A ruin is gray rubble with a faded name and no platform, and gets only the room that's left. A fence runs between neighboring growers' fields.
+There are three valleys, which **New game** chooses between. Each has two stars to win for sugar, and one for families who live on the line. That one takes 18 families at Sweetwater Flats, and 21 in the other valleys.
+
+That's enough to play. The sections below give the rules in full, then the page's fine print, and then a map of the code.
 
 ## The rules, and what's proved
 
-The rules from here to "Checked as the page runs" are proved for every game, including any saved one that can be read. The proofs are about what happens in the game. **What the page shows of it, and what a click or a key asks for, are only tested.**
+The rules in this section are proved for every game, including any saved one that can be read. The proofs are about what happens in the game. **What the page shows of it, and what a click or a key asks for, are only tested.**
 
-A *piece* of track joins two neighboring pegs. The *gang* lays and lifts pieces for you. The *yard* is the peg in front of the mill. A *load* is one wagonful of cut cane.
+A *piece* of track joins two neighboring pegs, and a *place* is somewhere that a piece can lie. The *gang* lays and lifts pieces for you. The *yard* is the peg in front of the mill. A *load* is one wagonful of cut cane, and one that's lost in the field is *written off*.
 
 ### What always holds
 
@@ -102,9 +110,9 @@ A *piece* of track joins two neighboring pegs. The *gang* lays and lifts pieces 
 - The gang still has five lays and five lifts on day 28. A piece that it lays at a ford starts its season afresh.
 - The pieces that the game picks to mark in red before day 27's run are just those that are washed out.
 
-### Checked as the page runs
+## Saves are checked as they're read
 
-A saved game is checked when it's read. It's refused if:
+A saved game is refused if:
 
 - it doesn't have thirty pieces, or the train is on bare ground or bent too sharply;
 - its plots aren't its valley's, anything is dated in the future, or a waiting load is there twice;
@@ -116,19 +124,60 @@ The page then says so, and starts a new game. At the first move, the refused tex
 
 Older saves still open. One from before there were markets keeps its families, and has no passengers until the next market opens. One from before there were floods has no flood if it's past day 27. If one has loads in standing cane, they go after its next night.
 
-### Only tested
+## The page's fine print
 
-- All that the page draws and says, including its notices, its forecast of the day's run, the red marks on the map, and where platforms, cottages and names go.
-- That a touch which stops a glide gives no order. The page relies on the browser to tell it from a tap, and that's been tried only in Chromium's touch emulation.
-- That the second half of a double click changes nothing.
-- Which places a click or a key means, that the page plays back and saves the day that was run, Undo, and playing in two tabs.
-- The three maps, where their yards, fords and first lines are, and the order in which the fields first ripen.
-- That with no signal the engine takes the very steps that it took before there were passengers, even between ways that are equally good. And that until the flood, a game is just what it was before there were floods. Each is checked by 27 recorded days in each valley.
-- That older saves open.
-- Which reason is given for any other refusal, and which pieces are moved when a drag is too long for the day. Putting a piece back with the shed empty and no lifts left is refused as more than the day's work.
-- The totals of sacks, of served families and of the year's passengers, the stars, the report, where tents appear, and which name each village gets.
+Everything in this section is only tested.
+
+### Saving and Undo
+
+- The game is saved in the browser.
+- Undo goes back as far as the last reload, and no more than 1,000 moves.
+- Tabs share one game. If one has slept through another's play, its next move only brings it up to date.
+
+### Clicks, touches and keys
+
+- A double click makes one move. A press is the second half of one if it comes within half a second and 40 pixels of a click or tap on Run the engine, Skip to morning, a dialog or a notice. It may skip the showing of a run, but never changes the game.
+- Other quick clicks on the map, on Undo and on Signal all count, and so do quick keys.
+- A touch that stops the map from gliding moves no piece, and neither does one with two fingers. The page relies on the browser to tell such a touch from a tap, and that's been tried only in Chromium's touch emulation.
+- The S key moves the signal on to the next village where anyone waits, and lowers it after the last.
+
+### Forecasts and notices
+
+- Before a run, blue marks the track that the train will cover, and STOP marks where it will end up.
+- The list of villages has each one's passengers at the open market, or else at the last one.
+- A new village is announced when its morning is shown. The notice goes early if the village empties, or if Undo, a new game or another tab's play takes it away.
+- From day 25 the water rises at the fords, and a notice gives the flood's date. On day 27, red marks the pieces that will go, and the notice counts them and any that the train will hold down. Both stay while that run is shown. On day 28 the notice says how many went, if any did.
+- Tents stand where villages are about to be founded, and they allow for the flood.
+
+### The advice under the map
+
+- It speaks of a gap only where pieces don't join peg to peg. If they do, and the train still can't get home or onto gray track, it says that there's no room to reverse, or too sharp a turn.
+- It never asks for a click that would be refused. So on day 1 it points to the nearer glowing peg only if a click there would extend the line to it. It says to close a gap only if the gang may start on a way across, though that may take more than the day's lays.
+
+### Where things are drawn
+
+- Wherever there's room, cottages keep off water, rocks, trees, rails and pegs. Names keep off platforms and cottages, and each village's is beside it.
+- Cottages never block track, and move aside when it's laid. So in a tight spot, one may end up three pegs from its platform.
+- A platform that would be in the water crosses the track or moves along it, onto the bank, and stands back from any rails that curve across it there. If there's no room for both, it keeps dry.
+- A ruin is gray rubble with a faded name and no platform, and gets only the room that's left.
+- A fence runs between neighboring growers' fields.
+
+## What else is only tested
+
+- Tests alone cover all that the page draws and says, and which places a click or a key means. They also check that it plays back and saves the day that was run, and that older saves open.
+- They cover the three maps, where their yards, fords and first lines are, and the order in which the fields first ripen.
+- They cover the totals of sacks, of served families and of the year's passengers, the stars and the report.
+- They cover which pieces are moved when a drag is too long for the day, and the reason given for any refusal that's not under "Laying and lifting". Putting a piece back with the shed empty and no lifts left is refused as more than the day's work.
+- With no signal, the engine takes the very steps that it took before there were passengers, even between ways that are equally good. Until the flood, a game is just what it was before there were floods. Each of these is checked by 27 recorded days in each valley.
 
 The tests also compare the engine, the flood, the passengers and the villages' growth with a plain model over years of random play, and play on from damaged saves. In each valley a simple player who never signals wins just the two stars for sugar, and wins all three with a few signals.
+
+## Known limits
+
+- New game and then a reload loses the old year.
+- A tap a little off a place's middle may extend the line instead.
+- A screen reader isn't told where the fords are, or which pieces the flood will take.
+- The year's report replaces any open dialog.
 
 ## The code
 
@@ -136,13 +185,18 @@ The page plays the game through three calls: `orders.carry_out` for the gang, `G
 
 | In site/src | What it has |
 |-|-|
-| rules/ | The game and its claims, with no vars or views. Start at game.stet, whose `is_lawful_day` leads to the rules in engine.stet, market.stet, flood.stet and night.stet |
-| session.stet, playback.stet | The game that's being played, and the showing of the engine's day |
-| double_click.stet | The rule for double clicks, which each click that changes the game has to ask |
-| map/ | The SVG valley, and the pointer and keys that work on it. layout.stet finds room for cottages and names, and station.stet for platforms |
-| panels/, dialogs/ | Everything round the map |
-| testing/ | What the tests share: games and tracks to start from, steps in a tab, four players and the old saves |
+| app.stet, keys.stet | These have the page as a whole, and the keys that work anywhere on it. |
+| rules/ | This has the game and its claims, with no vars or views. Start at game.stet for the player's moves. Then read day.stet, whose `is_lawful_day` leads to engine.stet, market.stet, flood.stet and night.stet. |
+| session.stet, playback.stet | These hold the game that's being played, and show the engine's day. |
+| double_click.stet | This has the rule for double clicks, and says what a new button has to call. |
+| map/ | This draws the valley in SVG. board.stet hears the pointer, press.stet decides when a press counts, and stroke.stet which places it means. layout.stet finds room for cottages and names, and station.stet for platforms. |
+| panels/, dialogs/ | These have everything round the map. situation.stet chooses the advice, and advice.stet words it. |
+| testing/ | This has no tests, but all that they share: games and tracks to start from, steps in a browser tab, the old saves, and four players, of whom the foreman is the sensible one. |
 
-The claims spell out most of the game's numbers, so that a slip in a constant fails a proof. To change one on purpose, change both. Saves are checked against the maps, so moving a field would lose the games that are saved in that valley.
+The other .tests files lie beside the code that they test. The script that flicks the built page is in test/, at the top of the project.
+
+The code keeps to the words that are given with the rules, and has three more. A *position* is where the train stands. A *run* is the engine's day. A *span* is a pair of rails as it's drawn across one hexagon.
+
+The claims spell out most of the game's numbers, so that a slip in a constant fails a proof. To change one on purpose, change both. For the same reason, the spec functions, `can_lay` and the tests' slow models are kept apart from the code that they check, however alike they look. Saves are checked against the maps, so moving a field would lose the games that are saved in that valley.
 
 The page uses Stet's look, icons, dialog, toasts, shortcuts, extra/data_table and extra/undo. It leaves out extra/zoomable, because that takes drags, double clicks and the arrow keys, which are needed here for laying track. In a narrow window the map scrolls sideways instead, and follows the keyboard's cursor. The villages are a list and not a data_table, since six columns and a button wouldn't fit beside the map.

@@ -4,7 +4,7 @@ import test_tabs { BrowserTab, css, open_tab, wait }
 import ./panels/advice { commentary }
 import ./rules/hex { Hex }
 import ./testing/foreman
-import ./testing/games { first_line_on, long_line_on }
+import ./testing/games { first_line_on, long_line_on, patience }
 import ./testing/old_saves { day_11_before_markets, day_11_before_ruins }
 import ./testing/tabs {
   allowances, click_between, date, drag_through, open_game, open_save, run_days, saved_game, status,
@@ -64,6 +64,18 @@ test "a reload keeps the game, and what the gang has done today" {
   tab.reload()
   expect date(tab) == "Day 3"
   expect allowances(tab) == "4 to lay today, 4 to lift today"
+}
+
+test "Undo goes back a thousand moves, and no farther" {
+  set_time_limit(240s)
+  tab = open_game(first_line_on(10))
+
+  // Each press raises or lowers the signal, so only the first can't be taken back.
+  for _ in 0..1001 { tab.press("s") }
+  for _ in 0..999 { tab.press("u") }
+  expect not tab.is_disabled("Undo")
+  tab.press("u")
+  expect tab.is_disabled("Undo") and saved_game(tab).market.signal == patience
 }
 
 test "a new game can be undone only until a reload" {

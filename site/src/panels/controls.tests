@@ -1,6 +1,7 @@
 import test_tabs { css, open_tab, wait }
+import ../map/geometry { peg_of }
 import ../rules/hex { Hex }
-import ../testing/tabs { allowances, click_between, date, run_days, status, tally }
+import ../testing/tabs { allowances, click_between, date, point_at, run_days, status, tally }
 
 with test_tabs
 
@@ -27,6 +28,24 @@ test "the first day, played as the page suggests" {
   expect tab.texts(css(".date")) == ["Day 2 of 32 · Cool season"]
   expect tab.texts(css(".load")) == ["9", "10", "10"] and tab.count(css(".wagon.full")) == 0
   expect allowances(tab) == "5 to lay today, 5 to lift today"
+}
+
+test "the first day, played as README.md shows it" {
+  tab = open_tab("/")
+  for (peg, expected) in [
+    (Hex(10, 4), "Today's run will make 10 sacks. 1 load is out of reach."),
+    (Hex(11, 3), "Today's run will make 20 sacks."),
+  ] {
+    expect tab.count(css("[transform='{peg_of(peg).translation()}'] > .beacon")) == 1
+    point_at(tab, peg_of(peg))
+    tab.pointer_down()
+    tab.pointer_up()
+    expect status(tab) == expected
+  }
+
+  run_days(tab, 1)
+  expect date(tab) == "Day 2" and tab.texts(css(".figure"))[0] == "20 / 300 sacks"
+  expect tab.texts(css(".load")) == ["10", "10"]
 }
 
 test "no track can be moved while the train is running, and skipping ends just that day" {
